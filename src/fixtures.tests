@@ -1,0 +1,35 @@
+// A network that's small enough to work out by hand.
+import ./network { Network }
+
+// Everything is on the equator, where a degree is 111.195 km, so the P wave crosses one in 10 s and
+// the S wave in 20 s. The grid's three places are at longitudes 0, 1 and 2. A station hears the
+// places within 1.5 degrees, and two have to report.
+pub const equator_json = """
+  \{
+    "name": "Equator",
+    "p_wave_km_per_second": 11.1195,
+    "s_wave_km_per_second": 5.55975,
+    "required_detections": 2,
+    "detection_range_km": 166.8,
+    "processing_seconds": 1,
+    "silent_after_seconds": 10,
+    "grid": \{
+      "north": 0.5, "south": -0.5, "west": -0.5, "east": 2.5,
+      "rows": 1, "columns": 3, "depth_km": 0
+    },
+    "cities": [
+      \{ "name": "Far", "latitude": 0, "longitude": 4 },
+      \{ "name": "Near", "latitude": 0, "longitude": 0 }
+    ],
+    "stations": [
+      \{ "code": "AAA", "latitude": 0, "longitude": 0, "allowed_delay_seconds": 1 },
+      \{ "code": "BBB", "latitude": 0, "longitude": 0.2, "allowed_delay_seconds": 1 },
+      \{ "code": "CCC", "latitude": 0, "longitude": 1, "allowed_delay_seconds": 1 },
+      \{ "code": "DDD", "latitude": 0, "longitude": 2, "allowed_delay_seconds": 1 }
+    ]
+  }
+  """
+
+pub fn equator() -> Network {
+  Network.from_json(equator_json) catch e { panic("the fixture is invalid: {e}") }
+}
