@@ -1,4 +1,5 @@
 // A network that's small enough to work out by hand.
+import time
 import ./network { Network }
 
 // Everything is on the equator, where a degree is 111.195 km, so the P wave crosses one in 10 s and
@@ -32,4 +33,9 @@ pub const equator_json = """
 
 pub fn equator() -> Network {
   Network.from_json(equator_json) catch e { panic("the fixture is invalid: {e}") }
+}
+
+// A moment on the day that the tests' heartbeats are dated.
+pub fn at(time_of_day: Str) -> Moment {
+  time.parse("2027-01-07T{time_of_day}Z") else panic("that isn't a time of day")
 }

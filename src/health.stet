@@ -1,0 +1,110 @@
+// What the heartbeats say about each station.
+import time
+import ./network { Network, Station }
+import ./warning { Delay, Millis }
+
+// How far the clock that stamps the heartbeats may be ahead of this computer's.
+const clock_tolerance = 2s
+
+pub data Heartbeat { received: Moment, delay: Millis }
+
+pub type Status = on_time | late(Millis) | silent
+
+// A heartbeat from the future would keep a dead station alive until that time came.
+fn Heartbeat.is_ahead_of(self, now: Moment) -> Bool { @received - now > clock_tolerance }
+
+pub fn Status.of(
+  latest: Heartbeat?,
+  allowed: Millis,
+  silent_after: Duration,
+  now: Moment,
+) -> Status {
+  claim (result is not :silent)
+    == (latest is some(beat) and -2s <= now - beat.received <= silent_after)
+  claim if result is :late(delay) { latest?.delay == delay and delay > allowed }
+  claim if result is :on_time { latest is some(beat) and beat.delay <= allowed }
+
+  beat = latest else return :silent
+  if now - beat.received > silent_after or beat.is_ahead_of(now) { return :silent }
+  if beat.delay > allowed { :late(beat.delay) } else { :on_time }
+}
+
+// The delay that a station counts at.
+pub fn Status.delay(self, allowed: Millis) -> Delay {
+  claim (result is none) == (self is :silent)
+
+  match self {
+    :on_time => allowed
+    :late(delay) => delay
+    :silent => none
+  }
+}
+
+pub fn allowed_delay(station: Station) -> Millis { station.allowed_delay_seconds.units }
+
+pub table Problem | message: Str {
+  malformed       | "expected a time, a station and a delay"
+  bad_time        | "the time isn't like 2027-01-07T09:30:00Z"
+  bad_delay       | "the delay isn't a number of seconds"
+  unknown_station | "no such station"
+  in_the_future   | "dated in the future"
+}
+
+pub data SkippedLine { text: Text, problem: Problem }
+
+// The latest heartbeat of each station, in the order of the network file.
+pub type Heartbeats {
+  positions: Map<Text, Size>,
+  pub readonly latest: List<Heartbeat?>,
+  pub readonly skipped_count: Size = 0,
+  pub readonly last_skipped: SkippedLine? = none,
+}
+
+pub fn Heartbeats.new(network: Network) -> Heartbeats {
+  var positions = Map<Text, Size>()
+  for position, station in network.stations { positions[station.code] = position }
+  Heartbeats { positions, latest: network.stations.map(_ => none) }
+}
+
+// Takes in a line such as "2027-01-07T09:30:00Z ALDR 0.84". One that makes no sense is counted and
+// skipped, since the other stations still have to be followed.
+pub fn Heartbeats.read_line(edit self, line: [u8], now: Moment) {
+  text = line.trim()
+  if text.is_empty() or text.starts_with("#") { return }
+  (station, beat) = @parse(text, now) catch problem {
+    @skipped_count += 1
+    @last_skipped = SkippedLine { text: text.utf8_lossy(), problem }
+    return
+  }
+
+  if replaces(beat, @latest[station], now) { @latest[station] = beat }
+}
+
+fn Heartbeats.parse(self, line: [u8], now: Moment) -> (Size, Heartbeat) {
+  [stamp, code, seconds] = line.words().list() else fail Problem.malformed
+  received = time.parse(stamp) else fail Problem.bad_time
+  station = @positions.get(code.utf8_lossy()) else fail Problem.unknown_station
+  beat = Heartbeat { received, delay: parse_delay(seconds) else fail Problem.bad_delay }
+  if beat.is_ahead_of(now) { fail Problem.in_the_future }
+  (station, beat)
+}
+
+fn parse_delay(text: [u8]) -> Millis? {
+  seconds = try text.to_float()
+  if seconds < 0.0 { return none }
+  Millis.of(try (seconds * 1000.0).round().to_int())
+}
+
+// Lines may be out of order, so the later time wins, and in a tie the longer delay. The heartbeat
+// that's held can be in the future only if this computer's clock has been set back.
+fn replaces(beat: Heartbeat, held: Heartbeat?, now: Moment) -> Bool {
+  other = held else return true
+  other.is_ahead_of(now) or (beat.received, beat.delay) > (other.received, other.delay)
+}
+
+pub fn Heartbeats.statuses(self, network: Network, now: Moment) -> List<Status> {
+  silent_after = Duration.from_ms(network.silent_after_seconds.units)
+  List.filled_by(network.stations.size, station => {
+    Status.of(@latest[station], allowed_delay(network.stations[station]), silent_after, now)
+  })
+}

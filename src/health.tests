@@ -1,0 +1,78 @@
+import ./fixtures { at, equator }
+
+fn after_reading(lines: [Str]) -> Heartbeats {
+  var heartbeats = Heartbeats.new(equator())
+  for line in lines { heartbeats.read_line(line, at("09:00:05")) }
+  heartbeats
+}
+
+fn first_status(lines: [Str], time_of_day: Str) -> Status {
+  after_reading(lines).statuses(equator(), at(time_of_day))[0]
+}
+
+test "a station is on time up to its allowed delay, and silent if it was never heard" {
+  heartbeats = after_reading([
+    "2027-01-07T09:00:00Z AAA 0.2",
+    "  2027-01-07T10:00:00.5+01:00\tBBB  1.000000 \r",
+    "2027-01-07T09:00:00Z CCC 1.001",
+    "",
+    "# a comment",
+  ])
+  expect heartbeats.statuses(equator(), at("09:00:05"))
+    == [:on_time, :on_time, :late(1001), :silent]
+  expect heartbeats.skipped_count == 0
+}
+
+test "a station goes silent when its heartbeat is too old" {
+  expect first_status(["2027-01-07T09:00:00Z AAA 0.2"], "09:00:10") == :on_time
+  expect first_status(["2027-01-07T09:00:00Z AAA 0.2"], "09:00:10.001") == :silent
+}
+
+test "the order of the lines makes no difference" {
+  older = "2027-01-07T09:00:00Z AAA 9"
+  quick = "2027-01-07T09:00:01Z AAA 0.5"
+  slow = "2027-01-07T09:00:01Z AAA 3"
+  expect first_status(each([older, quick], [quick, older]), "09:00:05") == :on_time
+  expect first_status(each([slow, quick], [quick, slow]), "09:00:05") == :late(3000)
+}
+
+test "a heartbeat from the future doesn't keep a station alive" {
+  lines: List<Str> = ["2027-01-07T09:00:00Z AAA 3", "2027-01-07T09:00:20Z AAA 0.2"]
+  expect first_status(lines, "09:00:05") == :late(3000)
+  expect first_status(lines, "09:00:20") == :silent
+  expect first_status(["2027-01-07T09:00:07Z AAA 0.2"], "09:00:05") == :on_time
+}
+
+test "after the clock is set back, a station is silent until it's heard again" {
+  var heartbeats = after_reading(["2027-01-07T09:00:00Z AAA 0.2"])
+  expect heartbeats.statuses(equator(), at("08:00:00"))[0] == :silent
+  heartbeats.read_line("2027-01-07T08:00:00Z AAA 3", at("08:00:00"))
+  expect heartbeats.statuses(equator(), at("08:00:00"))[0] == :late(3000)
+}
+
+test "a bad line is skipped, with its reason" {
+  (line, problem) = each(
+    ("2027-01-07T09:00:00Z AAA", Problem.malformed),
+    ("2027-01-07T09:00:00Z AAA 1 2", Problem.malformed),
+    ("09:00:00 AAA 1", Problem.bad_time),
+    ("2027-01-07T09:00:00Z ZZZ 1", Problem.unknown_station),
+    ("2027-01-07T09:00:00Z AAA -0.0001", Problem.bad_delay),
+    ("2027-01-07T09:00:00Z AAA NaN", Problem.bad_delay),
+    ("2027-01-07T09:00:00Z AAA 1e300", Problem.bad_delay),
+    ("2027-01-07T09:00:07.001Z AAA 1", Problem.in_the_future),
+    ("9999-01-07T09:00:00Z AAA 1", Problem.in_the_future),
+  )
+  heartbeats = after_reading([line])
+  expect heartbeats.last_skipped == SkippedLine { text: line, problem }
+  expect heartbeats.skipped_count == 1 and heartbeats.latest.all(beat => beat is none)
+}
+
+test "whatever else is in the log, a station that stops goes silent" (noise: List<List<u8>>) {
+  var heartbeats = after_reading(["2027-01-07T09:00:00Z AAA 0.2"])
+  for line in noise {
+    heartbeats.read_line(line, at("09:00:05"))
+    heartbeats.read_line(concat(["2027-01-07T09:00:05Z BBB ", line]), at("09:00:05"))
+  }
+
+  expect heartbeats.statuses(equator(), at("09:00:11"))[0] == :silent
+}
