@@ -77,6 +77,11 @@ pub fn detect(listeners: [Listener], delays: [Delay], required: Int) -> Size? {
 
 // `shaking` is when the S wave reaches the city.
 pub fn Warning.of(detected: Size?, processing: Millis, shaking: Millis) -> Warning {
+  claim (result is :uncovered) == (detected is none)
+  claim if detected is some(time) and result is :lead(lead) {
+    if time + processing <= shaking { time + processing + lead == shaking } else { lead == 0 }
+  }
+
   time = detected else return :uncovered
   :lead(max(shaking - (time + processing), 0))
 }
