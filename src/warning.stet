@@ -66,9 +66,10 @@ proof fn counts_around(reports: [Size], at: Int) {
 
 // Returns when the last of the required reports arrives, or none if too few stations are working.
 pub fn detect(listeners: [Listener], delays: [Delay], required: Int) -> Size? {
-  require required >= 1
+  require required >= 0
   claim is_time_of(result, required, listeners, delays)
 
+  if required == 0 { return 0 }
   reports = report_times(listeners, delays)
   if required > reports.size { return none }
   proof counts_around(reports, required - 1)
