@@ -1,5 +1,6 @@
 // A network that's small enough to work out by hand.
 import time
+import ./app { App }
 import ./network { Network }
 
 // Everything is on the equator, where a degree is 111.195 km, so the P wave crosses one in 10 s and
@@ -38,4 +39,17 @@ pub fn equator() -> Network {
 // A moment on the day that the tests' heartbeats are dated.
 pub fn at(time_of_day: Str) -> Moment {
   time.parse("2027-01-07T{time_of_day}Z") else panic("that isn't a time of day")
+}
+
+// The program at 09:00:00, having just heard from the stations given as "CODE DELAY".
+pub fn equator_app(heard: [Str]) -> App {
+  var app = App.new(equator(), at("09:00:00"))
+  hear(edit app, "09:00:00", heard)
+  app
+}
+
+pub fn hear(edit app: App, time_of_day: Str, heard: [Str]) {
+  now = at(time_of_day)
+  for station in heard { app.heartbeats.read_line("{now} {station}", now) }
+  app.refresh(now)
 }

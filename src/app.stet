@@ -1,0 +1,71 @@
+// The program's state, and what the user can do to it. It knows nothing about the screen.
+import ./atlas { Atlas }
+import ./board { Board, Focus }
+import ./health { Heartbeats, Status }
+import ./network { Network }
+
+pub type App {
+  pub readonly network: Network,
+  atlas: Atlas,
+  pub heartbeats: Heartbeats,
+  pub feed_problem: Text? = none,
+  pub readonly now: Moment,
+  pub readonly statuses: List<Status>,
+  pub readonly board: Board,
+  // The selection stays with its station as the list is reordered. Until the user chooses one, it's
+  // whichever is first.
+  chosen_station: Size? = none,
+}
+
+pub fn App.new(take network: Network, now: Moment) -> App {
+  atlas = Atlas.of(network)
+  heartbeats = Heartbeats.new(network)
+  statuses = heartbeats.statuses(network, now)
+  first_board = Board.of(atlas, board.delays_of(atlas, statuses), Focus {})
+  App { network, atlas, heartbeats, now, statuses, board: first_board }
+}
+
+// Brings the statuses and the figures up to date with the heartbeats and the time.
+pub fn App.refresh(edit self, now: Moment) {
+  claim @statuses == @heartbeats.statuses(@network, now)
+  claim @board.delays == board.delays_of(@atlas, @statuses)
+
+  @now = now
+  @statuses = @heartbeats.statuses(@network, now)
+  delays = board.delays_of(@atlas, @statuses)
+  if delays != @board.delays { @board = Board.of(@atlas, delays, @board.focus) }
+}
+
+// Moves this many cities down the list, or up if it's negative, going round at the ends.
+pub fn App.change_city(edit self, step: Int) {
+  city = (@board.focus.city + step).floor_mod(@network.cities.size)
+  @set_focus(Focus { ..@board.focus, city })
+}
+
+pub fn App.toggle_ranking(edit self) {
+  @set_focus(Focus { ..@board.focus, ranks_for_all: not @board.focus.ranks_for_all })
+}
+
+fn App.set_focus(edit self, focus: Focus) { @board = Board.of(@atlas, @board.delays, focus) }
+
+// Returns every station: those that need repair, best first, and then those that are on time.
+pub fn App.station_order(self) -> List<Size> {
+  var order: List<Size> = @board.repairs.map(repair => repair.station)
+  for station, status in @statuses {
+    if status is :on_time { order.push(station) }
+  }
+
+  order
+}
+
+pub fn App.selected_station(self) -> Size { @chosen_station else @station_order()[0] }
+
+pub fn App.selected_row(self) -> Size {
+  @station_order().find(@selected_station()) else panic("every station is in the list")
+}
+
+// A row past either end of the list selects that end.
+pub fn App.select_row(edit self, row: Int) {
+  order = @station_order()
+  @chosen_station = order[row.clamp(0, order.size - 1)]
+}
