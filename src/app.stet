@@ -2,7 +2,7 @@
 import ./atlas { Atlas }
 import ./board { Board, Focus }
 import ./health { Heartbeats, Status }
-import ./network { Network }
+import ./network { City, Network }
 
 pub type App {
   pub readonly network: Network,
@@ -68,4 +68,12 @@ pub fn App.selected_row(self) -> Size {
 pub fn App.select_row(edit self, row: Int) {
   order = @station_order()
   @chosen_station = order[row.clamp(0, order.size - 1)]
+}
+
+pub fn App.city(self) -> read City { @network.cities[@board.focus.city] }
+
+// Returns how long ago a station was last heard, unless that was never, or isn't in the past.
+pub fn App.silence_of(self, station: Size) -> Duration? {
+  beat = try @heartbeats.latest[station]
+  if beat.received <= @now { @now - beat.received } else { none }
 }

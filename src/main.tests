@@ -1,17 +1,20 @@
 // These tests run the real main on a fake terminal. Time is simulated, so waiting takes no time.
 import sockets { FakeSignals }
 import system { FakeDisk, FakeEnv, FakeLog, FakeStdin, FakeStdout }
+import tasks
 import unix { FakeTerminal }
+import extra/tui
 import ./fixtures { equator_json }
 
 fn disk_with_files() -> FakeDisk {
   var disk = FakeDisk.new()
   disk.write_file("network.json", equator_json)
+  disk.write_file("beats.log", "")
   disk
 }
 
-with Env = FakeEnv { vars: Map(), arguments: ["network.json"] },
-  Fs, Disk = disk_with_files(),
+with Env = FakeEnv { vars: Map(), arguments: ["network.json", "beats.log"] },
+  Fs, Disk, FileInfo, FileControl = disk_with_files(),
   Log = FakeLog.new(),
   Signals = FakeSignals.new(),
   Stdin = FakeStdin { input: [], stays_open: true },
@@ -48,4 +51,42 @@ test "it says what's wrong with the network file" {
   run_as_written()
   Fs.write_file("network.json", equator_json.replace("BBB", "AAA"))
   expect main() == 1 and Log.lines.any(line => line.contains("two stations have the code AAA"))
+}
+
+test "it says so if the heartbeat log isn't there" {
+  run_as_written()
+  io.remove("beats.log")
+  expect main() == 1 and Log.lines.any(line => line.contains("can't read the heartbeats"))
+}
+
+fn send(heard: [Str]) {
+  for station in heard { io.append_lines("beats.log", "{Clock.now()} {station}\n") }
+}
+
+fn screen_in(wait: Duration) -> Text {
+  _ = tasks.sleep(wait)
+  var pane = tui.Pane.new(80, 24, 0)
+  _ = pane.push(Stdout.out)
+  pane.frame(0).text()
+}
+
+test "the screen follows a log that another program writes, removes and starts again" {
+  run_as_written()
+  send(["AAA 1", "BBB 1", "CCC 1", "DDD 1"])
+  Stdin.after(20s, "q")
+  (exit_code, _) = tasks.all(
+    () => main(),
+    () => {
+      expect screen_in(100ms).contains("4 on time  0 late  0 silent")
+      send(["BBB 4"])
+      expect screen_in(1s).contains("3 on time  1 late  0 silent")
+      io.remove("beats.log")
+      expect screen_in(1s).contains("Can't read the heartbeats")
+      expect screen_in(9s).contains("0 on time  0 late  4 silent")
+      send(["AAA 1"])
+      screen = screen_in(1s)
+      expect screen.contains("1 on time  0 late  3 silent") and not screen.contains("Can't read")
+    },
+  )
+  expect exit_code == 0
 }

@@ -1,12 +1,180 @@
 // What the screen shows, and what each key does.
+import time
 import extra/term_ui as ui
-import ./network { Network }
+import extra/tui { Run, Style }
+import ./app { App }
+import ./health { Status }
+import ./wording { roughly, seconds, warning_text }
 
-pub fn show(network: Network) {
-  ui.panel(network.name, height: :fill, () => {
-    for station in network.stations { ui.label(station.code) }
+const city_columns = [
+  ui.TableColumn { title: "City" },
+  ui.TableColumn { title: "Warning", width: :fixed(9), align: :right },
+  ui.TableColumn { title: "Lost", width: :fixed(6), align: :right },
+  ui.TableColumn { title: "Worst", width: :fixed(6), align: :right },
+]
+
+const station_columns = [
+  ui.TableColumn { title: "#", width: :fit, align: :right },
+  ui.TableColumn { title: "Code", width: :at_most(12) },
+  ui.TableColumn { title: "State" },
+  ui.TableColumn { title: "Regains", width: :fixed(7), align: :right },
+  ui.TableColumn { title: "Up to", width: :fixed(6), align: :right },
+]
+
+table status_style(status: Status) -> Style {
+  :on_time => Style { color: :green }
+  :late(_) => Style { color: :yellow }
+  :silent  => Style { color: :red }
+}
+
+// This runs again after every key or timer, so the state may only change inside a handler.
+pub fn show(edit app: App) {
+  handle_keys(edit app)
+  header(app)
+  ui.column(() => {
+    city_table(edit app)
+    repair_table(edit app)
   })
 
-  if ui.is_pressed(:char('q'), help: "quit") { ui.quit() }
+  station_line(app)
+  feed_notices(app)
   ui.key_help()
+}
+
+fn handle_keys(edit app: App) {
+  if ui.is_pressed(:char('c'), help: "city") { app.change_city(1) }
+  if ui.is_pressed(:char('C')) { app.change_city(-1) }
+  if ui.is_pressed(:char('j'), help: "station") { app.select_row(app.selected_row() + 1) }
+  if ui.is_pressed(:char('k')) { app.select_row(app.selected_row() - 1) }
+  if ui.is_pressed(:char('a'), help: "all cities") { app.toggle_ranking() }
+  if ui.is_pressed(:char('q'), help: "quit") { ui.quit() }
+}
+
+fn header(app: App) {
+  on_time = app.statuses.count(status => status is :on_time)
+  silent = app.statuses.count(status => status is :silent)
+  late = app.statuses.size - on_time - silent
+  clock = time.time_of_day(app.now)
+  ui.row(gap: 2, () => {
+    ui.label(app.network.name, style: Style { bold: true }, width: :fill)
+    ui.label("{on_time} on time", style: status_style(:on_time))
+    ui.label("{late} late", style: status_style(:late(0)))
+    ui.label("{silent} silent", style: status_style(:silent))
+    ui.label("{clock.hour.zero_pad(2)}:{clock.minute.zero_pad(2)}:{clock.second.zero_pad(2)} UTC")
+  })
+}
+
+fn city_table(edit app: App) {
+  count = app.network.cities.size
+  city = app.board.focus.city
+  ui.with_size(
+    height: :fixed(min(count, 6) + 3),
+    (_, _) => ui.panel("Cities, averaged over the map", () => {
+      clicked = ui.table_list(
+        "cities",
+        city_columns,
+        count,
+        city,
+        takes_focus: false,
+        (row, column) => {
+          ui.label(city_cell(app, row, column), align: city_columns[column].align)
+        },
+      )
+      if clicked != city { app.change_city(clicked - city) }
+    }),
+  )
+}
+
+fn city_cell(app: App, city: Size, column: Size) -> Text {
+  summary = app.board.summaries[city]
+  match column {
+    0 => app.network.cities[city].name
+    1 => warning_text(summary.average)
+    2 => seconds(summary.average_lost, 2)
+    else => seconds(summary.worst_lost)
+  }
+}
+
+fn repair_table(edit app: App) {
+  order = app.station_order()
+  selected = app.selected_row()
+  ui.panel("Repairs for {ranked_for(app)}", () => {
+    clicked = ui.table_list(
+      "stations",
+      station_columns,
+      order.size,
+      selected,
+      takes_focus: false,
+      (row, column) => {
+        style = if column == 2 { status_style(app.statuses[order[row]]) } else { Style {} }
+        ui.label(
+          station_cell(app, row, order[row], column),
+          style: style,
+          align: station_columns[column].align,
+        )
+      },
+    )
+    if clicked != selected { app.select_row(clicked) }
+  })
+}
+
+fn ranked_for(app: App) -> Text {
+  if app.board.focus.ranks_for_all { "all cities" } else { app.city().name }
+}
+
+fn station_cell(app: App, row: Size, station: Size, column: Size) -> Text {
+  if column == 1 { return app.network.stations[station].code }
+  if column == 2 { return state_text(app, station) }
+  repair = app.board.repairs.get(row) else return ""
+  match column {
+    0 => "{row + 1}"
+    3 => seconds(app.board.average_gain(repair), 2)
+    else => seconds(repair.best_gain)
+  }
+}
+
+fn state_text(app: App, station: Size) -> Text {
+  match app.statuses[station] {
+    :on_time => "on time"
+    :late(delay) if delay < 100_000 => "late {seconds(delay)}"
+    :late(delay) => "late {roughly(Duration.from_ms(delay))}"
+    :silent => if app.silence_of(station) is some(age) { "silent {roughly(age)}" } else { "silent" }
+  }
+}
+
+fn station_line(app: App) {
+  station = app.selected_station()
+  site = app.network.stations[station]
+  var facts = "never heard."
+  if app.heartbeats.latest[station] is some(beat) {
+    age = if app.silence_of(station) is some(age) { "{roughly(age)} ago" } else { "just now" }
+    allowed = seconds(health.allowed_delay(site), 2)
+    facts = "heard {age}, delay {seconds(beat.delay, 2)} of {allowed}."
+  }
+
+  if app.board.repairs.get(app.selected_row()) is some(repair) {
+    if repair.covers > 0 {
+      facts.add(" A repair covers {repair.covers.with_noun("place", "places")}.")
+    } else if repair.helps > 0 {
+      facts.add(" Helps cover {repair.helps}, with other repairs.")
+    }
+  }
+
+  ui.styled_text(
+    [Run { text: site.code, style: Style { bold: true } }, Run { text: " {facts}" }],
+    wraps: false,
+  )
+}
+
+fn feed_notices(app: App) {
+  if app.feed_problem is some(problem) {
+    ui.label("Can't read the heartbeats: {problem}", style: Style { color: :red, bold: true })
+  }
+
+  if app.heartbeats.last_skipped is some(line) {
+    count = app.heartbeats.skipped_count.with_noun("line", "lines")
+    ui.label("Skipped {count}. Last, {line.problem.message}: {line.text}", style: Style {
+      color: :yellow,
+    })
+  }
 }

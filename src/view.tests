@@ -1,0 +1,60 @@
+// A Session runs the view with no terminal.
+import extra/tui { Frame }
+import ./fixtures { equator_app, hear }
+
+fn render(edit session: ui.Session, edit app: App) -> Frame {
+  session.render((edit provider) => with ui.View = edit provider { show(edit app) })
+}
+
+// Returns the screen after these keys, with each run of blanks as one space.
+fn screen_after(take app: App, keys: Str = "") -> Text {
+  var session = ui.Session.new((80, 24))
+  session.send_keys(keys)
+  render(edit session, edit app).text().words().list().join(" ")
+}
+
+fn two_late() -> App { equator_app(["AAA 1", "BBB 9", "CCC 1", "DDD 14"]) }
+
+test "each city shows its warning and what it has lost" {
+  screen = screen_after(two_late())
+  expect screen.contains("Equator 2 on time 2 late 0 silent 09:00:00 UTC")
+  expect screen.contains("Far 47.0s 4.33s 8.0s") and screen.contains("Near 11.0s 1.66s 3.0s")
+}
+
+test "a city with no covered place has no warning time" {
+  expect screen_after(equator_app(["CCC 1"])).contains("Far uncovered")
+}
+
+test "the repair list follows the city" {
+  expect screen_after(two_late()).contains("1 BBB late 9.0s 3.33s 8.0s")
+  expect screen_after(two_late(), each("c", "C")).contains("1 DDD late 14.0s 1.00s 3.0s")
+  expect screen_after(two_late(), "ca").contains("1 BBB late 9.0s 2.00s 8.0s")
+}
+
+test "the selected station is described" {
+  expect screen_after(two_late(), "k").contains("BBB heard 0s ago, delay 9.00s of 1.00s.")
+  expect screen_after(two_late(), "jjjjjk").contains("AAA heard 0s ago")
+  expect screen_after(equator_app([]))
+    .contains("CCC never heard. Helps cover 3, with other repairs.")
+
+  var app = two_late()
+  hear(edit app, "09:05:00", ["AAA 1", "BBB 1", "CCC 1"])
+  screen = screen_after(app)
+  expect screen.contains("1 DDD silent 5m 9.33s 28.0s") and screen.contains("covers 1 place.")
+}
+
+test "a line that was skipped is shown" {
+  expect screen_after(equator_app(["ZZZ 1"]))
+    .contains("Skipped 1 line. Last, no such station: 2027-01-07T09:00:00")
+}
+
+test "any keys and clicks work on a screen of any size" (columns: u8, rows: u8, choices: List<u8>) {
+  var app = two_late(), session = ui.Session.new((Int(columns), Int(rows) / 4))
+  _ = render(edit session, edit app)
+  for choice in choices.first_items(20) {
+    events = session.active_events()
+    session.send_event(events[choice % events.size])
+    _ = render(edit session, edit app)
+    expect app.station_order().sorted() == [0, 1, 2, 3]
+  }
+}

@@ -1,0 +1,41 @@
+// How times and positions are written on the screen.
+import ./earth { Point }
+import ./warning { Warning }
+
+// Rounds down, so that a warning is never overstated. A time that's too short for these decimal
+// places is still told apart from none at all.
+pub fn seconds(millis: Size, places: Int = 1) -> Text {
+  require 1 <= places <= 3
+
+  steps = millis / 10.pow(3 - places)
+  if steps == 0 and millis > 0 { return "<0.{1.zero_pad(places)}s" }
+  "{steps / 10.pow(places)}.{(steps % 10.pow(places)).zero_pad(places)}s"
+}
+
+pub fn warning_text(warning: Warning) -> Text {
+  claim if warning is :uncovered { result == "uncovered" }
+
+  match warning {
+    :uncovered => "uncovered"
+    :lead(millis) => seconds(millis)
+  }
+}
+
+// Writes a length of time in the largest unit that suits it.
+pub fn roughly(time: Duration) -> Text {
+  whole = time.seconds()
+  if time < 100s { return "{whole}s" }
+  if time < 100m { return "{whole / 60}m" }
+  if time < 48h { "{whole / 3600}h" } else { "{whole / 86_400}d" }
+}
+
+pub fn position(point: Point) -> Text {
+  north = if point.latitude < 0.0 { "S" } else { "N" }
+  east = if point.longitude < 0.0 { "W" } else { "E" }
+  "{point.latitude.abs().to_fixed(2)}°{north} {point.longitude.abs().to_fixed(2)}°{east}"
+}
+
+expect seconds(12_399) == "12.3s" and seconds(1050, 2) == "1.05s" and seconds(0) == "0.0s"
+expect seconds(99) == "<0.1s" and seconds(9, 2) == "<0.01s"
+expect [99s, 100s, 3h, 100h].map(time => roughly(time)) == ["99s", "1m", "3h", "4d"]
+expect position(Point { latitude: -41.29, longitude: 174.776 }) == "41.29°S 174.78°E"
