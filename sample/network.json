@@ -3,7 +3,7 @@
   "p_wave_km_per_second": 6.0,
   "s_wave_km_per_second": 3.5,
   "required_detections": 4,
-  "detection_range_km": 115,
+  "detection_range_km": 130,
   "processing_seconds": 1.5,
   "silent_after_seconds": 10,
   "grid": {

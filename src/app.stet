@@ -3,6 +3,7 @@ import ./atlas { Atlas }
 import ./board { Board, Focus }
 import ./health { Heartbeats, Status }
 import ./network { City, Network }
+import ./tiles { Layer }
 
 pub type App {
   pub readonly network: Network,
@@ -12,6 +13,7 @@ pub type App {
   pub readonly now: Moment,
   pub readonly statuses: List<Status>,
   pub readonly board: Board,
+  pub readonly layer: Layer = :warning,
   // The selection stays with its station as the list is reordered. Until the user chooses one, it's
   // whichever is first.
   chosen_station: Size? = none,
@@ -44,6 +46,10 @@ pub fn App.change_city(edit self, step: Int) {
 
 pub fn App.toggle_ranking(edit self) {
   @set_focus(Focus { ..@board.focus, ranks_for_all: not @board.focus.ranks_for_all })
+}
+
+pub fn App.toggle_layer(edit self) {
+  @layer = if @layer is :warning { :loss } else { :warning }
 }
 
 fn App.set_focus(edit self, focus: Focus) { @board = Board.of(@atlas, @board.delays, focus) }

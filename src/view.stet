@@ -4,7 +4,11 @@ import extra/term_ui as ui
 import extra/tui { Run, Style }
 import ./app { App }
 import ./health { Status }
+import ./map_view
 import ./wording { roughly, seconds, warning_text }
+
+// The tables need this many columns, and the map gets most of what's left.
+const table_width = 39
 
 const city_columns = [
   ui.TableColumn { title: "City" },
@@ -31,10 +35,13 @@ table status_style(status: Status) -> Style {
 pub fn show(edit app: App) {
   handle_keys(edit app)
   header(app)
-  ui.column(() => {
-    city_table(edit app)
-    repair_table(edit app)
-  })
+  ui.with_size((columns, _) => ui.row(() => {
+    map_view.show(app)
+    ui.column(width: :fixed(max(columns / 3, min(columns / 2, table_width))), () => {
+      city_table(edit app)
+      repair_table(edit app)
+    })
+  }))
 
   station_line(app)
   feed_notices(app)
@@ -46,6 +53,7 @@ fn handle_keys(edit app: App) {
   if ui.is_pressed(:char('C')) { app.change_city(-1) }
   if ui.is_pressed(:char('j'), help: "station") { app.select_row(app.selected_row() + 1) }
   if ui.is_pressed(:char('k')) { app.select_row(app.selected_row() - 1) }
+  if ui.is_pressed(:char('m'), help: "map") { app.toggle_layer() }
   if ui.is_pressed(:char('a'), help: "all cities") { app.toggle_ranking() }
   if ui.is_pressed(:char('q'), help: "quit") { ui.quit() }
 }
@@ -106,7 +114,12 @@ fn repair_table(edit app: App) {
       selected,
       takes_focus: false,
       (row, column) => {
-        style = if column == 2 { status_style(app.statuses[order[row]]) } else { Style {} }
+        style = if column == 2 and row != selected {
+          status_style(app.statuses[order[row]])
+        } else {
+          Style {}
+        }
+
         ui.label(
           station_cell(app, row, order[row], column),
           style: style,
