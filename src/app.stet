@@ -14,6 +14,7 @@ pub type App {
   pub readonly statuses: List<Status>,
   pub readonly board: Board,
   pub readonly layer: Layer = :warning,
+  pub readonly cursor: (Size, Size),  // a column and a row of the grid
   // The selection stays with its station as the list is reordered. Until the user chooses one, it's
   // whichever is first.
   chosen_station: Size? = none,
@@ -24,7 +25,8 @@ pub fn App.new(take network: Network, now: Moment) -> App {
   heartbeats = Heartbeats.new(network)
   statuses = heartbeats.statuses(network, now)
   first_board = Board.of(atlas, board.delays_of(atlas, statuses), Focus {})
-  App { network, atlas, heartbeats, now, statuses, board: first_board }
+  cursor: (Size, Size) = (network.grid.columns / 2, network.grid.rows / 2)
+  App { network, atlas, heartbeats, now, statuses, board: first_board, cursor }
 }
 
 // Brings the statuses and the figures up to date with the heartbeats and the time.
@@ -82,4 +84,20 @@ pub fn App.city(self) -> read City { @network.cities[@board.focus.city] }
 pub fn App.silence_of(self, station: Size) -> Duration? {
   beat = try @heartbeats.latest[station]
   if beat.received <= @now { @now - beat.received } else { none }
+}
+
+// The cursor stops at the edges of the grid.
+pub fn App.move_cursor(edit self, east: Int, south: Int) {
+  @cursor = (
+    (@cursor.0 + east).clamp(0, @network.grid.columns - 1),
+    (@cursor.1 + south).clamp(0, @network.grid.rows - 1),
+  )
+}
+
+pub fn App.cursor_place(self) -> Size { @network.grid.place_at(@cursor.0, @cursor.1) }
+
+// Returns how many of the stations in a place's range are working, and how many there are.
+pub fn App.stations_near(self, place: Size) -> (Size, Size) {
+  listeners = @atlas.places[place].listeners
+  (listeners.count(listener => @statuses[listener.station] is not :silent), listeners.size)
 }

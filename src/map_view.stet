@@ -31,6 +31,7 @@ const loss_bands = [
 
 const uncovered_mark = "/"
 const uncovered_style = Style { color: :numbered(244), background: :numbered(236) }
+const cursor_style = Style { color: :numbered(213), background: :numbered(16), reverse: true }
 const city_style = Style { color: :numbered(16), background: :numbered(231) }
 
 table bands_of(layer: Layer) -> [Band; 6] {
@@ -56,6 +57,10 @@ data Layout { across: Axis, down: Axis }
 // A blank has to be left between one tile's number and the next.
 fn Layout.has_room_for(self, number: Str) -> Bool {
   max(number.size, 2) < @across.cells / @across.tiles
+}
+
+fn Layout.has_cursor(self, app: App, x: Size, y: Size) -> Bool {
+  x == @across.tile_of(app.cursor.0) and y == @down.tile_of(app.cursor.1)
 }
 
 pub fn show(app: App) {
@@ -121,6 +126,7 @@ fn draw_tile(edit map: Frame, app: App, layout: Layout, x: Size, y: Size, marker
     style = band.style()
   }
 
+  if layout.has_cursor(app, x, y) { style = cursor_style }
   for row in layout.down.first_cell(y)..layout.down.first_cell(y + 1) {
     map.put(left, row, mark.repeat(width), style)
   }

@@ -49,3 +49,10 @@ test "no number is drawn when every station is silent" (columns: u8, rows: u8, s
   if shows_loss { app.toggle_layer() }
   expect not drawn(app, Int(columns), Int(rows) / 4).text().bytes.any(byte => byte.is_digit())
 }
+
+test "the cursor's tile is highlighted" {
+  var app = without_pins(healthy)
+  expect ui.highlighted_text(drawn(app, 12, 1)).trim() == "50"
+  app.move_cursor(1, 0)
+  expect ui.highlighted_text(drawn(app, 12, 1)).trim() == "28"
+}

@@ -1,7 +1,7 @@
 // What the screen shows, and what each key does.
 import time
 import extra/term_ui as ui
-import extra/tui { Run, Style }
+import extra/tui { Key, Run, Style }
 import ./app { App }
 import ./health { Status }
 import ./map_view
@@ -25,6 +25,8 @@ const station_columns = [
   ui.TableColumn { title: "Up to", width: :fixed(6), align: :right },
 ]
 
+const arrows: [(Key, Int, Int); 4] = [(:left, -1, 0), (:right, 1, 0), (:up, 0, -1), (:down, 0, 1)]
+
 table status_style(status: Status) -> Style {
   :on_time => Style { color: :green }
   :late(_) => Style { color: :yellow }
@@ -43,12 +45,19 @@ pub fn show(edit app: App) {
     })
   }))
 
+  ui.label(place_text(app))
   station_line(app)
   feed_notices(app)
   ui.key_help()
 }
 
+// These come before the tables, which would otherwise take the arrows.
 fn handle_keys(edit app: App) {
+  for (key, east, south) in arrows {
+    if ui.is_pressed(key) { app.move_cursor(east, south) }
+    if ui.is_pressed(key, mods: :shift) { app.move_cursor(east * 10, south * 10) }
+  }
+
   if ui.is_pressed(:char('c'), help: "city") { app.change_city(1) }
   if ui.is_pressed(:char('C')) { app.change_city(-1) }
   if ui.is_pressed(:char('j'), help: "station") { app.select_row(app.selected_row() + 1) }
@@ -153,6 +162,21 @@ fn state_text(app: App, station: Size) -> Text {
     :late(delay) => "late {roughly(Duration.from_ms(delay))}"
     :silent => if app.silence_of(station) is some(age) { "silent {roughly(age)}" } else { "silent" }
   }
+}
+
+// Describes an earthquake at the cursor.
+fn place_text(app: App) -> Text {
+  place = app.cursor_place()
+  outlook = app.board.map[place]
+  (working, in_range) = app.stations_near(place)
+  verdict = match outlook.warning {
+    :uncovered => "uncovered, needs {app.network.required_detections} stations"
+    :lead(0) => "too late to warn, {seconds(outlook.lost())} lost"
+    :lead(millis) => "{seconds(millis)} of warning, {seconds(outlook.lost())} lost"
+  }
+
+  center = wording.position(app.network.grid.center_of(place))
+  "At {center}: {verdict}. {working} of {in_range} in range work."
 }
 
 fn station_line(app: App) {

@@ -2,6 +2,11 @@
 import extra/tui { Frame }
 import ./fixtures { equator_app, hear }
 
+const left = "\x1b[D"
+const right = "\x1b[C"
+const down = "\x1b[B"
+const shift_right = "\x1b[1;2C"
+
 fn render(edit session: ui.Session, edit app: App) -> Frame {
   session.render((edit provider) => with ui.View = edit provider { show(edit app) })
 }
@@ -41,6 +46,18 @@ test "the selected station is described" {
   hear(edit app, "09:05:00", ["AAA 1", "BBB 1", "CCC 1"])
   screen = screen_after(app)
   expect screen.contains("1 DDD silent 5m 9.33s 28.0s") and screen.contains("covers 1 place.")
+}
+
+test "the arrows choose a place, whose figures are spelled out" {
+  expect screen_after(two_late(), each("", down))
+    .contains("At 0.00°N 1.00°E: 48.0s of warning, 2.0s lost. 4 of 4 in range work.")
+  expect screen_after(two_late(), "c{left}{left}").contains("0.00°E: too late to warn, 0.0s lost.")
+  expect screen_after(equator_app(["CCC 1"]), each(right, shift_right))
+    .contains("At 0.00°N 2.00°E: uncovered, needs 2 stations. 1 of 2 in range work.")
+}
+
+test "Down moves the cursor, and not a table's selection" {
+  expect screen_after(two_late(), down) == screen_after(two_late())
 }
 
 test "a line that was skipped is shown" {
