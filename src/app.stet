@@ -12,6 +12,8 @@ pub type App {
   pub feed_problem: Text? = none,
   pub readonly now: Moment,
   pub readonly statuses: List<Status>,
+  // Stations that the user is pretending are silent, to see what losing them would cost.
+  pub readonly switched_off: Set<Size> = Set(),
   pub readonly board: Board,
   pub readonly layer: Layer = :warning,
   pub readonly cursor: (Size, Size),  // a column and a row of the grid
@@ -31,13 +33,34 @@ pub fn App.new(take network: Network, now: Moment) -> App {
 
 // Brings the statuses and the figures up to date with the heartbeats and the time.
 pub fn App.refresh(edit self, now: Moment) {
-  claim @statuses == @heartbeats.statuses(@network, now)
+  claim every station, heard in @heartbeats.statuses(@network, now) {
+    @statuses[station] == if @switched_off.has(station) { :silent } else { heard }
+  }
+
   claim @board.delays == board.delays_of(@atlas, @statuses)
 
   @now = now
-  @statuses = @heartbeats.statuses(@network, now)
+  heard = @heartbeats.statuses(@network, now)
+  @statuses = List.filled_by(heard.size, station => {
+    if @switched_off.has(station) { Status.silent } else { heard[station] }
+  })
+
   delays = board.delays_of(@atlas, @statuses)
   if delays != @board.delays { @board = Board.of(@atlas, delays, @board.focus) }
+}
+
+// Switches the selected station off, or stops pretending that it is. There's no way to pretend that
+// a silent station works.
+pub fn App.toggle_selected(edit self) {
+  station = @selected_station()
+  @chosen_station = station
+  if not @switched_off.add(station) { @switched_off.swap_remove(station) }
+  @refresh(@now)
+}
+
+pub fn App.stop_pretending(edit self) {
+  @switched_off = Set()
+  @refresh(@now)
 }
 
 // Moves this many cities down the list, or up if it's negative, going round at the ends.

@@ -31,3 +31,49 @@ test "the selection stays with its station when the list is reordered" {
   app.change_city(1)
   expect app.selected_station() == 3 and app.selected_row() == 0
 }
+
+test "switching a silent station off and on doesn't revive it" {
+  var app = equator_app(["AAA 1", "BBB 1", "CCC 1"])
+  app.toggle_selected()
+  app.toggle_selected()
+  expect app.statuses[3] == :silent and app.board.map[2].warning == :uncovered
+}
+
+type Tenths = Int where 0 <= it <= 200
+type Row = Int where 0 <= it <= 3
+type Loss = switch_off(Row) | wait(Tenths)
+
+test "no figure improves as stations drop out" (
+  heard: [(Tenths, Tenths); 4],
+  losses: List<Loss>,
+  city: Bool,
+) {
+  var app = equator_app([])
+  app.change_city(Int(city))
+  for station, (age, delay) in heard {
+    line = "{app.now - 50ms * age} {app.network.stations[station].code} {F64(delay) / 10.0}"
+    app.heartbeats.read_line(line, app.now)
+  }
+
+  app.refresh(app.now)
+  for loss in losses {
+    before = copy app.board
+    match loss {
+      :wait(tenths) => app.refresh(app.now + 10ms * tenths)
+      :switch_off(row) => {
+        app.select_row(row)
+        if not app.switched_off.has(app.selected_station()) { app.toggle_selected() }
+      }
+    }
+
+    for place, outlook in app.board.map {
+      expect outlook.warning.millis() <= before.map[place].warning.millis()
+      expect outlook.warning is :uncovered or before.map[place].warning is not :uncovered
+    }
+
+    for at, summary in app.board.summaries {
+      expect summary.average.millis() <= before.summaries[at].average.millis()
+      expect summary.average_lost >= before.summaries[at].average_lost
+    }
+  }
+}

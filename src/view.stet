@@ -47,7 +47,7 @@ pub fn show(edit app: App) {
 
   ui.label(place_text(app))
   station_line(app)
-  feed_notices(app)
+  notices(app)
   ui.key_help()
 }
 
@@ -64,6 +64,8 @@ fn handle_keys(edit app: App) {
   if ui.is_pressed(:char('k')) { app.select_row(app.selected_row() - 1) }
   if ui.is_pressed(:char('m'), help: "map") { app.toggle_layer() }
   if ui.is_pressed(:char('a'), help: "all cities") { app.toggle_ranking() }
+  if ui.is_pressed(:char('x'), help: "what if off") { app.toggle_selected() }
+  if ui.is_pressed(:char('u')) { app.stop_pretending() }
   if ui.is_pressed(:char('q'), help: "quit") { ui.quit() }
 }
 
@@ -156,6 +158,7 @@ fn station_cell(app: App, row: Size, station: Size, column: Size) -> Text {
 }
 
 fn state_text(app: App, station: Size) -> Text {
+  if app.switched_off.has(station) { return "what if off" }
   match app.statuses[station] {
     :on_time => "on time"
     :late(delay) if delay < 100_000 => "late {seconds(delay)}"
@@ -203,7 +206,16 @@ fn station_line(app: App) {
   )
 }
 
-fn feed_notices(app: App) {
+fn notices(app: App) {
+  if not app.switched_off.is_empty() {
+    count = app.switched_off.size.with_noun("station", "stations")
+    style = Style { color: :magenta, bold: true }
+    ui.label(
+      "WHAT IF: pretending that {count} went silent. Press u for the real figures.",
+      style: style,
+    )
+  }
+
   if app.feed_problem is some(problem) {
     ui.label("Can't read the heartbeats: {problem}", style: Style { color: :red, bold: true })
   }

@@ -60,6 +60,13 @@ test "Down moves the cursor, and not a table's selection" {
   expect screen_after(two_late(), down) == screen_after(two_late())
 }
 
+test "x shows what losing a station would cost, and says that it's pretending" {
+  screen = screen_after(two_late(), "jx")
+  expect screen.contains("1 DDD what if off 9.33s 28.0s") and screen.contains("Far 38.6s")
+  expect screen.contains("WHAT IF: pretending that 1 station went silent.")
+  expect screen_after(two_late(), each("jxx", "jxu")) == screen_after(two_late(), "j")
+}
+
 test "a line that was skipped is shown" {
   expect screen_after(equator_app(["ZZZ 1"]))
     .contains("Skipped 1 line. Last, no such station: 2027-01-07T09:00:00")
