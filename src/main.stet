@@ -1,4 +1,5 @@
 // readiness NETWORK HEARTBEATS
+// readiness --demo
 //
 // Shows how much earthquake warning each city loses to stations that are late or silent.
 import cli
@@ -7,39 +8,62 @@ import screen_io { ScreenIo }
 import terminal
 import extra/term_ui as ui
 import ./app { App }
+import ./demo
 import ./feed { Feed }
 import ./network { Network }
 import ./view
 
 // Maps the warning that an earthquake network can give, and ranks its repairs.
 data Options {
-  network: cli.File,     // the stations, cities, grid and wave speeds, in JSON
-  heartbeats: cli.File,  // a growing log, with lines such as "2027-01-07T09:30:00Z ALDR 0.84"
+  network: cli.File?,     // the stations, cities, grid and wave speeds, in JSON
+  heartbeats: cli.File?,  // a growing log, with lines such as "2027-01-07T09:30:00Z ALDR 0.84"
+  demo: Bool,             // watch a made-up network instead
 }
+  where if demo { network is none } else { heartbeats is not none },
+    "give NETWORK and HEARTBEATS, or else --demo"
 
 Options is cli.Cli { network as "NETWORK", heartbeats as "HEARTBEATS" }
+
+// Where the heartbeats come from.
+type Source = log(Feed) | demo(started: MonotonicTime)
 
 const poll_interval = 500ms
 
 // How long the program has to finish after a signal such as SIGTERM.
 const time_to_stop = 5s
 
-fn read_heartbeats(edit app: App, edit feed: Feed) {
-  feed.poll(line => app.heartbeats.read_line(line, Clock.now()))
+fn load_network(file: cli.File?) -> Network {
+  if file is some(given) { Network.from_json(io.read(given.path())) } else { demo.network() }
+}
+
+fn source_of(log: cli.File?) -> Source {
+  if log is some(given) { :log(Feed.new(given.path())) } else { :demo(Clock.monotonic()) }
+}
+
+fn read_heartbeats(edit app: App, edit source: Source) {
+  match edit source {
+    :log(feed) => feed.poll(line => app.heartbeats.read_line(line, Clock.now()))
+    :demo(started) => {
+      now = Clock.now()
+      for line in demo.heartbeat_lines(app.network, Clock.monotonic() - started, now) {
+        app.heartbeats.read_line(line, now)
+      }
+    }
+  }
 }
 
 // If the log can't be read, time still passes, and its stations go silent.
-fn catch_up(edit app: App, edit feed: Feed) {
+fn catch_up(edit app: App, edit source: Source) {
   app.feed_problem = none
-  read_heartbeats(edit app, edit feed) catch e { app.feed_problem = "{e}" }
+  read_heartbeats(edit app, edit source) catch e { app.feed_problem = "{e}" }
   app.refresh(Clock.now())
 }
 
 // A panic ends the program. Undoing it, as `ui.run` does, would leave old figures on the screen.
-fn run_on_screen(edit app: App, edit feed: Feed) -> ui.Ending {
+fn run_on_screen(edit app: App, edit source: Source) -> ui.Ending {
   (ending, received) = terminal.full_screen(time_to_stop, screen => with ScreenIo = screen.io() {
     ui.run_without_undo((edit provider) => with ui.View = edit provider {
-      if ui.every("poll", poll_interval) { catch_up(edit app, edit feed) }
+      if ui.every("poll", poll_interval) { catch_up(edit app, edit source) }
       view.show(edit app)
     })
   })
@@ -51,17 +75,17 @@ fn run_on_screen(edit app: App, edit feed: Feed) -> ui.Ending {
 
 fn main() -> u8 {
   options = cli.read<Options>("readiness") catch e { return cli.report(e) }
-  network = Network.from_json(io.read(options.network.path())) catch e {
+  network = load_network(options.network) catch e {
     return io.report(1, "readiness: can't use the network file: {e}")
   }
 
-  var app = App.new(network, Clock.now()), feed = Feed.new(options.heartbeats.path())
-  read_heartbeats(edit app, edit feed) catch e {
+  var app = App.new(network, Clock.now()), source = source_of(options.heartbeats)
+  read_heartbeats(edit app, edit source) catch e {
     return io.report(1, "readiness: can't read the heartbeats: {e}")
   }
 
   app.refresh(Clock.now())
-  ending = run_on_screen(edit app, edit feed) catch e {
+  ending = run_on_screen(edit app, edit source) catch e {
     return io.report(1, "readiness: can't use the terminal: {e}")
   }
 

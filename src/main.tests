@@ -90,3 +90,23 @@ test "the screen follows a log that another program writes, removes and starts a
   )
   expect exit_code == 0
 }
+
+test "the demo needs no files, and its stations drop out as time passes" {
+  run_as_written()
+  Env.arguments = ["--demo"]
+  Stdin.after(15s, "q")
+  (exit_code, _) = tasks.all(
+    () => main(),
+    () => {
+      expect screen_in(100ms).contains("23 on time  1 late  1 silent")
+      expect screen_in(12s).contains("21 on time  2 late  2 silent")
+    },
+  )
+  expect exit_code == 0
+}
+
+test "it takes both files or the demo, and nothing in between" {
+  run_as_written()
+  Env.arguments = each("", "network.json", "--demo network.json").words().map(word => Text(word))
+  expect main() == 2 and Log.lines.any(line => line.contains("or else --demo"))
+}
