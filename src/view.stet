@@ -27,6 +27,25 @@ const station_columns = [
 
 const arrows: [(Key, Int, Int); 4] = [(:left, -1, 0), (:right, 1, 0), (:up, 0, -1), (:down, 0, 1)]
 
+const help = """
+  Each tile is a place where an earthquake might start. A hatched one is
+  uncovered: too few working stations are in range to raise an alert.
+
+  Warning   the city's average over the map, with uncovered as nothing
+  Lost      how much less that is than with every station on time
+  Worst     the most that the city has lost at any one place
+  Regains   what that one repair would add to the average
+  Up to     the most that it would add at any one place
+
+  arrows    move over the map, ten places at a time with Shift
+  c C       next or previous city
+  j k       next or previous station
+  m         map the warning, or the seconds lost
+  a         rank repairs for all cities, or for the chosen one
+  x         pretend that the selected station is silent, or stop
+  u         stop pretending for every station
+  """
+
 table status_style(status: Status) -> Style {
   :on_time => Style { color: :green }
   :late(_) => Style { color: :yellow }
@@ -49,6 +68,7 @@ pub fn show(edit app: App) {
   station_line(app)
   notices(app)
   ui.key_help()
+  if app.shows_help { help_dialog(edit app) }
 }
 
 // These come before the tables, which would otherwise take the arrows.
@@ -66,6 +86,7 @@ fn handle_keys(edit app: App) {
   if ui.is_pressed(:char('a'), help: "all cities") { app.toggle_ranking() }
   if ui.is_pressed(:char('x'), help: "what if off") { app.toggle_selected() }
   if ui.is_pressed(:char('u')) { app.stop_pretending() }
+  if ui.is_pressed(:char('?'), help: "help") { app.shows_help = true }
   if ui.is_pressed(:char('q'), help: "quit") { ui.quit() }
 }
 
@@ -226,4 +247,13 @@ fn notices(app: App) {
       color: :yellow,
     })
   }
+}
+
+fn help_dialog(edit app: App) {
+  ui.dialog("help", "Reading the screen", width: :fixed(76), () => {
+    ui.text(help)
+    if ui.is_pressed(:escape, help: "close") or ui.is_pressed(:char('?')) { app.shows_help = false }
+    if ui.is_pressed(:char('q'), help: "quit") { ui.quit() }
+    ui.key_help()
+  })
 }

@@ -67,6 +67,12 @@ test "x shows what losing a station would cost, and says that it's pretending" {
   expect screen_after(two_late(), each("jxx", "jxu")) == screen_after(two_late(), "j")
 }
 
+test "? opens the help, which fits a small terminal, and closes it" {
+  screen = screen_after(two_late(), "?")
+  expect screen.contains("Each tile is a place") and screen.contains("stop pretending for every")
+  expect screen_after(two_late(), each("??", "?\x1b")) == screen_after(two_late())
+}
+
 test "a line that was skipped is shown" {
   expect screen_after(equator_app(["ZZZ 1"]))
     .contains("Skipped 1 line. Last, no such station: 2027-01-07T09:00:00")
