@@ -51,6 +51,8 @@ fn listeners_of(network: Network, epicenter: Point) -> List<Listener> {
   for station, site in network.stations {
     invariant every listener in listeners { listener.station < station }
 
+    // This rules out most of a large network's stations, with no trigonometry.
+    if earth.north_south_km(epicenter, site.point()) > network.detection_range_km { continue }
     distance = earth.surface_km(epicenter, site.point())
     if distance > network.detection_range_km { continue }
     travel = travel_time(distance, network.grid.depth_km, network.p_wave_km_per_second)

@@ -53,6 +53,11 @@ pub fn Grid.locate(self, point: Point) -> (F64, F64)? {
   if across <= 1.0 and 0.0 <= down <= 1.0 { (across, down) } else { none }
 }
 
+// The distance between two points' parallels, which is never more than that between the points.
+pub fn north_south_km(a: Point, b: Point) -> F64 {
+  earth_radius_km * (b.latitude - a.latitude).abs().to_radians()
+}
+
 // The distance along the surface, by the haversine formula.
 pub fn surface_km(a: Point, b: Point) -> F64 {
   north = ((b.latitude - a.latitude).to_radians() / 2.0).sin()

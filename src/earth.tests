@@ -32,3 +32,14 @@ test "a point is located only if it's in the box" {
   expect pacific.locate(Point { latitude: -15.0, longitude: each(169.0, -169.0, 0.0) }) is none
   expect pacific.locate(Point { latitude: each(-9.0, -21.0), longitude: 175.0 }) is none
 }
+
+test "the quick distance is never over the true one" (
+  a: (Latitude, Longitude),
+  b: (Latitude, Longitude),
+) {
+  from = Point { latitude: a.0, longitude: a.1 }
+  to = Point { latitude: b.0, longitude: b.1 }
+
+  // The haversine formula is good to about a meter between opposite sides of the earth.
+  expect north_south_km(from, to) <= surface_km(from, to) + 0.001
+}

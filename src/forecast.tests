@@ -46,3 +46,10 @@ test "depth lengthens the path of both waves" {
   expect place.listeners[0].travel == 12_500 and place.listeners[2].travel == 7500
   expect place.shaking[near] == 25_000
 }
+
+test "the range holds to the north and south too" {
+  var network = equator()
+  network.stations[0].latitude = 1.49
+  network.stations[1].latitude = -1.51
+  expect Atlas.of(network).places[0].listeners.map(listener => listener.station) == [0, 2]
+}
