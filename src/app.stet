@@ -17,6 +17,7 @@ pub type App {
   pub readonly board: Board,
   pub readonly layer: Layer = :warning,
   pub readonly cursor: (Size, Size),  // a column and a row of the grid
+  pub shows_pins: Bool = true,
   pub shows_help: Bool = false,
   // The selection stays with its station as the list is reordered. Until the user chooses one, it's
   // whichever is first.

@@ -90,7 +90,7 @@ fn draw(edit frame: Frame, app: App) {
     down: Axis.fit(grid.rows, frame.rows),
   }
 
-  markers = pins_of(app).filter_map(pin => pin.marker(grid, layout))
+  markers = pins_of(app, layout).filter_map(pin => pin.marker(grid, layout))
   var map = Frame.new((layout.across.cells, layout.down.cells))
   for y in 0..layout.down.tiles {
     for x in 0..layout.across.tiles { draw_tile(edit map, app, layout, x, y, markers) }
@@ -100,7 +100,15 @@ fn draw(edit frame: Frame, app: App) {
     map.put(marker.column, marker.row, marker.text, marker.style)
   }
 
-  frame.put_frame((frame.columns - map.columns) / 2, (frame.rows - map.rows) / 2, map)
+  left = (frame.columns - map.columns) / 2
+  top = (frame.rows - map.rows) / 2
+  frame.put_frame(left, top, map)
+
+  // The terminal's own cursor shows even where a marker covers the highlighted tile.
+  frame.cursor = (
+    left + layout.across.first_cell(layout.across.tile_of(app.cursor.0)),
+    top + layout.down.middle_cell(layout.down.tile_of(app.cursor.1)),
+  )
 }
 
 fn places_in(app: App, layout: Layout, x: Size, y: Size) -> List<Outlook> {
@@ -169,10 +177,14 @@ fn station_pin(app: App, station: Size) -> Pin {
 }
 
 // Later pins cover earlier ones, so nothing hides a broken station but one that matters more.
-fn pins_of(app: App) -> List<Pin> {
+fn pins_of(app: App, layout: Layout) -> List<Pin> {
   var pins = List<Pin>()
+  if not app.shows_pins { return pins }
+
+  // The working stations of a large network would bury the map.
+  is_crowded = app.statuses.size > max(layout.across.cells * layout.down.cells / 10, 10)
   for station, status in app.statuses {
-    if status is :on_time { pins.push(station_pin(app, station)) }
+    if status is :on_time and not is_crowded { pins.push(station_pin(app, station)) }
   }
 
   city_mark = Run { text: "■", style: city_style }

@@ -1,3 +1,4 @@
+import ./demo
 import ./fixtures { at, equator, equator_app, hear }
 
 const healthy: List<Str> = ["AAA 1", "BBB 1", "CCC 1", "DDD 1"]
@@ -55,4 +56,23 @@ test "the cursor's tile is highlighted" {
   expect ui.highlighted_text(drawn(app, 12, 1)).trim() == "50"
   app.move_cursor(1, 0)
   expect ui.highlighted_text(drawn(app, 12, 1)).trim() == "28"
+}
+
+test "hiding the pins shows the tiles under them" {
+  var app = equator_app(healthy)
+  app.shows_pins = false
+  frame = drawn(app, 12, 1)
+  expect frame.text().trim_end() == " 76  50  28" and frame.cursor == (4, 0)
+}
+
+test "on a crowded map, only the broken stations are marked" {
+  var app = App.new(demo.network(), at("09:00:00"))
+  for line in demo.heartbeat_lines(app.network, 0s, app.now) {
+    app.heartbeats.read_line(line, app.now)
+  }
+
+  app.refresh(app.now)
+  expect drawn(app, 39, 13).text().contains("▲")
+  crowded = drawn(app, 13, 13).text()
+  expect crowded.contains("!") and crowded.contains("×") and not crowded.contains("▲")
 }

@@ -5,7 +5,7 @@ import extra/tui { Key, Run, Style }
 import ./app { App }
 import ./health { Status }
 import ./map_view
-import ./wording { roughly, seconds, warning_text }
+import ./wording { average_text, roughly, seconds, warning_text }
 
 // The tables need this many columns, and the map gets most of what's left.
 const table_width = 39
@@ -13,7 +13,7 @@ const table_width = 39
 const city_columns = [
   ui.TableColumn { title: "City" },
   ui.TableColumn { title: "Warning", width: :fixed(9), align: :right },
-  ui.TableColumn { title: "Lost", width: :fixed(6), align: :right },
+  ui.TableColumn { title: "Lost", width: :fixed(7), align: :right },
   ui.TableColumn { title: "Worst", width: :fixed(6), align: :right },
 ]
 
@@ -41,6 +41,7 @@ const help = """
   c C       next or previous city
   j k       next or previous station
   m         map the warning, or the seconds lost
+  s         hide or show the stations and cities on the map
   a         rank repairs for all cities, or for the chosen one
   x         pretend that the selected station is silent, or stop
   u         stop pretending for every station
@@ -83,6 +84,7 @@ fn handle_keys(edit app: App) {
   if ui.is_pressed(:char('j'), help: "station") { app.select_row(app.selected_row() + 1) }
   if ui.is_pressed(:char('k')) { app.select_row(app.selected_row() - 1) }
   if ui.is_pressed(:char('m'), help: "map") { app.toggle_layer() }
+  if ui.is_pressed(:char('s')) { app.shows_pins = not app.shows_pins }
   if ui.is_pressed(:char('a'), help: "all cities") { app.toggle_ranking() }
   if ui.is_pressed(:char('x'), help: "what if off") { app.toggle_selected() }
   if ui.is_pressed(:char('u')) { app.stop_pretending() }
@@ -130,7 +132,7 @@ fn city_cell(app: App, city: Size, column: Size) -> Text {
   match column {
     0 => app.network.cities[city].name
     1 => warning_text(summary.average)
-    2 => seconds(summary.average_lost, 2)
+    2 => average_text(summary.average_lost)
     else => seconds(summary.worst_lost)
   }
 }
@@ -173,7 +175,7 @@ fn station_cell(app: App, row: Size, station: Size, column: Size) -> Text {
   repair = app.board.repairs.get(row) else return ""
   match column {
     0 => "{row + 1}"
-    3 => seconds(app.board.average_gain(repair), 2)
+    3 => average_text(app.board.average_gain(repair))
     else => seconds(repair.best_gain)
   }
 }

@@ -12,6 +12,11 @@ pub fn seconds(millis: Size, places: Int = 1) -> Text {
   "{steps / 10.pow(places)}.{(steps % 10.pow(places)).zero_pad(places)}s"
 }
 
+// One station's share of an average over a large grid may be only a few milliseconds.
+pub fn average_text(millis: Size) -> Text {
+  seconds(millis, if 0 < millis < 100 { 3 } else { 2 })
+}
+
 pub fn warning_text(warning: Warning) -> Text {
   claim if warning is :uncovered { result == "uncovered" }
 
@@ -37,5 +42,6 @@ pub fn position(point: Point) -> Text {
 
 expect seconds(12_399) == "12.3s" and seconds(1050, 2) == "1.05s" and seconds(0) == "0.0s"
 expect seconds(99) == "<0.1s" and seconds(9, 2) == "<0.01s"
+expect average_text(7) == "0.007s" and average_text(1239) == "1.23s"
 expect [99s, 100s, 3h, 100h].map(time => roughly(time)) == ["99s", "1m", "3h", "4d"]
 expect position(Point { latitude: -41.29, longitude: 174.776 }) == "41.29°S 174.78°E"
