@@ -39,7 +39,7 @@ const help = """
 
   arrows    move over the map, ten places at a time with Shift
   c C       next or previous city
-  j k       next or previous station
+  j k       next or previous station, or ten with Page Down and Page Up
   m         map the warning, or the seconds lost
   s         hide or show the stations and cities on the map
   a         rank repairs for all cities, or for the chosen one
@@ -67,7 +67,7 @@ pub fn show(edit app: App) {
 
   ui.label(place_text(app))
   station_line(app)
-  notices(app)
+  feed_notice(app)
   ui.key_help()
   if app.shows_help { help_dialog(edit app) }
 }
@@ -83,6 +83,8 @@ fn handle_keys(edit app: App) {
   if ui.is_pressed(:char('C')) { app.change_city(-1) }
   if ui.is_pressed(:char('j'), help: "station") { app.select_row(app.selected_row() + 1) }
   if ui.is_pressed(:char('k')) { app.select_row(app.selected_row() - 1) }
+  if ui.is_pressed(:page_down) { app.select_row(app.selected_row() + 10) }
+  if ui.is_pressed(:page_up) { app.select_row(app.selected_row() - 10) }
   if ui.is_pressed(:char('m'), help: "map") { app.toggle_layer() }
   if ui.is_pressed(:char('s')) { app.shows_pins = not app.shows_pins }
   if ui.is_pressed(:char('a'), help: "all cities") { app.toggle_ranking() }
@@ -98,7 +100,13 @@ fn header(app: App) {
   late = app.statuses.size - on_time - silent
   clock = time.time_of_day(app.now)
   ui.row(gap: 2, () => {
-    ui.label(app.network.name, style: Style { bold: true }, width: :fill)
+    if app.switched_off.is_empty() {
+      ui.label(app.network.name, style: Style { bold: true }, width: :fill)
+    } else {
+      banner = "WHAT IF: {app.switched_off.size} off. Press u to undo."
+      ui.label(banner, style: Style { color: :magenta, bold: true }, width: :fill)
+    }
+
     ui.label("{on_time} on time", style: status_style(:on_time))
     ui.label("{late} late", style: status_style(:late(0)))
     ui.label("{silent} silent", style: status_style(:silent))
@@ -109,22 +117,14 @@ fn header(app: App) {
 fn city_table(edit app: App) {
   count = app.network.cities.size
   city = app.board.focus.city
-  ui.with_size(
-    height: :fixed(min(count, 6) + 3),
-    (_, _) => ui.panel("Cities, averaged over the map", () => {
-      clicked = ui.table_list(
-        "cities",
-        city_columns,
-        count,
-        city,
-        takes_focus: false,
-        (row, column) => {
-          ui.label(city_cell(app, row, column), align: city_columns[column].align)
-        },
-      )
-      if clicked != city { app.change_city(clicked - city) }
-    }),
-  )
+  frame_rows = 3  // the border and the heading
+  ui.panel("Cities, averaged over the map", height: :fixed(min(count, 6) + frame_rows), () => {
+    clicked = ui.table_list("cities", city_columns, count, city, takes_focus: false, (row, at) => {
+      ui.label(city_cell(app, row, at), align: city_columns[at].align)
+    })
+
+    if clicked != city { app.change_city(clicked - city) }
+  })
 }
 
 fn city_cell(app: App, city: Size, column: Size) -> Text {
@@ -229,25 +229,17 @@ fn station_line(app: App) {
   )
 }
 
-fn notices(app: App) {
-  if not app.switched_off.is_empty() {
-    count = app.switched_off.size.with_noun("station", "stations")
-    style = Style { color: :magenta, bold: true }
-    ui.label(
-      "WHAT IF: pretending that {count} went silent. Press u for the real figures.",
-      style: style,
-    )
-  }
-
+// This always takes one row. If the map changed its size when a notice came, its tiles would be
+// regrouped, and one might seem to improve.
+fn feed_notice(app: App) {
   if app.feed_problem is some(problem) {
     ui.label("Can't read the heartbeats: {problem}", style: Style { color: :red, bold: true })
-  }
-
-  if app.heartbeats.last_skipped is some(line) {
+  } else if app.heartbeats.last_skipped is some(line) {
     count = app.heartbeats.skipped_count.with_noun("line", "lines")
-    ui.label("Skipped {count}. Last, {line.problem.message}: {line.text}", style: Style {
-      color: :yellow,
-    })
+    notice = "Skipped {count}. Last, {line.problem.message}: {line.text}"
+    ui.label(notice, style: Style { color: :yellow })
+  } else {
+    ui.label(" ")
   }
 }
 

@@ -63,7 +63,7 @@ test "Down moves the cursor, and not a table's selection" {
 test "x shows what losing a station would cost, and says that it's pretending" {
   screen = screen_after(two_late(), "jx")
   expect screen.contains("1 DDD what if off 9.33s 28.0s") and screen.contains("Far 38.6s")
-  expect screen.contains("WHAT IF: pretending that 1 station went silent.")
+  expect screen.contains("WHAT IF: 1 off. Press u to undo.")
   expect screen_after(two_late(), each("jxx", "jxu")) == screen_after(two_late(), "j")
 }
 
@@ -71,6 +71,22 @@ test "? opens the help, which fits a small terminal, and closes it" {
   screen = screen_after(two_late(), "?")
   expect screen.contains("Each tile is a place") and screen.contains("stop pretending for every")
   expect screen_after(two_late(), each("??", "?\x1b")) == screen_after(two_late())
+}
+
+fn last_row_of_panels(take app: App) -> Size? {
+  var session = ui.Session.new((80, 24))
+  render(edit session, edit app).text().lines().find_last_where(line => line.contains("╰"))
+}
+
+test "a notice doesn't resize the map" {
+  var troubled = equator_app(["ZZZ 1"])
+  troubled.toggle_selected()
+  troubled.feed_problem = each(none, "it's gone")
+  expect last_row_of_panels(troubled) == 19 and last_row_of_panels(two_late()) == 19
+}
+
+test "Page Down moves through the stations" {
+  expect screen_after(two_late(), "\x1b[6~") == screen_after(two_late(), "jjj")
 }
 
 test "a line that was skipped is shown" {
