@@ -1,0 +1,92 @@
+#!/usr/bin/env python3
+"""Runs the built program on a pseudo-terminal, with the largest grid and 1,700 stations."""
+import datetime
+import fcntl
+import json
+import os
+import pty
+import random
+import select
+import struct
+import subprocess
+import termios
+import time
+
+STATIONS = 1700
+
+
+def write_network():
+    random.seed(1)
+
+    def point():
+        return {"latitude": random.uniform(32, 49), "longitude": random.uniform(-125, -114)}
+
+    network = {
+        "name": "Large",
+        "p_wave_km_per_second": 6,
+        "s_wave_km_per_second": 3.5,
+        "required_detections": 4,
+        "detection_range_km": 100,
+        "processing_seconds": 1.5,
+        "silent_after_seconds": 3600,
+        "grid": {
+            "north": 49, "south": 32, "west": -125, "east": -114,
+            "rows": 500, "columns": 500, "depth_km": 10,
+        },
+        "cities": [{"name": f"City{n}", **point()} for n in range(20)],
+        "stations": [
+            {"code": f"S{n}", "allowed_delay_seconds": 1, **point()} for n in range(STATIONS)
+        ],
+    }
+    with open("network.json", "w") as file:
+        json.dump(network, file)
+
+
+def send_heartbeats(stations, delay):
+    now = datetime.datetime.now(datetime.timezone.utc).isoformat()
+    with open("beats.log", "a") as log:
+        log.writelines(f"{now} S{n} {delay}\n" for n in stations)
+
+
+def wait_for(terminal, text):
+    seen = b""
+    deadline = time.monotonic() + 120
+    while text.encode() not in seen:
+        assert time.monotonic() < deadline, f"it never showed {text!r}, but {seen[-4000:]!r}"
+        if select.select([terminal], [], [], 0.2)[0]:
+            seen += os.read(terminal, 1 << 16)
+        elif seen:
+            # Only changes are drawn, so ask for the whole screen with Ctrl-L.
+            os.write(terminal, b"\x0c")
+
+
+write_network()
+send_heartbeats(range(2, STATIONS), 0.5)
+terminal, other_end = pty.openpty()
+fcntl.ioctl(terminal, termios.TIOCSWINSZ, struct.pack("HHHH", 40, 130, 0, 0))
+program = subprocess.Popen(
+    [os.environ["PROGRAM"], "network.json", "beats.log"],
+    stdin=other_end, stdout=other_end, stderr=other_end,
+    env={**os.environ, "TERM": "xterm-256color"},
+)
+try:
+    wait_for(terminal, "2 silent")
+    send_heartbeats([0], 7.5)
+    wait_for(terminal, "late 7.5s")
+
+    os.rename("beats.log", "beats.log.1")
+    send_heartbeats([1], 8.5)
+    wait_for(terminal, "late 8.5s")
+
+    os.write(terminal, b"cm")
+    wait_for(terminal, "Seconds lost by City1")
+    os.write(terminal, b"q")
+
+    # It can't end while the terminal's buffer is full.
+    deadline = time.monotonic() + 60
+    while program.poll() is None and time.monotonic() < deadline:
+        if select.select([terminal], [], [], 0.1)[0]:
+            os.read(terminal, 1 << 16)
+    assert program.poll() == 0, f"it ended with {program.poll()}"
+finally:
+    program.kill()
