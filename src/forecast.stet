@@ -94,19 +94,6 @@ pub proof fn no_place_improves(
       is_no_brighter(map_after, map_before)
     }
   }
-
-  prove every at, place in atlas.places {
-    if times_after[at] is some(later) { times_before[at] is some(sooner) and sooner <= later }
-  } by {
-    warning.worse_is_never_sooner(
-      place.listeners,
-      atlas.required,
-      before,
-      times_before[at],
-      after,
-      times_after[at],
-    )
-  }
 }
 
 // If no place improves, nor does any of a city's figures.

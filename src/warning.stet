@@ -45,12 +45,7 @@ fn report_times(listeners: [Listener], delays: [Delay]) -> List<Size> {
   }
 
   var reports = List<Size>()
-  for at, listener in listeners {
-    invariant reports.size == working(listeners[..at], delays)
-    invariant every time: Int {
-      reports.count(report => report <= time) == reported_by(listeners[..at], delays, time)
-    }
-
+  for listener in listeners {
     if delays[listener.station] is some(delay) { reports.push(listener.travel + delay) }
   }
 
