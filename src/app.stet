@@ -1,6 +1,7 @@
 // The program's state, and what the user can do to it. It knows nothing about the screen.
 import ./atlas { Atlas }
 import ./board { Board, Focus }
+import ./forecast
 import ./health { Heartbeats, Status }
 import ./network { City, Network }
 import ./tiles { Layer }
@@ -23,6 +24,9 @@ pub type App {
   // whichever is first.
   chosen_station: Size? = none,
 }
+  // The map is never left over from other delays, or from another city.
+  claim @board.map
+    == forecast.outlooks(@atlas, forecast.detections(@atlas, @board.delays), @board.focus.city)
 
 pub fn App.new(take network: Network, now: Moment) -> App {
   atlas = Atlas.of(network)

@@ -24,9 +24,23 @@ pub fn delays_of(atlas: Atlas, statuses: [Status]) -> List<Delay> {
   List.filled_by(statuses.size, station => statuses[station].delay(atlas.allowed_delays[station]))
 }
 
+// Stations that go silent are a change for the worse, so `forecast.no_place_improves` covers them.
+pub proof fn silence_is_no_better(atlas: Atlas, before: [Status], after: [Status]) {
+  require after.size == before.size
+  require every station, status in after { status is :silent or status == before[station] }
+
+  claim if delays_of(atlas, before) returns faster {
+    if delays_of(atlas, after) returns slower { warning.is_no_better(slower, faster) }
+  }
+}
+
 pub fn Board.of(atlas: Atlas, take delays: List<Delay>, focus: Focus) -> Board {
   claim result.delays == delays and result.focus == focus
   claim result.map == forecast.outlooks(atlas, forecast.detections(atlas, delays), focus.city)
+  claim every city, summary in result.summaries {
+    summary
+      == forecast.summarize(forecast.outlooks(atlas, forecast.detections(atlas, delays), city))
+  }
 
   detections = forecast.detections(atlas, delays)
   every_city: List<Size> = List.filled_by(atlas.city_count, city => city)

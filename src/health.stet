@@ -103,6 +103,14 @@ fn replaces(beat: Heartbeat, held: Heartbeat?, now: Moment) -> Bool {
 }
 
 pub fn Heartbeats.statuses(self, network: Network, now: Moment) -> List<Status> {
+  // A station counts only if its own heartbeat is recent.
+  claim result.size == network.stations.size
+  claim every station, status in result {
+    status is :silent
+      or (@latest[station] is some(beat)
+        and now - beat.received <= Duration.from_ms(network.silent_after_seconds.units))
+  }
+
   silent_after = Duration.from_ms(network.silent_after_seconds.units)
   List.filled_by(network.stations.size, station => {
     Status.of(@latest[station], allowed_delay(network.stations[station]), silent_after, now)
