@@ -18,3 +18,24 @@
    the shaking reaches the city.
 5. A station that stops sending heartbeats goes silent on time, whatever else is in the log.
 6. The repair list puts first the repair that regains most, and each repair regains what it says.
+
+## Other rules
+- A heartbeat dated over 2 s ahead of this computer's clock is skipped, and so is a line that can't
+  be read or names no known station. The screen counts these, and shows the last.
+- Blank lines and lines that start with `#` are ignored. A line isn't read until its newline is there.
+- A station's latest heartbeat goes by its date, and not by the order of the lines. In a tie, the
+  longer delay wins. Delays are rounded to a millisecond.
+- A late station counts as working, however late it is.
+- The log is read twice a second, and has to be an ordinary file. If it can't be read at the start,
+  the program exits with 1. Later, the screen says so, and stations go silent as time passes.
+- The network file is read only at the start. A mistake in it, such as an unknown field or a
+  repeated code, exits with 1. Its times have at most three decimal places.
+- Places are at the middles of the grid's cells. A grid whose `east` is less than its `west` crosses
+  the 180th meridian. Stations and cities outside the grid count, but aren't drawn.
+- Each repair is judged as if it were the only one, so the seconds regained needn't add up to the
+  seconds lost. Ties go to the repair that covers more places, then to the one that more uncovered
+  places need along with others, and then by the order of the network file.
+- A city has no warning time when none of the places is covered.
+- Times on the screen are rounded down.
+- Where tiles are too narrow for numbers, they have the legend's marks. On a crowded map, stations
+  that are on time aren't marked.
