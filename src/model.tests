@@ -4,7 +4,7 @@ import ./atlas { Atlas }
 import ./fixtures { equator }
 import ./forecast
 import ./network { Network, Station }
-import ./repairs
+import ./repairs { Repair }
 import ./warning { Delay }
 
 // Stations stand on the equator, at whole tenths of a degree. The P wave takes a second to cross
@@ -21,11 +21,13 @@ type Sensors = List<Sensor> where 1 <= it.size <= 12
 const epicenters = [0, 10, 20]
 const city_positions = [40, 0]
 
+fn Sensor.hears(self, epicenter: Int) -> Bool { (@position - epicenter).abs() <= 15 }
+
 fn model_warning(sensors: [Sensor], required: Int, epicenter: Int, city: Size) -> Int? {
   for second in 0..100 {
     reported = sensors.count(sensor => {
       distance = (sensor.position - epicenter).abs()
-      distance <= 15
+      sensor.hears(epicenter)
         and sensor.lateness is some(lateness)
         and distance + sensor.allowed + lateness <= second
     })
@@ -85,24 +87,75 @@ test "the map and a city's figures match the model" (
   expect summary.average_lost == losses.sum() / 3 and summary.worst_lost == losses.max()
 }
 
-test "each repair regains what making it does" (
+// Returns what making each repair does for these cities, in the order of the network file.
+fn model_repairs(sensors: [Sensor], required: Int, cities: [Size]) -> List<Repair> {
+  var made = List<Repair>()
+  for station, sensor in sensors {
+    if sensor.lateness == 0 { continue }
+    var mended = copy sensors, repair = Repair { station }
+    mended[station].lateness = 0
+    for epicenter in epicenters {
+      for city in cities {
+        gain = (model_warning(mended, required, epicenter, city) else 0)
+          - (model_warning(sensors, required, epicenter, city) else 0)
+        repair.total_gain += gain
+        repair.best_gain = max(repair.best_gain, gain)
+      }
+
+      in_range = sensors.filter(other => other.hears(epicenter))
+      missing = required - in_range.count(other => other.lateness is not none)
+      if sensor.lateness is none and sensor.hears(epicenter) {
+        if missing == 1 { repair.covers += 1 }
+        if missing > 1 and in_range.size >= required { repair.helps += 1 }
+      }
+    }
+
+    made.push(repair)
+  }
+
+  made
+}
+
+// Picks the best of the repairs that are left, over and over. Of equals, it picks the first.
+fn model_ranking(sensors: [Sensor], required: Int, cities: [Size]) -> List<Repair> {
+  var left = model_repairs(sensors, required, cities), ranked = List<Repair>()
+  while not left.is_empty() {
+    most_gain = left.map(repair => repair.total_gain).max()
+    var best = left.filter(repair => repair.total_gain == most_gain)
+    most_covered = best.map(repair => repair.covers).max()
+    best.retain(repair => repair.covers == most_covered)
+    most_helped = best.map(repair => repair.helps).max()
+    best.retain(repair => repair.helps == most_helped)
+    ranked.push(best[0])
+    left.retain(repair => repair.station != best[0].station)
+  }
+
+  ranked
+}
+
+test "the repairs and their order match the model, for each city and for both" (
   sensors: Sensors,
   required: Required,
-  is_near: Bool,
 ) {
-  city = Size(Int(is_near))
   atlas = atlas_of(sensors, required)
   delays = delays_of(sensors)
-  ranked = repairs.rank(atlas, delays, forecast.detections(atlas, delays), [city])
-  before = model_map(sensors, required, city)
-  for station, sensor in sensors {
-    expect ranked.count(repair => repair.station == station) == Int(sensor.lateness != 0)
-    repair = ranked.first_where(listed => listed.station == station) else continue
-    var mended = copy sensors
-    mended[station].lateness = 0
-    after = model_map(mended, required, city)
-    gains = List.filled_by(3, place => (after[place] else 0) - (before[place] else 0))
-    expect repair.total_gain == gains.sum() and repair.best_gain == gains.max()
-    expect repair.covers == before.count(lead => lead is none) - after.count(lead => lead is none)
+  choices: List<List<Size>> = [[0], [1], [0, 1]]
+  for cities in choices {
+    expect repairs.rank(atlas, delays, forecast.detections(atlas, delays), cities)
+      == model_ranking(sensors, required, cities)
   }
+}
+
+// No alert from the first place beats the shaking to the second city, so a repair can cover that
+// place and regain nothing.
+test "ties are settled as in the model, for every state of a small network" {
+  states: [Lateness?; 3] = [0, 3, none]
+  sensors: Sensors = [20, 10, 0, 2].map(position => {
+    Sensor { position, allowed: 12, lateness: states[each(0..3)] }
+  })
+
+  atlas = atlas_of(sensors, each(1..=3))
+  delays = delays_of(sensors)
+  expect repairs.rank(atlas, delays, forecast.detections(atlas, delays), [1])
+    == model_ranking(sensors, atlas.required, [1])
 }
