@@ -20,6 +20,10 @@ pub data Board {
 pub fn delays_of(atlas: Atlas, statuses: [Status]) -> List<Delay> {
   claim result.size == statuses.size
   claim every station, status in statuses { (result[station] is none) == (status is :silent) }
+  claim every station, status in statuses {
+    (if status is :on_time { result[station] == atlas.allowed_delays[station] })
+      and (if status is :late(measured) { result[station] == measured })
+  }
 
   List.filled_by(statuses.size, station => statuses[station].delay(atlas.allowed_delays[station]))
 }

@@ -32,6 +32,8 @@ pub fn Status.of(
 // The delay that a station counts at.
 pub fn Status.delay(self, allowed: Millis) -> Delay {
   claim (result is none) == (self is :silent)
+  claim if self is :on_time { result == allowed }
+  claim if self is :late(measured) { result == measured }
 
   match self {
     :on_time => allowed
@@ -41,6 +43,24 @@ pub fn Status.delay(self, allowed: Millis) -> Delay {
 }
 
 pub fn allowed_delay(station: Station) -> Millis { station.allowed_delay_seconds.units }
+
+// Says that this is the status that a station's latest heartbeat gives it.
+pub spec fn is_status_of(
+  status: Status,
+  latest: Heartbeat?,
+  station: Station,
+  network: Network,
+  now: Moment,
+) -> Bool {
+  beat = latest else return status is :silent
+  is_recent = -2s <= now - beat.received <= Duration.from_ms(network.silent_after_seconds.units)
+  allowed = station.allowed_delay_seconds.units
+  match status {
+    :silent => not is_recent
+    :on_time => is_recent and beat.delay <= allowed
+    :late(delay) => is_recent and beat.delay > allowed and delay == beat.delay
+  }
+}
 
 pub table Problem | message: Str {
   malformed       | "expected a time, a station and a delay"
@@ -109,6 +129,11 @@ pub fn Heartbeats.statuses(self, network: Network, now: Moment) -> List<Status> 
     status is :silent
       or (@latest[station] is some(beat)
         and now - beat.received <= Duration.from_ms(network.silent_after_seconds.units))
+  }
+
+  // If it is recent, the station does count, and its delay says whether it's late.
+  claim every station, status in result {
+    is_status_of(status, @latest[station], network.stations[station], network, now)
   }
 
   silent_after = Duration.from_ms(network.silent_after_seconds.units)
