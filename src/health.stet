@@ -79,8 +79,17 @@ pub type Heartbeats {
   pub readonly skipped_count: Size = 0,
   pub readonly last_skipped: SkippedLine? = none,
 }
+  claim every _, station in @positions { station < @latest.size }
+  claim every method {
+    identical(@positions, old @positions) and @latest.size == old @latest.size
+  }
 
 pub fn Heartbeats.new(network: Network) -> Heartbeats {
+  // Every station's code is known, and leads to that station. Nothing has been heard yet.
+  claim every site in network.stations { result.positions.has(site.code) }
+  claim every code, station in result.positions { network.stations.get(station)?.code == code }
+  claim result.latest.size == network.stations.size and result.latest.all(beat => beat is none)
+
   var positions = Map<Text, Size>()
   for position, station in network.stations { positions[station.code] = position }
   Heartbeats { positions, latest: network.stations.map(_ => none) }
@@ -89,6 +98,21 @@ pub fn Heartbeats.new(network: Network) -> Heartbeats {
 // Takes in a line such as "2027-01-07T09:30:00Z ALDR 0.84". One that makes no sense is counted and
 // skipped, since the other stations still have to be followed.
 pub fn Heartbeats.read_line(edit self, line: [u8], now: Moment) {
+  // A line changes only its own station's heartbeat, and only to the one that it gives.
+  claim every station, held in @latest {
+    held == (old @latest)[station]
+      or ((old self).parse(line.trim(), now) returns (named, beat)
+        and named == station
+        and held == beat)
+  }
+
+  // The station is left with the later of the two, unless the clock has been set back.
+  claim if not line.trim().starts_with("#") {
+    if (old self).parse(line.trim(), now) returns (station, beat) {
+      @latest[station] == later_of((old @latest)[station], beat, now)
+    }
+  }
+
   text = line.trim()
   if text.is_empty() or text.starts_with("#") { return }
   (station, beat) = @parse(text, now) catch problem {
@@ -101,6 +125,14 @@ pub fn Heartbeats.read_line(edit self, line: [u8], now: Moment) {
 }
 
 fn Heartbeats.parse(self, line: [u8], now: Moment) -> (Size, Heartbeat) {
+  // A heartbeat has its line's date, which isn't in the future, and is for the station it names.
+  claim if succeeds {
+    line.word_list() is [stamp, code, _]
+      and time.parse(stamp) == result.1.received
+      and result.1.received - now <= 2s
+      and @positions.get(code.utf8_lossy()) == result.0
+  }
+
   [stamp, code, seconds] = line.words().list() else fail Problem.malformed
   received = time.parse(stamp) else fail Problem.bad_time
   station = @positions.get(code.utf8_lossy()) else fail Problem.unknown_station
@@ -113,6 +145,13 @@ fn parse_delay(text: [u8]) -> Millis? {
   seconds = try text.to_float()
   if seconds < 0.0 { return none }
   Millis.of(try (seconds * 1000.0).round().to_int())
+}
+
+spec fn later_of(held: Heartbeat?, beat: Heartbeat, now: Moment) -> Heartbeat {
+  other = held else return beat
+  if other.received - now > 2s or other.received < beat.received { return beat }
+  if other.received > beat.received { return other }
+  Heartbeat { received: beat.received, delay: max(other.delay, beat.delay) }
 }
 
 // Lines may be out of order, so the later time wins, and in a tie the longer delay. The heartbeat

@@ -76,3 +76,41 @@ test "whatever else is in the log, a station that stops goes silent" (noise: Lis
 
   expect heartbeats.statuses(equator(), at("09:00:11"))[0] == :silent
 }
+
+type Second = Int where 0 <= it <= 9
+type Halves = Int where 0 <= it <= 4
+data Sent { is_from_first: Bool, second: Second, delay: Halves }
+
+// The lines are read at 09:00:05, so those of the last two seconds are in the future.
+test "a station's status comes from its latest heartbeat, in any log" (log: List<Sent>) {
+  lines = log.map(sent => {
+    code = if sent.is_from_first { "AAA" } else { "BBB" }
+    "2027-01-07T09:00:0{sent.second}Z {code} {F64(sent.delay) / 2.0}"
+  })
+
+  heartbeats = after_reading(lines.map(line => line[..]))
+  expect heartbeats.skipped_count == log.count(sent => sent.second > 7)
+  for station in 0..2 {
+    own = log.filter(sent => sent.is_from_first == (station == 0) and sent.second <= 7)
+    latest = own.map(sent => (sent.second, sent.delay)).max()
+    for now in 5..20 {
+      expected: Status = match latest {
+        some((second, delay)) if now - second <= 10 => if delay > 2 {
+          :late(delay * 500)
+        } else {
+          :on_time
+        }
+        else => :silent
+      }
+
+      expect heartbeats.statuses(equator(), at("09:00:{now.zero_pad(2)}"))[station] == expected
+    }
+  }
+}
+
+test parse_delay {
+  "0.84"   => 840
+  "1.0004" => 1000
+  "1.0006" => 1001
+  "86400"  => 86_400_000
+}

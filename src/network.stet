@@ -48,6 +48,12 @@ RepeatedCode is Shown {
 }
 
 pub fn Network.from_json(bytes: [u8]) -> Network {
+  claim if succeeds {
+    every i, station in result.stations {
+      every j in 0..i { result.stations[j].code != station.code }
+    }
+  }
+
   network = json.decode_strict<Network>(bytes)
   var codes = Set<Text>()
   for station in network.stations {
