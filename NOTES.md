@@ -25,6 +25,8 @@
 - Blank lines and lines that start with `#` are ignored. A line isn't read until its newline is there.
 - A station's latest heartbeat goes by its date, and not by the order of the lines. In a tie, the
   longer delay wins. Delays are rounded to a millisecond.
+- A station that has gone silent stays so until it's heard again, even if this computer's clock is
+  set back. Setting it back by over 2 s silences any station whose heartbeat is then in the future.
 - A late station counts as working, however late it is.
 - The log is read twice a second, and has to be an ordinary file. If it can't be read at the start,
   the program exits with 1. Later, the screen says so, and stations go silent as time passes.

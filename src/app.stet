@@ -2,7 +2,7 @@
 import ./atlas { Atlas }
 import ./board { Board, Focus }
 import ./forecast
-import ./health { Heartbeats, Status }
+import ./health { Heartbeats, Status, is_status_of }
 import ./network { City, Network }
 import ./tiles { Layer }
 
@@ -45,7 +45,23 @@ pub fn App.refresh(edit self, now: Moment) {
 
   claim @board.delays == board.delays_of(@atlas, @statuses)
 
+  // Each station has the status that its latest heartbeat gives it, unless it's switched off.
+  claim every station, site in @network.stations {
+    @switched_off.has(station)
+      or is_status_of(@statuses[station], (old @heartbeats).latest[station], site, @network, now)
+  }
+
+  // One that's found silent stays so until it's heard again, whatever the clock does.
+  claim every station, site in @network.stations {
+    if @statuses[station] is :silent and not @switched_off.has(station) {
+      every any_time: Moment {
+        is_status_of(:silent, @heartbeats.latest[station], site, @network, any_time)
+      }
+    }
+  }
+
   @now = now
+  @heartbeats.mark_lapsed(@network, now)
   heard = @heartbeats.statuses(@network, now)
   @statuses = List.filled_by(heard.size, station => {
     if @switched_off.has(station) { Status.silent } else { heard[station] }

@@ -77,3 +77,19 @@ test "no figure improves as stations drop out" (
     }
   }
 }
+
+test "a station that has stopped doesn't come back when the clock is set back" {
+  var app = equator_app(["AAA 1", "BBB 1", "CCC 1", "DDD 1"])
+  hear(edit app, each("08:00:00", "09:00:15"), [])
+  expect app.statuses[3] == :silent
+
+  hear(edit app, "09:00:05", ["AAA 1", "BBB 1", "CCC 1"])
+  expect app.statuses == [:on_time, :on_time, :on_time, :silent]
+
+  // Nor does reading its last heartbeat again bring it back, though a new one does.
+  app.heartbeats.read_line("2027-01-07T09:00:00Z DDD 1", app.now)
+  app.refresh(app.now)
+  expect app.board.map[2].warning == :uncovered
+  hear(edit app, "09:00:06", ["DDD 1"])
+  expect app.board.map[2].warning == :lead(28_000)
+}

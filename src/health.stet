@@ -6,12 +6,17 @@ import ./warning { Delay, Millis }
 // How far the clock that stamps the heartbeats may be ahead of this computer's.
 const clock_tolerance = 2s
 
-pub data Heartbeat { received: Moment, delay: Millis }
+// A heartbeat has lapsed once its station has been found silent in spite of it.
+pub data Heartbeat { received: Moment, delay: Millis, has_lapsed: Bool = false }
 
 pub type Status = on_time | late(Millis) | silent
 
 // A heartbeat from the future would keep a dead station alive until that time came.
 fn Heartbeat.is_ahead_of(self, now: Moment) -> Bool { @received - now > clock_tolerance }
+
+fn Heartbeat.counts_at(self, now: Moment, silent_after: Duration) -> Bool {
+  not @has_lapsed and now - @received <= silent_after and not @is_ahead_of(now)
+}
 
 pub fn Status.of(
   latest: Heartbeat?,
@@ -20,12 +25,12 @@ pub fn Status.of(
   now: Moment,
 ) -> Status {
   claim (result is not :silent)
-    == (latest is some(beat) and -2s <= now - beat.received <= silent_after)
+    == (latest is some(beat) and not beat.has_lapsed and -2s <= now - beat.received <= silent_after)
   claim if result is :late(delay) { latest?.delay == delay and delay > allowed }
   claim if result is :on_time { latest is some(beat) and beat.delay <= allowed }
 
   beat = latest else return :silent
-  if now - beat.received > silent_after or beat.is_ahead_of(now) { return :silent }
+  if not beat.counts_at(now, silent_after) { return :silent }
   if beat.delay > allowed { :late(beat.delay) } else { :on_time }
 }
 
@@ -53,7 +58,8 @@ pub spec fn is_status_of(
   now: Moment,
 ) -> Bool {
   beat = latest else return status is :silent
-  is_recent = -2s <= now - beat.received <= Duration.from_ms(network.silent_after_seconds.units)
+  is_recent = not beat.has_lapsed
+    and -2s <= now - beat.received <= Duration.from_ms(network.silent_after_seconds.units)
   allowed = station.allowed_delay_seconds.units
   match status {
     :silent => not is_recent
@@ -130,6 +136,7 @@ fn Heartbeats.parse(self, line: [u8], now: Moment) -> (Size, Heartbeat) {
     line.word_list() is [stamp, code, _]
       and time.parse(stamp) == result.1.received
       and result.1.received - now <= 2s
+      and not result.1.has_lapsed
       and @positions.get(code.utf8_lossy()) == result.0
   }
 
@@ -150,8 +157,7 @@ fn parse_delay(text: [u8]) -> Millis? {
 spec fn later_of(held: Heartbeat?, beat: Heartbeat, now: Moment) -> Heartbeat {
   other = held else return beat
   if other.received - now > 2s or other.received < beat.received { return beat }
-  if other.received > beat.received { return other }
-  Heartbeat { received: beat.received, delay: max(other.delay, beat.delay) }
+  if other.received == beat.received and other.delay < beat.delay { beat } else { other }
 }
 
 // Lines may be out of order, so the later time wins, and in a tie the longer delay. The heartbeat
@@ -159,6 +165,26 @@ spec fn later_of(held: Heartbeat?, beat: Heartbeat, now: Moment) -> Heartbeat {
 fn replaces(beat: Heartbeat, held: Heartbeat?, now: Moment) -> Bool {
   other = held else return true
   other.is_ahead_of(now) or (beat.received, beat.delay) > (other.received, other.delay)
+}
+
+// Without this, a station that had stopped would come back to life if the clock were set back, when
+// the time of its last heartbeat came round again.
+pub fn Heartbeats.mark_lapsed(edit self, network: Network, now: Moment) {
+  // Only the marks change, and only those of the stations that are silent now.
+  claim every station, held in old @latest {
+    if held is some(beat) {
+      has_lapsed = beat.has_lapsed
+        or not -2s <= now - beat.received <= Duration.from_ms(network.silent_after_seconds.units)
+      @latest[station] == Heartbeat { ..beat, has_lapsed }
+    } else {
+      @latest[station] is none
+    }
+  }
+
+  silent_after = Duration.from_ms(network.silent_after_seconds.units)
+  for edit held in @latest {
+    if edit held is some(beat) { beat.has_lapsed = not beat.counts_at(now, silent_after) }
+  }
 }
 
 pub fn Heartbeats.statuses(self, network: Network, now: Moment) -> List<Status> {
