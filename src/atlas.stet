@@ -1,8 +1,8 @@
 // The travel times from each of the grid's places, which don't depend on the stations' health.
 import ./earth { Point }
 import ./health
-import ./network { Network, Speed }
-import ./warning { Delay, Listener, Millis }
+import ./network { Network, Speed, Station }
+import ./warning { Delay, Listener, Millis, is_time_of }
 
 pub data Place {
   listeners: List<Listener>,
@@ -10,27 +10,61 @@ pub data Place {
   healthy_detection: Size?,  // when the required reports are in, if every station is on time
 }
 
-pub data Atlas {
-  places: List<Place>,
-  allowed_delays: List<Millis>,
-  city_count: Size,
-  required: Int,
-  processing: Millis,
+pub type Atlas {
+  pub readonly places: List<Place>,
+  pub readonly allowed_delays: List<Millis>,
+  pub readonly city_count: Size,
+  pub readonly required: Int,
+  pub readonly processing: Millis,
 } where required >= 1 and places.size >= 1
+  claim every place in @places {
+    are_distinct(place.listeners, @allowed_delays.size) and place.shaking.size == @city_count
+  }
+
+  // Every second lost is measured from this.
+  claim every place in @places {
+    is_time_of(place.healthy_detection, @required, place.listeners, all_on_time(@allowed_delays))
+  }
+
+pub spec fn all_on_time(allowed_delays: [Millis]) -> [Delay] {
+  claim result.size == allowed_delays.size
+  claim every station, allowed in allowed_delays { result[station] == allowed }
+
+  allowed_delays.map(allowed => some(allowed))
+}
+
+// Says that each listener is one of the network's stations, and that none is listed twice.
+pub spec fn are_distinct(listeners: [Listener], station_count: Int) -> Bool {
+  every i, listener in listeners {
+    listener.station < station_count and every j in 0..i { listeners[j].station < listener.station }
+  }
+}
 
 pub fn Atlas.of(network: Network) -> Atlas {
+  claim result.required == network.required_detections
+    and result.processing == network.processing_seconds.units
+    and result.city_count == network.cities.size
+    and result.allowed_delays.size == network.stations.size
+    and result.places.size == network.grid.rows * network.grid.columns
+  claim every station, site in network.stations {
+    result.allowed_delays[station] == site.allowed_delay_seconds.units
+  }
+
+  claim every at, place in result.places {
+    place.listeners == listeners_of(network, network.grid.center_of(at))
+      and place.shaking == shaking_times(network, network.grid.center_of(at))
+  }
+
   allowed_delays: List<Millis> = network.stations.map(station => health.allowed_delay(station))
   on_time: List<Delay> = allowed_delays.map(delay => delay)
+  prove on_time == all_on_time(allowed_delays)
   places = List.filled_by(network.grid.place_count(), place => {
     epicenter = network.grid.center_of(place)
     listeners = listeners_of(network, epicenter)
     Place {
       healthy_detection: warning.detect(listeners, on_time, network.required_detections),
       listeners,
-      shaking: network.cities.map(city => {
-        distance = earth.surface_km(epicenter, city.point())
-        travel_time(distance, network.grid.depth_km, network.s_wave_km_per_second)
-      }),
+      shaking: shaking_times(network, epicenter),
     }
   })
 
@@ -43,9 +77,25 @@ pub fn Atlas.of(network: Network) -> Atlas {
   }
 }
 
+// The first distance is never over the second, except by rounding.
+spec fn is_in_range(network: Network, epicenter: Point, site: Station) -> Bool {
+  not (earth.north_south_km(epicenter, site.point()) > network.detection_range_km)
+    and not (earth.surface_km(epicenter, site.point()) > network.detection_range_km)
+}
+
 fn listeners_of(network: Network, epicenter: Point) -> List<Listener> {
   // No station is listed twice, which would make it count as two detections.
-  claim every i in 1..result.size { result[i - 1].station < result[i].station }
+  claim are_distinct(result, network.stations.size)
+
+  // The listeners are just the stations in range, and they detect the P wave.
+  claim every station, site in network.stations {
+    is_in_range(network, epicenter, site) == any listener in result { listener.station == station }
+  }
+
+  claim every listener in result {
+    distance = earth.surface_km(epicenter, network.stations[listener.station].point())
+    listener.travel == travel_time(distance, network.grid.depth_km, network.p_wave_km_per_second)
+  }
 
   var listeners = List<Listener>()
   for station, site in network.stations {
@@ -60,6 +110,15 @@ fn listeners_of(network: Network, epicenter: Point) -> List<Listener> {
   }
 
   listeners
+}
+
+fn shaking_times(network: Network, epicenter: Point) -> List<Millis> {
+  claim result.size == network.cities.size
+
+  network.cities.map(city => {
+    distance = earth.surface_km(epicenter, city.point())
+    travel_time(distance, network.grid.depth_km, network.s_wave_km_per_second)
+  })
 }
 
 // The wave goes straight from the focus at a steady speed.
