@@ -5,6 +5,7 @@ import ./forecast
 import ./health { Heartbeats, Status, is_status_of }
 import ./network { City, Network }
 import ./tiles { Layer }
+import ./worth { are_possible }
 
 pub type App {
   pub readonly network: Network,
@@ -24,6 +25,13 @@ pub type App {
   // whichever is first.
   chosen_station: Size? = none,
 }
+  claim @atlas.allowed_delays.size == @network.stations.size
+  claim every station, site in @network.stations {
+    @atlas.allowed_delays[station] == site.allowed_delay_seconds.units
+  }
+
+  claim are_possible(@board.delays, @atlas)
+
   // The map is never left over from other delays, or from another city.
   claim @board.map
     == forecast.outlooks(@atlas, forecast.detections(@atlas, @board.delays), @board.focus.city)

@@ -4,6 +4,7 @@ import ./forecast { Outlook, Summary, are_detections }
 import ./health { Status }
 import ./repairs { Repair }
 import ./warning { Delay }
+import ./worth { are_possible }
 
 // What the user is looking at: a city's map, and the repairs for that city or for all of them.
 pub data Focus { city: Size = 0, ranks_for_all: Bool = false }
@@ -39,6 +40,7 @@ pub proof fn silence_is_no_better(atlas: Atlas, before: [Status], after: [Status
 }
 
 pub fn Board.of(atlas: Atlas, take delays: List<Delay>, focus: Focus) -> Board {
+  proved require are_possible(delays, atlas)
   claim result.delays == delays and result.focus == focus
   claim result.map == forecast.outlooks(atlas, forecast.detections(atlas, delays), focus.city)
   claim every city, summary in result.summaries {

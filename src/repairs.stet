@@ -1,6 +1,10 @@
 // What mending each late or silent station would regain, if it were the only one to be mended.
-import ./atlas { Atlas, Place }
-import ./warning { Delay, Listener, Millis, Warning, is_time_of, reported_by, working }
+part proofs/repairs
+
+import ./atlas { Atlas, Place, all_on_time, are_distinct }
+import ./forecast { are_detections }
+import ./warning { Delay, Listener, Millis, Warning, delay_of, is_time_of, time_of, working }
+import ./worth { are_possible, gain_at, mended, would_cover, would_help }
 
 pub data Repair {
   station: Size,
@@ -14,14 +18,72 @@ pub data Repair {
 // repairs to regain anything, those two still come before one that's no use.
 fn Repair.priority(self) -> (Int, Int, Int) { (-@total_gain, -@covers, -@helps) }
 
+// Says that a repair's figures are what making it would do at these places, for these cities.
+pub spec fn is_right(
+  repair: Repair,
+  atlas: Atlas,
+  places: [Place],
+  delays: [Delay],
+  cities: [Size],
+) -> Bool {
+  station = repair.station
+  repair.total_gain
+      == places.sum(place => cities.sum(city => gain_at(atlas, place, delays, station, city)))
+    and every place in places {
+      every city in cities {
+        0 <= gain_at(atlas, place, delays, station, city) <= repair.best_gain
+      }
+    }
+    and (repair.best_gain == 0 or any place in places {
+      any city in cities {
+        gain_at(atlas, place, delays, station, city) == repair.best_gain
+      }
+    })
+    and repair.covers == places.count(place => would_cover(atlas, place, delays, station))
+    and repair.helps == places.count(place => would_help(atlas, place, delays, station))
+}
+
+pub spec fn comes_before(first: Repair, second: Repair) -> Bool {
+  if first.total_gain != second.total_gain { return first.total_gain > second.total_gain }
+  if first.covers != second.covers { return first.covers > second.covers }
+  if first.helps != second.helps { return first.helps > second.helps }
+  first.station < second.station
+}
+
 // Returns a repair for each station that's late or silent, with the best for these cities first.
-// `detections` has to be what `forecast.detections` gives for these delays.
 pub fn rank(atlas: Atlas, delays: [Delay], detections: [Size?], cities: [Size]) -> List<Repair> {
+  proved require are_possible(delays, atlas), are_detections(detections, atlas, delays)
   claim every i in 1..result.size { result[i - 1].total_gain >= result[i].total_gain }
+  claim every i, repair in result {
+    every j in 0..i { comes_before(result[j], repair) }
+  }
+
+  claim every repair in result {
+    repair.station < delays.size and is_right(repair, atlas, atlas.places, delays, cities)
+  }
+
+  claim every station, delay in delays {
+    (delay != atlas.allowed_delays[station]) == any repair in result { repair.station == station }
+  }
+
+  claim every i, repair in result {
+    every j in 0..i { result[j].station != repair.station }
+  }
 
   var repairs = List.filled_by(delays.size, station => Repair { station })
   for at, place in atlas.places {
+    invariant repairs.size == delays.size
+    invariant every station, repair in repairs {
+      repair.station == station and is_right(repair, atlas, atlas.places[..at], delays, cities)
+    }
+
+    spec before = repairs
     add_gains(edit repairs, atlas, place, delays, detections[at], cities)
+    prove every station, repair in repairs {
+      is_right(repair, atlas, atlas.places[..at + 1], delays, cities)
+    } by {
+      one_more_place(before[station], repair, atlas, at, delays, cities)
+    }
   }
 
   repairs.retain(repair => delays[repair.station] != atlas.allowed_delays[repair.station])
@@ -37,26 +99,98 @@ fn add_gains(
   detected: Size?,
   cities: [Size],
 ) {
+  proved require are_possible(delays, atlas), repairs.size == delays.size
+  proved require every station, repair in repairs {
+    repair.station == station and repair.best_gain >= 0
+  }
+
+  proved require atlas.places.has(place)
+  proved require is_time_of(detected, atlas.required, place.listeners, delays)
+  claim every station, repair in repairs {
+    is_credited(repair, (old repairs)[station], atlas, place, delays, cities)
+  }
+
+  proof warning.time_is_unique(detected, atlas.required, place.listeners, delays)
+
   // Nothing can be regained where the alert is as early as in a healthy network.
-  if detected == place.healthy_detection { return }
+  if detected == place.healthy_detection {
+    prove every repair in repairs { is_credited(repair, repair, atlas, place, delays, cities) } by {
+      no_use_if_healthy(atlas, place, delays, repair.station)
+      nothing_to_credit(repair, atlas, place, delays, cities)
+    }
+
+    return
+  }
 
   one_short = warning.detect(place.listeners, delays, atlas.required - 1)
-  for listener in place.listeners {
-    delay = delays[listener.station]
-    edit repair = repairs[listener.station]
-    allowed = atlas.allowed_delays[listener.station]
-    repaired = detection_after_repair(one_short, detected, listener.travel, delay, allowed)
-    if detected is none and delay is none {
-      if repaired is none { repair.helps += 1 } else { repair.covers += 1 }
+  for at, listener in place.listeners {
+    invariant every station, repair in repairs {
+      if any i in 0..at { place.listeners[i].station == station } {
+        is_credited(repair, (old repairs)[station], atlas, place, delays, cities)
+      } else {
+        repair == (old repairs)[station]
+      }
     }
 
-    if repaired == detected { continue }
-    for city in cities {
-      gain = Warning.of(repaired, atlas.processing, place.shaking[city]).millis()
-        - Warning.of(detected, atlas.processing, place.shaking[city]).millis()
-      repair.total_gain += gain
-      repair.best_gain = max(repair.best_gain, gain)
+    delay = delays[listener.station]
+    allowed = atlas.allowed_delays[listener.station]
+    repaired = detection_after_repair(one_short, detected, listener.travel, delay, allowed)
+    proof mending_a_listener(atlas, place, delays, at, one_short, detected, repaired)
+    repairs[listener.station].credit(atlas, place, delays, detected, repaired, cities)
+  }
+
+  prove every station, repair in repairs {
+    if every listener in place.listeners { listener.station != station } {
+      is_credited(repair, (old repairs)[station], atlas, place, delays, cities)
     }
+  } by {
+    no_use_out_of_range(atlas, place, delays, station)
+    nothing_to_credit(repair, atlas, place, delays, cities)
+  }
+}
+
+// Adds what this repair does at one place, where it moves the alert from `detected` to `repaired`.
+fn Repair.credit(
+  edit self,
+  atlas: Atlas,
+  place: Place,
+  delays: [Delay],
+  detected: Size?,
+  repaired: Size?,
+  cities: [Size],
+) {
+  proved require @best_gain >= 0, place.listeners.size >= atlas.required, @station < delays.size
+  proved require detected == time_of(atlas.required, place.listeners, delays)
+  proved require repaired
+    == time_of(atlas.required, place.listeners, mended(atlas, delays, @station))
+  proved require if detected is some(later) { repaired is some(sooner) and sooner <= later }
+  proved require working(place.listeners, mended(atlas, delays, @station))
+    == working(place.listeners, delays) + Int(delays[@station] is none)
+  claim is_credited(self, old self, atlas, place, delays, cities)
+
+  if detected is none and delays[@station] is none {
+    if repaired is none { @helps += 1 } else { @covers += 1 }
+  }
+
+  if repaired == detected { return }
+  for at, city in cities {
+    invariant @total_gain
+      == old @total_gain
+        + cities[..at].sum(done => gain_at(atlas, place, delays, old @station, done))
+    invariant every done in cities[..at] {
+      0 <= gain_at(atlas, place, delays, old @station, done) <= @best_gain
+    }
+
+    invariant @best_gain >= old @best_gain
+    invariant @best_gain == old @best_gain or any done in cities[..at] {
+      gain_at(atlas, place, delays, old @station, done) == @best_gain
+    }
+
+    gain = Warning.of(repaired, atlas.processing, place.shaking[city]).millis()
+      - Warning.of(detected, atlas.processing, place.shaking[city]).millis()
+    prove gain == gain_at(atlas, place, delays, @station, city)
+    @total_gain += gain
+    @best_gain = max(@best_gain, gain)
   }
 }
 

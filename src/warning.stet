@@ -37,6 +37,47 @@ pub spec fn is_time_of(time: Int?, count: Int, listeners: [Listener], delays: [D
     and (moment == 0 or reported_by(listeners, delays, moment - 1) < count)
 }
 
+// The one time that `is_time_of` allows.
+pub spec fn time_of(count: Int, listeners: [Listener], delays: [Delay]) -> Int? {
+  opaque
+
+  claim is_time_of(result, count, listeners, delays)
+
+  if count <= 0 { return 0 }
+  if working(listeners, delays) < count { return none }
+  latest = 2_000_000_000_000
+  prove reported_by(listeners, delays, latest) == working(listeners, delays)
+  first_time_in(-1, latest, count, listeners, delays)
+}
+
+// Halves the time between a moment with too few reports and one with enough.
+spec fn first_time_in(
+  too_soon: Int,
+  enough: Int,
+  count: Int,
+  listeners: [Listener],
+  delays: [Delay],
+) -> Int {
+  require too_soon < enough
+  require reported_by(listeners, delays, too_soon) < count <= reported_by(listeners, delays, enough)
+  decreases enough - too_soon
+  claim too_soon < result <= enough
+  claim reported_by(listeners, delays, result - 1) < count <= reported_by(listeners, delays, result)
+
+  if too_soon + 1 == enough { return enough }
+  middle = too_soon + (enough - too_soon) / 2
+  if reported_by(listeners, delays, middle) < count {
+    first_time_in(middle, enough, count, listeners, delays)
+  } else {
+    first_time_in(too_soon, middle, count, listeners, delays)
+  }
+}
+
+pub proof fn time_is_unique(time: Int?, count: Int, listeners: [Listener], delays: [Delay]) {
+  require is_time_of(time, count, listeners, delays)
+  claim time == time_of(count, listeners, delays)
+}
+
 // Returns the time of each working station's report, earliest first.
 fn report_times(listeners: [Listener], delays: [Delay]) -> List<Size> {
   claim result.size == working(listeners, delays) and result.is_sorted()

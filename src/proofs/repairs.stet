@@ -1,0 +1,132 @@
+// The steps from what a repair does at one place to its figures for the whole grid.
+part of repairs
+
+// Says that `after` is `before` with what the repair would do at one more place.
+spec fn is_credited(
+  after: Repair,
+  before: Repair,
+  atlas: Atlas,
+  place: Place,
+  delays: [Delay],
+  cities: [Size],
+) -> Bool {
+  station = before.station
+  after.station == station
+    and after.total_gain
+      == before.total_gain + cities.sum(city => gain_at(atlas, place, delays, station, city))
+    and every city in cities {
+      0 <= gain_at(atlas, place, delays, station, city) <= after.best_gain
+    }
+    and after.best_gain >= before.best_gain
+    and (after.best_gain == before.best_gain or any city in cities {
+      gain_at(atlas, place, delays, station, city) == after.best_gain
+    })
+    and after.covers == before.covers + Int(would_cover(atlas, place, delays, station))
+    and after.helps == before.helps + Int(would_help(atlas, place, delays, station))
+}
+
+proof fn one_more_place(
+  before: Repair,
+  after: Repair,
+  atlas: Atlas,
+  at: Int,
+  delays: [Delay],
+  cities: [Size],
+) {
+  require 0 <= at < atlas.places.size
+  require is_right(before, atlas, atlas.places[..at], delays, cities)
+  require is_credited(after, before, atlas, atlas.places[at], delays, cities)
+  claim is_right(after, atlas, atlas.places[..at + 1], delays, cities)
+}
+
+// Says that the repair would change nothing at this place.
+spec fn is_no_use(atlas: Atlas, place: Place, delays: [Delay], station: Int) -> Bool {
+  time_of(atlas.required, place.listeners, mended(atlas, delays, station))
+      == time_of(atlas.required, place.listeners, delays)
+    and not would_cover(atlas, place, delays, station)
+    and not would_help(atlas, place, delays, station)
+}
+
+proof fn nothing_to_credit(
+  repair: Repair,
+  atlas: Atlas,
+  place: Place,
+  delays: [Delay],
+  cities: [Size],
+) {
+  require repair.best_gain >= 0, is_no_use(atlas, place, delays, repair.station)
+  claim is_credited(repair, repair, atlas, place, delays, cities)
+}
+
+proof fn no_use_out_of_range(atlas: Atlas, place: Place, delays: [Delay], station: Int) {
+  require every listener in place.listeners { listener.station != station }
+  claim is_no_use(atlas, place, delays, station)
+
+  after = mended(atlas, delays, station)
+  prove every listener in place.listeners {
+    delay_of(after, listener.station) == delay_of(delays, listener.station)
+  }
+
+  warning.time_is_unique(
+    time_of(atlas.required, place.listeners, delays),
+    atlas.required,
+    place.listeners,
+    after,
+  )
+}
+
+// The alert after a repair is between the healthy one and the one before it.
+proof fn no_use_if_healthy(atlas: Atlas, place: Place, delays: [Delay], station: Int) {
+  require are_possible(delays, atlas)
+  require is_time_of(
+    time_of(atlas.required, place.listeners, delays),
+    atlas.required,
+    place.listeners,
+    all_on_time(atlas.allowed_delays),
+  )
+  require are_distinct(place.listeners, delays.size)
+  claim is_no_use(atlas, place, delays, station)
+
+  on_time = all_on_time(atlas.allowed_delays)
+  after = mended(atlas, delays, station)
+  time = time_of(atlas.required, place.listeners, delays)
+  time_after = time_of(atlas.required, place.listeners, after)
+  warning.worse_is_never_sooner(place.listeners, atlas.required, on_time, time, after, time_after)
+  warning.worse_is_never_sooner(place.listeners, atlas.required, after, time_after, delays, time)
+  prove working(place.listeners, on_time) == place.listeners.size
+}
+
+// What `Repair.credit` needs to know about a station that's in the place's range.
+proof fn mending_a_listener(
+  atlas: Atlas,
+  place: Place,
+  delays: [Delay],
+  at: Size,
+  one_short: Size?,
+  detected: Size?,
+  repaired: Size?,
+) {
+  require are_possible(delays, atlas), are_distinct(place.listeners, delays.size)
+  require at < place.listeners.size
+  require is_time_of(one_short, atlas.required - 1, place.listeners, delays)
+  require is_time_of(detected, atlas.required, place.listeners, delays)
+
+  spec listener = place.listeners[at]
+  spec allowed = atlas.allowed_delays[listener.station]
+  spec after = mended(atlas, delays, listener.station)
+
+  require repaired == detection_after_repair(
+    one_short,
+    detected,
+    listener.travel,
+    delays[listener.station],
+    allowed,
+  )
+
+  claim repaired == time_of(atlas.required, place.listeners, after)
+  claim working(place.listeners, after)
+    == working(place.listeners, delays) + Int(delays[listener.station] is none)
+
+  shortcut_is_exact(place.listeners, at, delays, allowed, atlas.required, one_short, detected)
+  warning.time_is_unique(repaired, atlas.required, place.listeners, after)
+}
