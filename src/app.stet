@@ -30,6 +30,7 @@ pub type App {
     @atlas.allowed_delays[station] == site.allowed_delay_seconds.units
   }
 
+  claim @atlas.city_count == @network.cities.size and @board.focus.city < @atlas.city_count
   claim are_possible(@board.delays, @atlas)
 
   // The map is never left over from other delays, or from another city.
@@ -107,7 +108,11 @@ pub fn App.toggle_layer(edit self) {
   @layer = if @layer is :warning { :loss } else { :warning }
 }
 
-fn App.set_focus(edit self, focus: Focus) { @board = Board.of(@atlas, @board.delays, focus) }
+fn App.set_focus(edit self, focus: Focus) {
+  proved require focus.city < @network.cities.size
+
+  @board = Board.of(@atlas, @board.delays, focus)
+}
 
 // Returns every station: those that need repair, best first, and then those that are on time.
 pub fn App.station_order(self) -> List<Size> {

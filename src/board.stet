@@ -1,13 +1,18 @@
 // All of the figures on the screen, for one state of the stations.
 import ./atlas { Atlas }
-import ./forecast { Outlook, Summary, are_detections }
+import ./forecast { Outlook, Summary, is_map_of }
 import ./health { Status }
-import ./repairs { Repair }
+import ./repairs { Repair, is_ranking }
 import ./warning { Delay }
 import ./worth { are_possible }
 
 // What the user is looking at: a city's map, and the repairs for that city or for all of them.
 pub data Focus { city: Size = 0, ranks_for_all: Bool = false }
+
+// The cities that the repairs are ranked for.
+pub spec fn Focus.cities(self, atlas: Atlas) -> [Size] {
+  if @ranks_for_all { range_list(0, atlas.city_count).map(city => Size(city)) } else { [@city] }
+}
 
 pub data Board {
   delays: List<Delay>,
@@ -15,6 +20,13 @@ pub data Board {
   map: List<Outlook>,
   summaries: List<Summary>,
   repairs: List<Repair>,
+}
+
+// The screen has no way to write a negative time, and would panic on one.
+pub spec fn Board.has_no_negative_figure(self) -> Bool {
+  every seen in @map { seen.lost() >= 0 }
+    and every summary in @summaries { summary.average_lost >= 0 and summary.worst_lost >= 0 }
+    and every repair in @repairs { repair.total_gain >= 0 and repair.best_gain >= 0 }
 }
 
 // Returns the delay that each station counts at.
@@ -40,7 +52,7 @@ pub proof fn silence_is_no_better(atlas: Atlas, before: [Status], after: [Status
 }
 
 pub fn Board.of(atlas: Atlas, take delays: List<Delay>, focus: Focus) -> Board {
-  proved require are_possible(delays, atlas)
+  proved require are_possible(delays, atlas), focus.city < atlas.city_count
   claim result.delays == delays and result.focus == focus
   claim result.map == forecast.outlooks(atlas, forecast.detections(atlas, delays), focus.city)
   claim every city, summary in result.summaries {
@@ -48,9 +60,23 @@ pub fn Board.of(atlas: Atlas, take delays: List<Delay>, focus: Focus) -> Board {
       == forecast.summarize(forecast.outlooks(atlas, forecast.detections(atlas, delays), city))
   }
 
+  claim result.summaries.size == atlas.city_count
+  claim is_map_of(result.map, atlas, delays, focus.city)
+  claim is_ranking(result.repairs, atlas, delays, focus.cities(atlas))
+  claim result.has_no_negative_figure()
+
   detections = forecast.detections(atlas, delays)
+  prove every city in 0..atlas.city_count {
+    if forecast.outlooks(atlas, detections, city) returns map {
+      is_map_of(map, atlas, delays, city) and every seen in map { seen.lost() >= 0 }
+    }
+  } by {
+    forecast.losses_are_from_healthy(atlas, delays, detections, city)
+  }
+
   every_city: List<Size> = List.filled_by(atlas.city_count, city => city)
   ranked_for: List<Size> = if focus.ranks_for_all { copy every_city } else { [focus.city] }
+  prove ranked_for == focus.cities(atlas)
   Board {
     map: forecast.outlooks(atlas, detections, focus.city),
     summaries: every_city.map(

@@ -1,6 +1,7 @@
 // What the stations' delays mean for every place and every city.
-import ./atlas { Atlas, Place }
-import ./warning { Delay, Millis, Warning, is_no_better, is_time_of }
+import ./atlas { Atlas, Place, all_on_time }
+import ./warning { Delay, Millis, Warning, is_no_better, is_time_of, time_of, working }
+import ./worth { are_possible, lead_at }
 
 // What one city gets from an earthquake at one place. `healthy` is with every station on time.
 pub data Outlook { warning: Warning, healthy: Warning }
@@ -48,6 +49,11 @@ pub fn outlooks(atlas: Atlas, detections: [Size?], city: Size) -> List<Outlook> 
 // around a place with little warning would raise it.
 pub fn summarize(outlooks: [Outlook]) -> Summary {
   require outlooks.size > 0
+  claim (result.average is :uncovered) == outlooks.all(seen => seen.warning is :uncovered)
+  claim result.average.millis() == outlooks.sum(seen => Int(seen.warning.millis())) / outlooks.size
+  claim result.average_lost == outlooks.sum(seen => seen.lost()) / outlooks.size
+  claim outlooks.all(seen => seen.lost() <= result.worst_lost)
+    and outlooks.any(seen => seen.lost() == result.worst_lost)
 
   average = outlooks.sum(each => Int(each.warning.millis())) / outlooks.size
   is_covered = outlooks.any(seen => seen.warning is not :uncovered)
@@ -68,11 +74,48 @@ pub spec fn is_no_brighter(after: [Outlook], before: [Outlook]) -> Bool {
   }
 }
 
+// Says that a map has the warning for these delays, and the one with every station on time.
+pub spec fn is_map_of(map: [Outlook], atlas: Atlas, delays: [Delay], city: Int) -> Bool {
+  map.size == atlas.places.size and every at, place in atlas.places {
+    map[at].warning.millis() == lead_at(atlas, place, delays, city)
+      and map[at].healthy.millis() == lead_at(atlas, place, all_on_time(atlas.allowed_delays), city)
+      and (map[at].warning is :uncovered) == (working(place.listeners, delays) < atlas.required)
+  }
+}
+
+// Seconds lost are measured from a network that's all on time, and no network does better.
+pub proof fn losses_are_from_healthy(atlas: Atlas, delays: [Delay], times: [Size?], city: Size) {
+  require are_possible(delays, atlas), are_detections(times, atlas, delays), city < atlas.city_count
+  claim if outlooks(atlas, times, city) returns map {
+    is_map_of(map, atlas, delays, city) and every seen in map { seen.lost() >= 0 }
+  }
+
+  on_time = all_on_time(atlas.allowed_delays)
+  prove every at, place in atlas.places {
+    times[at] == time_of(atlas.required, place.listeners, delays)
+      and place.healthy_detection == time_of(atlas.required, place.listeners, on_time)
+      and if times[at] is some(later) {
+        place.healthy_detection is some(sooner) and sooner <= later
+      }
+  } by {
+    warning.time_is_unique(times[at], atlas.required, place.listeners, delays)
+    warning.time_is_unique(place.healthy_detection, atlas.required, place.listeners, on_time)
+    warning.worse_is_never_sooner(
+      place.listeners,
+      atlas.required,
+      on_time,
+      place.healthy_detection,
+      delays,
+      times[at],
+    )
+  }
+}
+
 // A place is uncovered exactly when too few of the stations in its range are working.
 pub proof fn too_few_means_uncovered(atlas: Atlas, delays: [Delay], city: Size) {
   claim if outlooks(atlas, detections(atlas, delays), city) returns map {
     every at, place in atlas.places {
-      (map[at].warning is :uncovered) == (warning.working(place.listeners, delays) < atlas.required)
+      (map[at].warning is :uncovered) == (working(place.listeners, delays) < atlas.required)
     }
   }
 }

@@ -50,25 +50,25 @@ pub spec fn comes_before(first: Repair, second: Repair) -> Bool {
   first.station < second.station
 }
 
+// Says that the list has each late or silent station once, with the right figures, and in order.
+pub spec fn is_ranking(list: [Repair], atlas: Atlas, delays: [Delay], cities: [Size]) -> Bool {
+  every station, allowed in atlas.allowed_delays {
+    (delay_of(delays, station) != allowed) == any repair in list { repair.station == station }
+  }
+    and every i, repair in list {
+      repair.station < delays.size
+        and is_right(repair, atlas, atlas.places, delays, cities)
+        and every j in 0..i {
+          list[j].station != repair.station and comes_before(list[j], repair)
+        }
+    }
+}
+
 // Returns a repair for each station that's late or silent, with the best for these cities first.
 pub fn rank(atlas: Atlas, delays: [Delay], detections: [Size?], cities: [Size]) -> List<Repair> {
   proved require are_possible(delays, atlas), are_detections(detections, atlas, delays)
   claim every i in 1..result.size { result[i - 1].total_gain >= result[i].total_gain }
-  claim every i, repair in result {
-    every j in 0..i { comes_before(result[j], repair) }
-  }
-
-  claim every repair in result {
-    repair.station < delays.size and is_right(repair, atlas, atlas.places, delays, cities)
-  }
-
-  claim every station, delay in delays {
-    (delay != atlas.allowed_delays[station]) == any repair in result { repair.station == station }
-  }
-
-  claim every i, repair in result {
-    every j in 0..i { result[j].station != repair.station }
-  }
+  claim is_ranking(result, atlas, delays, cities)
 
   var repairs = List.filled_by(delays.size, station => Repair { station })
   for at, place in atlas.places {
