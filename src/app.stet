@@ -4,7 +4,9 @@ import ./board { Board, Focus }
 import ./forecast
 import ./health { Heartbeats, Status, is_status_of }
 import ./network { City, Network }
+import ./repairs { is_ranking }
 import ./tiles { Layer }
+import ./warning { delay_of }
 import ./worth { are_possible }
 
 pub type App {
@@ -25,17 +27,30 @@ pub type App {
   // whichever is first.
   chosen_station: Size? = none,
 }
+  // The travel times are this network's.
+  claim @atlas == Atlas.of(@network)
   claim @atlas.allowed_delays.size == @network.stations.size
   claim every station, site in @network.stations {
     @atlas.allowed_delays[station] == site.allowed_delay_seconds.units
   }
 
-  claim @atlas.city_count == @network.cities.size and @board.focus.city < @atlas.city_count
-  claim are_possible(@board.delays, @atlas)
+  // The figures are for the statuses that are shown beside them.
+  claim @statuses.size == @network.stations.size
+  claim every station, status in @statuses {
+    if status is :late(delay) { delay > @atlas.allowed_delays[station] }
+  }
+
+  claim @board.delays == board.delays_of(@atlas, @statuses) and are_possible(@board.delays, @atlas)
 
   // The map is never left over from other delays, or from another city.
+  claim @atlas.city_count == @network.cities.size and @board.focus.city < @atlas.city_count
   claim @board.map
     == forecast.outlooks(@atlas, forecast.detections(@atlas, @board.delays), @board.focus.city)
+
+  // Nor are the cities' figures or the repair list.
+  claim @board == Board.of(@atlas, @board.delays, @board.focus)
+  claim is_ranking(@board.repairs, @atlas, @board.delays, @board.focus.cities(@atlas))
+  claim @board.has_no_negative_figure()
 
 pub fn App.new(take network: Network, now: Moment) -> App {
   atlas = Atlas.of(network)
@@ -116,8 +131,21 @@ fn App.set_focus(edit self, focus: Focus) {
 
 // Returns every station: those that need repair, best first, and then those that are on time.
 pub fn App.station_order(self) -> List<Size> {
+  claim every station in 0..@statuses.size { result.has(station) }
+  claim result.size >= @board.repairs.size
+  claim every row, repair in @board.repairs { result[row] == repair.station }
+  claim every station in result[@board.repairs.size..] { @statuses.get(station) is some(:on_time) }
+
   var order: List<Size> = @board.repairs.map(repair => repair.station)
+  prove every station, status in @statuses { status is :on_time or order.has(station) } by {
+    prove status is :on_time or delay_of(@board.delays, station) != @atlas.allowed_delays[station]
+  }
+
   for station, status in @statuses {
+    invariant every other in 0..@statuses.size {
+      order.has(other) or (other >= station and @statuses[other] is :on_time)
+    }
+
     if status is :on_time { order.push(station) }
   }
 
