@@ -1,10 +1,12 @@
 // All of the figures on the screen, for one state of the stations.
+part proofs/board
+
 import ./atlas { Atlas }
 import ./forecast { Outlook, Summary, is_map_of }
 import ./health { Status }
 import ./repairs { Repair, is_ranking }
 import ./warning { Delay }
-import ./worth { are_possible }
+import ./worth { are_possible, gain_at, mended }
 
 // What the user is looking at: a city's map, and the repairs for that city or for all of them.
 pub data Focus { city: Size = 0, ranks_for_all: Bool = false }
@@ -90,6 +92,45 @@ pub fn Board.of(atlas: Atlas, take delays: List<Delay>, focus: Focus) -> Board {
 
 // The milliseconds that a repair regains, averaged over the places and the cities that it's for.
 pub fn Board.average_gain(self, repair: Repair) -> Int {
+  claim if @focus.ranks_for_all {
+    result == repair.total_gain / (@map.size * @summaries.size)
+  } else {
+    result == repair.total_gain / @map.size
+  }
+
   cities = if @focus.ranks_for_all { @summaries.size } else { 1 }
   repair.total_gain / (@map.size * cities)
+}
+
+// Making a repair raises the chosen city's average by what the list said, or by a millisecond more,
+// since all three figures are rounded down.
+pub proof fn repair_keeps_its_promise(
+  atlas: Atlas,
+  city: Size,
+  delays: List<Delay>,
+  repair: Repair,
+  delays_after: List<Delay>,
+) {
+  require city < atlas.city_count, are_possible(delays, atlas)
+  require delays_after == mended(atlas, delays, repair.station), are_possible(delays_after, atlas)
+
+  claim if Board.of(atlas, delays, Focus { city }) returns before and before.repairs.has(repair) {
+    if Board.of(atlas, delays_after, Focus { city }) returns after {
+      rise = after.summaries[city].average.millis() - before.summaries[city].average.millis()
+      before.average_gain(repair) <= rise <= before.average_gain(repair) + 1
+    }
+  }
+
+  if Board.of(atlas, delays, Focus { city }) returns before and before.repairs.has(repair) {
+    if Board.of(atlas, delays_after, Focus { city }) returns after {
+      prove repairs.is_right(repair, atlas, atlas.places, delays, [city])
+      gains_add_up(atlas, city, delays, repair.station, before.map, after.map, atlas.places.size)
+      total_before = before.map.sum(seen => Int(seen.warning.millis()))
+      total_after = after.map.sum(seen => Int(seen.warning.millis()))
+      prove total_after == total_before + repair.total_gain
+      prove before.summaries[city].average.millis() == total_before / atlas.places.size
+      prove after.summaries[city].average.millis() == total_after / atlas.places.size
+      rounding_loses_one(total_before, repair.total_gain, atlas.places.size)
+    }
+  }
 }

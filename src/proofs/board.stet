@@ -1,0 +1,30 @@
+// The steps from a repair's gain at each place to the rise in a city's average.
+part of board
+
+proof fn gains_add_up(
+  atlas: Atlas,
+  city: Size,
+  delays: [Delay],
+  station: Size,
+  before: [Outlook],
+  after: [Outlook],
+  count: Int,
+) {
+  require is_map_of(before, atlas, delays, city)
+  require is_map_of(after, atlas, mended(atlas, delays, station), city)
+  require 0 <= count <= atlas.places.size
+  decreases count
+  claim after[..count].sum(seen => Int(seen.warning.millis()))
+    == before[..count].sum(seen => Int(seen.warning.millis())) + atlas.places[..count].sum(
+      place => [city].sum(only => gain_at(atlas, place, delays, station, only))
+    )
+
+  if count > 0 {
+    gains_add_up(atlas, city, delays, station, before, after, count - 1)
+  }
+}
+
+proof fn rounding_loses_one(total: Int, gain: Int, count: Int) {
+  require total >= 0, gain >= 0, count >= 1
+  claim gain / count <= (total + gain) / count - total / count <= gain / count + 1
+}
