@@ -39,6 +39,13 @@ table bands_of(layer: Layer) -> [Band; 6] {
   :loss    => loss_bands
 }
 
+fn band_of(millis: Int, layer: Layer) -> Band {
+  proved require millis >= 0
+  claim never panics
+
+  bands_of(layer).last_where(band => band.from <= millis) else panic("it's negative")
+}
+
 fn Band.style(self) -> Style {
   Style { color: :numbered(234), background: :numbered(@color) }
 }
@@ -112,6 +119,16 @@ fn draw(edit frame: Frame, app: App) {
 }
 
 fn places_in(app: App, layout: Layout, x: Size, y: Size) -> List<Outlook> {
+  // No place in the tile's block is left out, and nothing is made up.
+  claim every row in layout.down.first_place(y)..layout.down.first_place(y + 1) {
+    every column in layout.across.first_place(x)..layout.across.first_place(x + 1) {
+      app.board.map.get(row * app.network.grid.columns + column) is some(place)
+        and result.has(place)
+    }
+  }
+
+  claim every place in result { app.board.map.has(place) }
+
   var places = List<Outlook>()
   for row in layout.down.first_place(y)..layout.down.first_place(y + 1) {
     for column in layout.across.first_place(x)..layout.across.first_place(x + 1) {
@@ -127,7 +144,7 @@ fn draw_tile(edit map: Frame, app: App, layout: Layout, x: Size, y: Size, marker
   width = layout.across.first_cell(x + 1) - left
   var mark = uncovered_mark, style = uncovered_style, number = ""
   if tiles.reading(places_in(app, layout, x, y), app.layer) is some(millis) {
-    band = bands_of(app.layer).last_where(band => band.from <= millis) else panic("it's negative")
+    band = band_of(millis, app.layer)
     number = number_text(millis, app.layer)
     if not layout.has_room_for(number) { number.clear() }
     mark = if number.is_empty() { band.mark } else { " " }

@@ -1,6 +1,6 @@
 // Fits the grid to the screen. A tile is a block of the screen's cells that shows one place, or
 // several if there isn't room for them all.
-import ./forecast { Outlook }
+import ./forecast { Outlook, is_no_brighter }
 import ./warning { Warning }
 
 // One direction of the map, which is `cells` long on the screen.
@@ -58,6 +58,19 @@ pub fn reading(places: [Outlook], layer: Layer) -> Int? {
   match layer {
     :warning => places.map(place => Int(place.warning.millis())).min()
     :loss => places.map(place => place.lost()).max()
+  }
+}
+
+// If no place improves, nor does a tile, on either map.
+pub proof fn no_tile_improves(before: [Outlook], after: [Outlook]) {
+  require before.size > 0, is_no_brighter(after, before)
+
+  claim if reading(after, :warning) is some(shorter) {
+    reading(before, :warning) is some(longer) and shorter <= longer
+  }
+
+  claim if reading(after, :loss) is some(more) {
+    reading(before, :loss) is some(less) and less <= more
   }
 }
 
