@@ -76,3 +76,98 @@ test "on a crowded map, only the broken stations are marked" {
   crowded = drawn(app, 13, 13).text()
   expect crowded.contains("!") and crowded.contains("×") and not crowded.contains("▲")
 }
+
+// Each of the demo's stations is silent, or has a delay of up to 15 seconds.
+type Seconds = Int where 0 <= it <= 15
+type Delays = [Seconds?; 25]
+
+// The demo's network with no pins, on a grid that isn't square, so that rows can't pass for
+// columns.
+fn coast(delays: Delays, shows_loss: Bool) -> App {
+  var network = demo.network()
+  (network.grid.columns, network.grid.rows) = (6, 4)
+  var app = App.new(network, at("09:00:00"))
+  for station, delay in delays {
+    seconds = delay else continue
+    app.heartbeats.read_line("{app.now} {app.network.stations[station].code} {seconds}", app.now)
+  }
+
+  app.refresh(app.now)
+  app.shows_pins = false
+  if shows_loss { app.toggle_layer() }
+  app
+}
+
+// The figure for a block of the coast's places, or none if one of them is uncovered.
+fn worst_in(app: App, left: Int, top: Int, width: Int, height: Int) -> Int? {
+  var figures = List<Int>()
+  for place, outlook in app.board.map {
+    if not (left <= place % 6 < left + width and top <= place / 6 < top + height) { continue }
+    :lead(millis) = outlook.warning else return none
+    figures.push(if app.layer is :loss { outlook.healthy.millis() - millis } else { millis })
+  }
+
+  if app.layer is :loss { figures.max() } else { figures.min() }
+}
+
+table expected_mark(layer: Layer, millis: Int) -> Str {
+  :warning | 0               => "#"
+  :warning | 1..=4999        => "*"
+  :warning | 5000..=9999     => "="
+  :warning | 10_000..=19_999 => ":"
+  :warning | 20_000..=39_999 => "."
+  :warning | _               => " "
+  :loss    | 0               => " "
+  :loss    | 1..=999         => "."
+  :loss    | 1000..=1999     => ":"
+  :loss    | 2000..=3999     => "="
+  :loss    | 4000..=7999     => "*"
+  :loss    | _               => "#"
+}
+
+test "each band starts where its label says" {
+  layer = each(Layer.all)
+  for millis in 0..=41_000 {
+    expect band_of(millis, layer).mark == expected_mark(layer, millis)
+  }
+
+  for band in bands_of(layer)[2..] { expect band.label == "{band.from / 1000}+" }
+}
+
+fn cells(app: App, columns: Int, rows: Int) -> List<Text> {
+  drawn(app, columns, rows).runs().map(row => row.map(run => run.text).join("").pad_end(columns))
+}
+
+test "each place's seconds are drawn where it is, rounded down" (delays: Delays, shows_loss: Bool) {
+  app = coast(delays, shows_loss)
+  for row, line in cells(app, 24, 4) {
+    for column in 0..6 {
+      expect line[column * 4..column * 4 + 4].trim() == match worst_in(app, column, row, 1, 1) {
+        none => "////"
+        some(0) if shows_loss => ""
+        some(1..=999) => "<1"
+        some(millis) => "{millis / 1000}"
+      }
+    }
+  }
+}
+
+test "a small map marks the worst place in each block" (delays: Delays, shows_loss: Bool) {
+  app = coast(delays, shows_loss)
+  for (width, height) in [(1, 1), (2, 1), (1, 2), (3, 2), (6, 4)] {
+    for y, line in cells(app, 6 / width, 4 / height) {
+      for x in 0..6 / width {
+        worst = worst_in(app, x * width, y * height, width, height)
+        mark = if worst is some(millis) { expected_mark(app.layer, millis) } else { "/" }
+        expect line[x..=x] == mark
+      }
+    }
+  }
+}
+
+test "the cursor is drawn at the place that it describes" {
+  var app = coast([0; 25], false)
+  app.move_cursor(-9, -9)
+  app.move_cursor(4, 1)
+  expect app.cursor_place() == 10 and drawn(app, 24, 4).cursor == (16, 1)
+}

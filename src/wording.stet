@@ -45,3 +45,11 @@ expect seconds(99) == "<0.1s" and seconds(9, 2) == "<0.01s"
 expect average_text(7) == "0.007s" and average_text(1239) == "1.23s"
 expect [99s, 100s, 3h, 100h].map(time => roughly(time)) == ["99s", "1m", "3h", "4d"]
 expect position(Point { latitude: -41.29, longitude: 174.776 }) == "41.29°S 174.78°E"
+
+test "a time is never overstated, nor understated by a whole step" {
+  (places, step) = each((1, 100), (2, 10), (3, 1))
+  for millis in step..12_000 {
+    shown = seconds(millis, places).trim_suffix("s").to_float() else panic("it's a number")
+    expect (shown * 1000.0).round() == F64(millis - millis % step)
+  }
+}
