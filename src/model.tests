@@ -1,7 +1,8 @@
 // A plain model of the spec, which shares no code with the program, compared with it on generated
 // networks. It finds an alert by letting the clock run, and a repair's worth by making the repair.
+import ./app { App }
 import ./atlas { Atlas }
-import ./fixtures { equator }
+import ./fixtures { at, equator }
 import ./forecast
 import ./network { Network, Station }
 import ./repairs { Repair }
@@ -44,17 +45,21 @@ fn model_map(sensors: [Sensor], required: Int, city: Size) -> List<Int?> {
   epicenters.map(epicenter => model_warning(sensors, required, epicenter, city))
 }
 
-fn atlas_of(sensors: Sensors, required: Required) -> Atlas {
+fn network_of(sensors: Sensors, required: Required) -> Network {
   var network = equator()
   network.required_detections = required
-  network.stations = sensors.map(sensor => Station {
-    code: "S",
+  network.stations = List.filled_by(sensors.size, station => Station {
+    code: "S{station}",
     latitude: 0.0,
-    longitude: F64(sensor.position) / 10.0,
-    allowed_delay_seconds: network.processing_seconds * sensor.allowed,
+    longitude: F64(sensors[station].position) / 10.0,
+    allowed_delay_seconds: network.processing_seconds * sensors[station].allowed,
   })
 
-  Atlas.of(network)
+  network
+}
+
+fn atlas_of(sensors: Sensors, required: Required) -> Atlas {
+  Atlas.of(network_of(sensors, required))
 }
 
 fn delays_of(sensors: [Sensor]) -> List<Delay> {
@@ -158,4 +163,98 @@ test "ties are settled as in the model, for every state of a small network" {
   delays = delays_of(sensors)
   expect repairs.rank(atlas, delays, forecast.detections(atlas, delays), [1])
     == model_ranking(sensors, atlas.required, [1])
+}
+
+// A station's number wraps around, so that any will do.
+type Number = Int where 0 <= it <= 11
+type Wait = Int where 1 <= it <= 11
+
+type Event =
+  | hear_all
+  | hear(Number, delay: Lateness)
+  | wait(Wait)
+  | toggle(Number)
+  | stop_pretending
+  | next_city
+  | toggle_ranking
+
+type Events = List<Event> where it.size <= 12
+
+// What the model keeps about a station: its last heartbeat's age and delay, in seconds.
+data Heard { age: Int = 99, delay: Int = 0, is_off: Bool = false }
+
+test "the whole program's figures match the model after each event" (
+  sensors: Sensors,
+  required: Required,
+  events: Events,
+) {
+  var app = App.new(network_of(sensors, required), at("09:00:00"))
+  var heard = sensors.map(_ => Heard {}), city: Size = 0, is_for_all = false
+  for event in [Event.hear_all] + events {
+    match event {
+      :hear_all => for station in 0..sensors.size { send(edit app, edit heard, station, 2) }
+      :hear(number, delay) => send(edit app, edit heard, number % sensors.size, delay)
+      :wait(seconds) => {
+        app.refresh(app.now + 1s * seconds)
+        for edit last in heard { last.age += seconds }
+      }
+      :toggle(number) => {
+        station = number % sensors.size
+        app.select_row(app.station_order().find(station) else panic("it's missing"))
+        app.toggle_selected()
+        heard[station].is_off = not heard[station].is_off
+      }
+      :stop_pretending => {
+        app.stop_pretending()
+        for edit last in heard { last.is_off = false }
+      }
+      :next_city => {
+        app.change_city(1)
+        city = 1 - city
+      }
+      :toggle_ranking => {
+        app.toggle_ranking()
+        is_for_all = not is_for_all
+      }
+    }
+
+    var current = copy sensors
+    for station, last in heard {
+      is_silent = last.is_off or last.age > 10
+      lateness = max(last.delay - sensors[station].allowed, 0)
+      current[station].lateness = if is_silent { none } else { lateness }
+    }
+
+    expect_figures(app, current, required, city, if is_for_all { [0, 1] } else { [city] })
+  }
+}
+
+fn send(edit app: App, edit heard: [Heard], station: Size, delay: Int) {
+  app.heartbeats.read_line("{app.now} S{station} {delay}", app.now)
+  app.refresh(app.now)
+  edit last = heard[station]
+  last.delay = if last.age == 0 { max(last.delay, delay) } else { delay }
+  last.age = 0
+}
+
+fn expect_figures(app: App, sensors: [Sensor], required: Int, city: Size, ranked_for: List<Size>) {
+  for place, lead in model_map(sensors, required, city) {
+    expect app.board.map[place].warning == if lead is some(ms) { :lead(ms) } else { :uncovered }
+    in_range = sensors.filter(sensor => sensor.hears(epicenters[place]))
+    expect app.stations_near(place)
+      == (in_range.count(sensor => sensor.lateness is not none), in_range.size)
+  }
+
+  on_time = sensors.map(sensor => Sensor { ..sensor, lateness: 0 })
+  for other in 0..2 {
+    total = model_map(sensors, required, other).sum(lead => lead else 0)
+    healthy_total = model_map(on_time, required, other).sum(lead => lead else 0)
+    expect app.board.summaries[other].average.millis() == total / 3
+    expect app.board.summaries[other].average_lost == (healthy_total - total) / 3
+  }
+
+  expect app.board.repairs == model_ranking(sensors, required, ranked_for)
+  for repair in app.board.repairs {
+    expect app.board.average_gain(repair) == repair.total_gain / (3 * ranked_for.size)
+  }
 }
