@@ -37,3 +37,18 @@ test "a log that's missing, or isn't a file, is a failure" {
   io.make_folders("log")
   expect feed.poll(_ => {}) fails io.Error { reason: :not_file, .. }
 }
+
+type Piece = Int where 1 <= it <= 400
+
+test "a log gives the same lines however its writes are split" (pieces: List<Piece>) {
+  lines = List.filled_by(60, number => "x".repeat(number * 7 % 40) + "{number}")
+  contents = lines.join("\n") + "\n"
+  var feed = Feed.new("log"), written = 0, seen = List<Text>()
+  for piece in pieces.first_items(20) {
+    written = min(written + piece, contents.size)
+    seen.append(feed.lines_after(contents[..written]))
+    expect seen == lines[..contents[..written].count("\n")]
+  }
+
+  expect seen + feed.lines_after(contents) == lines
+}

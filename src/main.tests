@@ -91,6 +91,47 @@ test "the screen follows a log that another program writes, removes and starts a
   expect exit_code == 0
 }
 
+test "stations go silent on time while the help is open, or a key is held down" {
+  run_as_written()
+  send(["AAA 1", "BBB 1", "CCC 1", "DDD 1"])
+  if each(true, false) {
+    Stdin.after(1s, "?")
+  } else {
+    for press in 1..120 { Stdin.after(100ms * press, "m") }
+  }
+
+  Stdin.after(13s, "q")
+  (exit_code, _) = tasks.all(
+    () => main(),
+    () => {
+      expect screen_in(9900ms).contains("4 on time  0 late  0 silent")
+      expect screen_in(750ms).contains("0 on time  0 late  4 silent")
+    },
+  )
+  expect exit_code == 0
+}
+
+test "a busy log doesn't keep a station alive with lines that aren't its heartbeats" {
+  run_as_written()
+  send(["AAA 1", "BBB 1", "CCC 1", "DDD 1"])
+  first = Clock.now()
+  Stdin.after(13s, "q")
+  (exit_code, _) = tasks.all(
+    () => main(),
+    () => {
+      for _ in 0..10 {
+        _ = tasks.sleep(1s)
+        send(["AAA 1", "BBB 1", "CCC 1", "DDD", "DDD soon", "ddd 1", "DDDD 1"])
+        io.append_lines("beats.log", "{first} DDD 1\n{Clock.now() + 3s} DDD 1\n")
+        io.append_lines("beats.log", "# {Clock.now()} DDD 1\n")
+      }
+
+      expect screen_in(750ms).contains("3 on time  0 late  1 silent")
+    },
+  )
+  expect exit_code == 0
+}
+
 test "the demo needs no files, and its stations drop out as time passes" {
   run_as_written()
   Env.arguments = ["--demo"]

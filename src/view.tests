@@ -104,3 +104,11 @@ test "any keys and clicks work on a screen of any size" (columns: u8, rows: u8, 
     expect app.station_order().sorted() == [0, 1, 2, 3]
   }
 }
+
+test "a very long delay is written in larger units" {
+  expect screen_after(equator_app(["AAA 1", "BBB 7200", "CCC 1", "DDD 1"])).contains("BBB late 2h")
+}
+
+test "a skipped line can't send commands to the terminal" {
+  expect not screen_after(equator_app(["\x1b[2J 1"])).contains("\x1b")
+}
