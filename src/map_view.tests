@@ -125,13 +125,14 @@ table expected_mark(layer: Layer, millis: Int) -> Str {
   :loss    | _               => "#"
 }
 
-test "each band starts where its label says" {
+test "each band starts where its label says, and has a color of its own" {
   layer = each(Layer.all)
   for millis in 0..=41_000 {
     expect band_of(millis, layer).mark == expected_mark(layer, millis)
   }
 
   for band in bands_of(layer)[2..] { expect band.label == "{band.from / 1000}+" }
+  expect Set.of(bands_of(layer).map(band => band.color)).size == 6
 }
 
 fn cells(app: App, columns: Int, rows: Int) -> List<Text> {
@@ -170,4 +171,17 @@ test "the cursor is drawn at the place that it describes" {
   app.move_cursor(-9, -9)
   app.move_cursor(4, 1)
   expect app.cursor_place() == 10 and drawn(app, 24, 4).cursor == (16, 1)
+}
+
+test "a station near the top of the grid is marked on the top row" {
+  var network = equator()
+  network.stations[2].latitude = 0.4
+  var app = App.new(network, at("09:00:00"))
+  hear(edit app, "09:00:00", ["AAA 1", "BBB 1", "CCC 4", "DDD 1"])
+  expect top_row(app, 33).contains("!CCC")
+}
+
+test "where two broken stations share a cell, the one to repair first is shown" {
+  app = equator_app(["BBB 1.5", "CCC 1", "DDD 1"])
+  expect app.station_order() == [0, 1, 2, 3] and drawn(app, 3, 1).text().starts_with("×")
 }

@@ -1,9 +1,11 @@
 // A Session runs the view with no terminal.
 import extra/tui { Frame }
-import ./fixtures { equator_app, hear }
+import ./demo
+import ./fixtures { at, equator_app, hear }
 
 const left = "\x1b[D"
 const right = "\x1b[C"
+const up = "\x1b[A"
 const down = "\x1b[B"
 const shift_right = "\x1b[1;2C"
 
@@ -111,4 +113,43 @@ test "a very long delay is written in larger units" {
 
 test "a skipped line can't send commands to the terminal" {
   expect not screen_after(equator_app(["\x1b[2J 1"])).contains("\x1b")
+}
+
+test "the titles say what is mapped, and whom the repairs are for" {
+  (keys, map, repairs) = each(
+    ("", "Seconds of warning for Far", "Repairs for Far"),
+    ("cm", "Seconds lost by Near", "Repairs for Near"),
+    ("amm", "Seconds of warning for Far", "Repairs for all cities"),
+  )
+  screen = screen_after(two_late(), keys)
+  expect screen.contains(map) and screen.contains(repairs)
+}
+
+test "s hides the pins, and Page Up goes back" {
+  expect screen_after(two_late()).contains("!BBB")
+  expect not screen_after(two_late(), "s").contains("!BBB")
+  expect screen_after(two_late(), "jjj\x1b[5~") == screen_after(two_late())
+}
+
+// The demo has several rows, and more than two cities.
+fn coast() -> App { App.new(demo.network(), at("09:00:00")) }
+
+test "Up goes north, and C goes back a city" {
+  expect screen_after(coast()).contains("At 44.60°N 122.50°W")
+  expect screen_after(coast(), up).contains("At 44.83°N 122.50°W")
+  expect screen_after(coast(), down).contains("At 44.37°N 122.50°W")
+  expect screen_after(coast(), "C").contains("Repairs for Kiln Ridge")
+}
+
+// Returns a click on the last row that has this text, in the tables.
+fn click_on(take app: App, text: Str) -> Text {
+  var session = ui.Session.new((80, 24))
+  lines = render(edit session, edit app).text().lines().map(line => Text(line))
+  row = lines.find_last_where(line => line.contains(text)) else panic("it isn't on the screen")
+  "\x1b[<0;50;{row + 1}M\x1b[<0;50;{row + 1}m"
+}
+
+test "a click chooses a city or a station" {
+  expect screen_after(coast(), "c" + click_on(coast(), "Marrow Bay")) == screen_after(coast(), "cc")
+  expect screen_after(two_late(), click_on(two_late(), "DDD")) == screen_after(two_late(), "j")
 }
