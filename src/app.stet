@@ -6,7 +6,6 @@ import ./health { Heartbeats, Status, is_status_of }
 import ./network { City, Network }
 import ./repairs { is_ranking }
 import ./tiles { Layer }
-import ./warning { delay_of }
 import ./worth { are_possible }
 
 pub type App {
@@ -137,15 +136,11 @@ pub fn App.station_order(self) -> List<Size> {
   claim every station in result[@board.repairs.size..] { @statuses.get(station) is some(:on_time) }
 
   var order: List<Size> = @board.repairs.map(repair => repair.station)
-  prove every station, status in @statuses { status is :on_time or order.has(station) } by {
-    prove status is :on_time or delay_of(@board.delays, station) != @atlas.allowed_delays[station]
-  }
+
+  // A late station's delay is over its allowed one, so it has a repair, as a silent one does.
+  prove every station, status in @statuses { status is :on_time or order.has(station) }
 
   for station, status in @statuses {
-    invariant every other in 0..@statuses.size {
-      order.has(other) or (other >= station and @statuses[other] is :on_time)
-    }
-
     if status is :on_time { order.push(station) }
   }
 

@@ -57,7 +57,6 @@ pub fn Atlas.of(network: Network) -> Atlas {
 
   allowed_delays: List<Millis> = network.stations.map(station => health.allowed_delay(station))
   on_time: List<Delay> = allowed_delays.map(delay => delay)
-  prove on_time == all_on_time(allowed_delays)
   places = List.filled_by(network.grid.place_count(), place => {
     epicenter = network.grid.center_of(place)
     listeners = listeners_of(network, epicenter)

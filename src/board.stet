@@ -126,10 +126,6 @@ pub proof fn repair_keeps_its_promise(
       prove repairs.is_right(repair, atlas, atlas.places, delays, [city])
       gains_add_up(atlas, city, delays, repair.station, before.map, after.map, atlas.places.size)
       total_before = before.map.sum(seen => Int(seen.warning.millis()))
-      total_after = after.map.sum(seen => Int(seen.warning.millis()))
-      prove total_after == total_before + repair.total_gain
-      prove before.summaries[city].average.millis() == total_before / atlas.places.size
-      prove after.summaries[city].average.millis() == total_after / atlas.places.size
       rounding_loses_one(total_before, repair.total_gain, atlas.places.size)
     }
   }

@@ -99,7 +99,6 @@ pub proof fn losses_are_from_healthy(atlas: Atlas, delays: [Delay], times: [Size
       }
   } by {
     warning.time_is_unique(times[at], atlas.required, place.listeners, delays)
-    warning.time_is_unique(place.healthy_detection, atlas.required, place.listeners, on_time)
     warning.worse_is_never_sooner(
       place.listeners,
       atlas.required,

@@ -72,7 +72,6 @@ pub fn rank(atlas: Atlas, delays: [Delay], detections: [Size?], cities: [Size]) 
 
   var repairs = List.filled_by(delays.size, station => Repair { station })
   for at, place in atlas.places {
-    invariant repairs.size == delays.size
     invariant every station, repair in repairs {
       repair.station == station and is_right(repair, atlas, atlas.places[..at], delays, cities)
     }
@@ -116,7 +115,6 @@ fn add_gains(
   if detected == place.healthy_detection {
     prove every repair in repairs { is_credited(repair, repair, atlas, place, delays, cities) } by {
       no_use_if_healthy(atlas, place, delays, repair.station)
-      nothing_to_credit(repair, atlas, place, delays, cities)
     }
 
     return
@@ -139,6 +137,7 @@ fn add_gains(
     repairs[listener.station].credit(atlas, place, delays, detected, repaired, cities)
   }
 
+  // The loop skipped the stations that are out of range, whose repairs do nothing here.
   prove every station, repair in repairs {
     if every listener in place.listeners { listener.station != station } {
       is_credited(repair, (old repairs)[station], atlas, place, delays, cities)
@@ -188,6 +187,8 @@ fn Repair.credit(
 
     gain = Warning.of(repaired, atlas.processing, place.shaking[city]).millis()
       - Warning.of(detected, atlas.processing, place.shaking[city]).millis()
+
+    // This ties the figures to making the repair and starting again.
     prove gain == gain_at(atlas, place, delays, @station, city)
     @total_gain += gain
     @best_gain = max(@best_gain, gain)

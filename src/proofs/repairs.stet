@@ -93,7 +93,6 @@ proof fn no_use_if_healthy(atlas: Atlas, place: Place, delays: [Delay], station:
   time_after = time_of(atlas.required, place.listeners, after)
   warning.worse_is_never_sooner(place.listeners, atlas.required, on_time, time, after, time_after)
   warning.worse_is_never_sooner(place.listeners, atlas.required, after, time_after, delays, time)
-  prove working(place.listeners, on_time) == place.listeners.size
 }
 
 // What `Repair.credit` needs to know about a station that's in the place's range.
@@ -128,5 +127,4 @@ proof fn mending_a_listener(
     == working(place.listeners, delays) + Int(delays[listener.station] is none)
 
   shortcut_is_exact(place.listeners, at, delays, allowed, atlas.required, one_short, detected)
-  warning.time_is_unique(repaired, atlas.required, place.listeners, after)
 }
