@@ -9,6 +9,9 @@
 - **How does a grid become one figure for a city or a repair?** It is the average over all of the
   grid's places, each as likely as the next. An uncovered place gives no warning, and stays in the
   average. Leaving it out would let the loss of a station raise the average.
+- **Can a line that was dated in the future count later?** It's skipped when it's read. But if the
+  log is read again once that date has come, after a restart or a rewrite, nothing tells the line
+  from a true heartbeat, and it counts as one. Rule 5 relies on the telemetry's clock that far.
 
 ## Rules that must always hold
 1. A silent station never counts toward the required number of detections.
