@@ -91,6 +91,23 @@ test "the screen follows a log that another program writes, removes and starts a
   expect exit_code == 0
 }
 
+test "a heartbeat that's logged just before the log is rotated isn't lost" {
+  run_as_written()
+  send(["AAA 1", "BBB 1", "CCC 1", "DDD 1"])
+  Stdin.after(5s, "q")
+  (exit_code, _) = tasks.all(
+    () => main(),
+    () => {
+      expect screen_in(100ms).contains("4 on time  0 late  0 silent")
+      send(["BBB 30"])
+      io.rename("beats.log", "beats.log.1")
+      send(["AAA 1"])
+      expect screen_in(1s).contains("3 on time  1 late  0 silent")
+    },
+  )
+  expect exit_code == 0
+}
+
 test "stations go silent on time while the help is open, or a key is held down" {
   run_as_written()
   send(["AAA 1", "BBB 1", "CCC 1", "DDD 1"])
