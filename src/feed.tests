@@ -52,3 +52,45 @@ test "a log gives the same lines however its writes are split" (pieces: List<Pie
 
   expect seen + feed.lines_after(contents) == lines
 }
+
+// What can happen to a log. Its writer keeps to the file that it has open until it reopens the log.
+type Step = write | poll | rename | remove | create | reopen | replace_with_copy
+
+test "each line is passed on once and in order, however the log is rotated" (steps: List<Step>) {
+  var feed = Feed.new("log"), writer = io.create_new("log", replacing: none)
+  var written = List<Text>(), seen = List<Text>(), is_writer_behind = false
+  var is_new_since_poll = true
+  for number, step in [Step.poll] + steps.first_items(40) + [Step.poll] {
+    has_log = io.exists("log")
+
+    // Nobody could follow a file that came and went between two polls, or between two reopenings.
+    may_rotate = has_log and not is_writer_behind and not is_new_since_poll
+    match step {
+      :write => {
+        writer.add("line {number}\n")
+        written.push("line {number}")
+      }
+      :poll => {
+        var is_missing = false
+        feed.poll(line => seen.push(line.utf8_lossy())) catch io.Error { reason: :missing, .. } {
+          is_missing = true
+        }
+
+        expect seen == written and is_missing == not has_log
+        if not is_writer_behind and writer.size() > 0 { is_new_since_poll = false }
+      }
+      :rename | :remove => if may_rotate {
+        if step is :rename { io.rename("log", "log.1") } else { io.remove("log") }
+        is_writer_behind = true
+      }
+      :replace_with_copy => if may_rotate {
+        io.save("log", io.read("log"))
+        (writer, is_new_since_poll) = (io.open_to_write("log"), true)
+      }
+      :create => _ = io.open_to_write("log")
+      :reopen => if is_writer_behind {
+        (writer, is_writer_behind, is_new_since_poll) = (io.open_to_write("log"), false, true)
+      }
+    }
+  }
+}
