@@ -33,6 +33,8 @@
 - A late station counts as working, however late it is.
 - The log is read twice a second, and has to be an ordinary file. If it can't be read at the start,
   the program exits with 1. Later, the screen says so, and stations go silent as time passes.
+- A log that's renamed or removed is followed until the new log has something in it, and is then
+  read to its end. A log that's emptied in place loses the lines of up to the last half second.
 - The network file is read only at the start. A mistake in it, such as an unknown field or a
   repeated code, exits with 1. Its times have at most three decimal places.
 - Places are at the middles of the grid's cells. A grid whose `east` is less than its `west` crosses

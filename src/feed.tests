@@ -94,3 +94,12 @@ test "each line is passed on once and in order, however the log is rotated" (ste
     }
   }
 }
+
+test "an old file that can't be read any more doesn't hold up the new one" {
+  var feed = Feed.new("log")
+  _ = feed.lines_after("one\n")
+  io.remove("log")
+  Disk.read_at.answer_next(:failed(:denied))
+  expect feed.lines_after("uno\n") fails io.Error { .. }
+  expect Disk.open_count() == 0 and feed.lines_after("uno\n") == ["uno"]
+}
