@@ -48,9 +48,9 @@ def send_heartbeats(stations, delay):
         log.writelines(f"{now} S{n} {delay}\n" for n in stations)
 
 
-def wait_for(terminal, text):
+def wait_for(terminal, text, seconds=120):
     seen = b""
-    deadline = time.monotonic() + 120
+    deadline = time.monotonic() + seconds
     while text.encode() not in seen:
         assert time.monotonic() < deadline, f"it never showed {text!r}, but {seen[-4000:]!r}"
         if select.select([terminal], [], [], 0.2)[0]:
@@ -77,6 +77,13 @@ try:
     os.rename("beats.log", "beats.log.1")
     send_heartbeats([1], 8.5)
     wait_for(terminal, "late 8.5s")
+
+    # If a log is emptied under a writer that doesn't append, zeros fill it up to the next line.
+    os.truncate("beats.log", 0)
+    os.truncate("beats.log", 400_000_000)
+    send_heartbeats([2, 3], 9.5)
+    wait_for(terminal, "Skipped 1 line", seconds=30)
+    wait_for(terminal, "3 late", seconds=30)
 
     os.write(terminal, b"cm")
     wait_for(terminal, "Seconds lost by City1")
