@@ -103,3 +103,20 @@ test "an old file that can't be read any more doesn't hold up the new one" {
   expect feed.lines_after("uno\n") fails io.Error { .. }
   expect Disk.open_count() == 0 and feed.lines_after("uno\n") == ["uno"]
 }
+
+type Length = Int where 0 <= it <= 50_000
+
+fn bytes_read() -> Int {
+  Disk.read_at.calls.sum(call => if call.result is :ok(count) { count } else { 0 })
+    + Disk.read_at_yielding.calls.sum(call => if call.result is :ok(count) { count } else { 0 })
+}
+
+test "a poll's work depends on what's new, whatever came before" (writes: List<(Length, Bool)>) {
+  var feed = Feed.new("log"), contents = ""
+  for (length, ends_line) in writes.first_items(8) {
+    contents.add("x".repeat(length) + if ends_line { "\n" } else { "" })
+    before = bytes_read()
+    _ = feed.lines_after(contents)
+    expect length <= bytes_read() - before <= length + 1000
+  }
+}

@@ -76,7 +76,11 @@ pub table Problem | message: Str {
   in_the_future   | "dated in the future"
 }
 
-pub data SkippedLine { text: Text, problem: Problem }
+const max_shown_bytes = 500
+
+// The text is laid out for every frame, so its size mustn't be up to the log.
+pub type SkippedLine { pub readonly text: Text, pub readonly problem: Problem }
+  claim @text.size <= max_shown_bytes
 
 // The latest heartbeat of each station, in the order of the network file.
 pub type Heartbeats {
