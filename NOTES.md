@@ -24,7 +24,7 @@
 
 ## Other rules
 - A heartbeat dated over 2 s ahead of this computer's clock is skipped, and so is a line that can't
-  be read or names no known station. The screen counts these, and shows the last.
+  be read, is over 1 MB or names no known station. The screen counts these, and shows the last.
 - Blank lines and lines that start with `#` are ignored. A line isn't read until its newline is there.
 - A station's latest heartbeat goes by its date, and not by the order of the lines. In a tie, the
   longer delay wins. Delays are rounded to a millisecond.

@@ -2,11 +2,15 @@ import system { FakeDisk }
 
 with Fs, Disk, FileInfo, FileControl = FakeDisk.new()
 
+fn text_of(line: Line) -> Text {
+  if line is :whole(bytes) { bytes.utf8_lossy() } else { "(too long)" }
+}
+
 // Makes this the log's contents, and returns the lines that are new to the feed.
 fn Feed.lines_after(edit self, contents: Str) -> List<Text> {
   Fs.write_file("log", contents)
   var lines = List<Text>()
-  @poll(line => lines.push(line.utf8_lossy()))
+  @poll(line => lines.push(text_of(line)))
   lines
 }
 
@@ -29,6 +33,20 @@ test "lines aren't broken where one read ends and the next begins" {
   lines = List.filled_by(5000, number => "line {number}") + ["x".repeat(600_000), "last"]
   var feed = Feed.new("log")
   expect feed.lines_after(lines.join("\n") + "\n") == lines
+}
+
+test "a line that's too long is reported once, and no part of it passes for a line" {
+  var feed = Feed.new("log")
+  contents = "one\n" + "x".repeat(3_000_000) + "\ntwo\n"
+  written = each(4, 1_000_000, 2_000_000, 3_000_004, 3_000_005)
+  expect feed.lines_after(contents[..written]) + feed.lines_after(contents)
+    == ["one", "(too long)", "two"]
+}
+
+test "half a line isn't joined to the next log's first" {
+  var feed = Feed.new("log")
+  expect feed.lines_after("one\n" + "x".repeat(each(2, 2_000_000))).has("one")
+  expect feed.lines_after("uno\n") == ["uno"]
 }
 
 test "a log that's missing, or isn't a file, is a failure" {
@@ -72,7 +90,7 @@ test "each line is passed on once and in order, however the log is rotated" (ste
       }
       :poll => {
         var is_missing = false
-        feed.poll(line => seen.push(line.utf8_lossy())) catch io.Error { reason: :missing, .. } {
+        feed.poll(line => seen.push(text_of(line))) catch io.Error { reason: :missing, .. } {
           is_missing = true
         }
 

@@ -74,6 +74,7 @@ pub table Problem | message: Str {
   bad_delay       | "the delay isn't a number of seconds"
   unknown_station | "no such station"
   in_the_future   | "dated in the future"
+  too_long        | "far too long for a heartbeat"
 }
 
 const max_shown_bytes = 500
@@ -126,12 +127,18 @@ pub fn Heartbeats.read_line(edit self, line: [u8], now: Moment) {
   text = line.trim()
   if text.is_empty() or text.starts_with("#") { return }
   (station, beat) = @parse(text, now) catch problem {
-    @skipped_count += 1
-    @last_skipped = SkippedLine { text: text.utf8_lossy(), problem }
+    @skip(text, problem)
     return
   }
 
   if replaces(beat, @latest[station], now) { @latest[station] = beat }
+}
+
+pub fn Heartbeats.skip(edit self, line: [u8], problem: Problem) {
+  claim @latest == old @latest
+
+  @skipped_count += 1
+  @last_skipped = SkippedLine { text: line.utf8_lossy().first_bytes(max_shown_bytes), problem }
 }
 
 fn Heartbeats.parse(self, line: [u8], now: Moment) -> (Size, Heartbeat) {

@@ -42,7 +42,10 @@ fn source_of(log: cli.File?) -> Source {
 
 fn read_heartbeats(edit app: App, edit source: Source) {
   match edit source {
-    :log(feed) => feed.poll(line => app.heartbeats.read_line(line, Clock.now()))
+    :log(feed) => feed.poll(line => match line {
+      :whole(text) => app.heartbeats.read_line(text, Clock.now())
+      :too_long => app.heartbeats.skip("…", :too_long)
+    })
     :demo(started) => {
       now = Clock.now()
       for line in demo.heartbeat_lines(app.network, Clock.monotonic() - started, now) {
