@@ -71,6 +71,16 @@ test "a log gives the same lines however its writes are split" (pieces: List<Pie
   expect seen + feed.lines_after(contents) == lines
 }
 
+test "a log that was empty when it was last seen is read, even if it has been rotated since" {
+  var feed = Feed.new("log")
+  _ = feed.lines_after("one\n")
+  io.rename("log", "log.1")
+  expect feed.lines_after("").is_empty()
+  io.append_lines("log", "two\n")
+  io.rename("log", "log.2")
+  expect feed.lines_after("three\n") == ["two", "three"]
+}
+
 // What can happen to a log. Its writer keeps to the file that it has open until it reopens the log.
 type Step = write | poll | rename | remove | create | reopen | replace_with_copy
 
@@ -95,20 +105,18 @@ test "each line is passed on once and in order, however the log is rotated" (ste
         }
 
         expect seen == written and is_missing == not has_log
-        if not is_writer_behind and writer.size() > 0 { is_new_since_poll = false }
+        if has_log { is_new_since_poll = false }
       }
       :rename | :remove => if may_rotate {
         if step is :rename { io.rename("log", "log.1") } else { io.remove("log") }
-        is_writer_behind = true
+        (is_writer_behind, is_new_since_poll) = (true, true)
       }
       :replace_with_copy => if may_rotate {
         io.save("log", io.read("log"))
         (writer, is_new_since_poll) = (io.open_to_write("log"), true)
       }
       :create => _ = io.open_to_write("log")
-      :reopen => if is_writer_behind {
-        (writer, is_writer_behind, is_new_since_poll) = (io.open_to_write("log"), false, true)
-      }
+      :reopen => (writer, is_writer_behind) = (io.open_to_write("log"), false)
     }
   }
 }
