@@ -10,13 +10,17 @@ const max_line_bytes = 1 << 20
 
 pub type Line = whole([u8]) | too_long
 
-// `file` stays open, so that its last lines can still be read once it has been renamed or removed.
+// These are the file that's being read and the last two logs, since a writer may be one behind.
+const max_open_files = 3
+
+// `files` have each been the log, oldest first. They stay open, so that their last lines can still
+// be read once they've been renamed or removed. The other fields are about the first of them.
 //
 // `bookmark` is a copy of the bytes just before `offset`. If the file no longer has them there, it
 // isn't the same log, and is read from its start.
 pub type Feed {
   path: Path,
-  file: io.File? = none,
+  files: List<io.File> = [],
   offset: Int = 0,
   bookmark: List<u8> = [],
   lines: LineReader,
@@ -27,32 +31,38 @@ pub fn Feed.new(path: Path) -> Feed { Feed { path, lines: LineReader.new(max_lin
 // Passes on each line that has been completed since the last call. Half a line is left for later,
 // since a delay of 12.5 that was cut short would read as 1.
 pub fn Feed.poll(edit self, on_line: fn(Line)) {
-  newest = open_log(@path) catch e {
-    @read_on(on_line)
-    fail e
-  }
+  // This comes first, since the log may be missing while it's rotated.
+  @read_open_files(on_line)
 
-  // After a rotation, the writer keeps to the old file for a while. It has finished with that one
-  // once there's something in the new one, so this has to be asked before the old one's last read.
-  is_in_use = newest.size() > 0
-  @read_on(on_line)
-  if is_in_use or @file is none {
-    @file = newest
-    @read_on(on_line)
-  }
-}
-
-fn open_log(path: Path) -> io.File {
-  file = io.open(path)
+  file = io.open(@path)
+  stat = file.stat()
 
   // Reading a pipe would freeze the screen, with its stations still shown as working.
-  if file.stat().kind is not :file { fail file.error(:not_file) }
-  file
+  if stat.kind is not :file { fail file.error(:not_file) }
+
+  if @files.last() is some(newest) and newest.stat().is_same_file(stat) { return }
+  if @files.size == max_open_files { _ = @files.remove(1) }
+  @files.push(file)
+  @read_open_files(on_line)
 }
 
-// Reads to the end of the open file. One that fails is let go, so it can't hold up its successor.
-fn Feed.read_on(edit self, on_line: fn(Line)) {
-  file = @file.take() else return
+fn Feed.read_open_files(edit self, on_line: fn(Line)) {
+  // A failure lets them all go, so that an old file can't hold up the log for good.
+  var files = replace(edit @files, [])
+  while files.size > 0 {
+    // After a rotation, the writer keeps to its old file for a while. It has finished with that
+    // once there's something in a newer one, so this has to be asked before the old one's last
+    // read.
+    is_finished = files[1..].any(newer => newer.size() > 0)
+    @read_to_end(files[0], on_line)
+    if not is_finished { break }
+    _ = files.remove(0)
+  }
+
+  @files = files
+}
+
+fn Feed.read_to_end(edit self, file: io.File, on_line: fn(Line)) {
   if file.read_exact(@offset - @bookmark.size, @bookmark.size) != @bookmark {
     @offset = 0
     @bookmark = []
@@ -74,6 +84,4 @@ fn Feed.read_on(edit self, on_line: fn(Line)) {
       on_line(:whole(@lines.line()))
     }
   }
-
-  @file = file
 }

@@ -81,6 +81,18 @@ test "a log that was empty when it was last seen is read, even if it has been ro
   expect feed.lines_after("three\n") == ["two", "three"]
 }
 
+test "a writer is followed into an empty log that has been rotated, and few files stay open" {
+  var feed = Feed.new("log")
+  for _ in 0..each(1, 2, 10) {
+    _ = feed.lines_after("")
+    io.rename("log", "log.1")
+  }
+
+  _ = feed.lines_after("")
+  io.append_lines("log.1", "one\n")
+  expect Disk.open_count() <= 3 and feed.lines_after("") == ["one"]
+}
+
 // What can happen to a log. Its writer keeps to the file that it has open until it reopens the log.
 type Step = write | poll | rename | remove | create | reopen | replace_with_copy
 
