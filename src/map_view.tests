@@ -185,3 +185,11 @@ test "where two broken stations share a cell, the one to repair first is shown" 
   app = equator_app(["BBB 1.5", "CCC 1", "DDD 1"])
   expect app.station_order() == [0, 1, 2, 3] and drawn(app, 3, 1).text().starts_with("×")
 }
+
+// A blank is the legend's mark for the best band: a warning of 40 s or more, or nothing lost.
+test "a tile whose number is under a pin doesn't pass for the best, without color" {
+  var app = equator_app(healthy)
+  app.change_city(1)
+  expect app.board.map[1].warning == :lead(10_000)
+  expect drawn(app, 21, 1).text().contains(":::▲:::")
+}
