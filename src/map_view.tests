@@ -193,3 +193,35 @@ test "a tile whose number is under a pin doesn't pass for the best, without colo
   expect app.board.map[1].warning == :lead(10_000)
   expect drawn(app, 21, 1).text().contains(":::▲:::")
 }
+
+// The text of a block of cells, without the pins.
+fn text_between_pins(frame: Frame, left: Int, top: Int, width: Int, height: Int) -> Text {
+  pin_styles = [city_style, on_time_style, late_style, silent_style]
+  var text = ""
+  for runs in frame.runs()[top..top + height] {
+    row = runs.flat_map(run => run.text.char_list().map(char => (char, run.style)))
+    for (char, style) in row[left..left + width] {
+      if not pin_styles.has(style) { text.push_char(char) }
+    }
+  }
+
+  text
+}
+
+test "whatever shows of a tile is its whole number or its mark" (delays: Delays, shows_loss: Bool) {
+  var app = coast(delays, shows_loss)
+  app.shows_pins = true
+  for (width, height) in [(2, 1), (3, 1), (4, 1), (6, 3)] {
+    frame = drawn(app, 6 * width, 4 * height)
+    for place in 0..24 {
+      (x, y) = (place % 6, place / 6)
+      text = text_between_pins(frame, x * width, y * height, width, height)
+      if worst_in(app, x, y, 1, 1) is some(millis) {
+        number = if millis is 1..=999 { "<1" } else { "{millis / 1000}" }
+        expect text.trim() == number or text == expected_mark(app.layer, millis).repeat(text.size)
+      } else {
+        expect text == "/".repeat(text.size)
+      }
+    }
+  }
+}
