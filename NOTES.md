@@ -44,5 +44,5 @@
   places need along with others, and then by the order of the network file.
 - A city has no warning time when none of the places is covered.
 - Times on the screen are rounded down.
-- Where tiles are too narrow for numbers, they have the legend's marks. On a crowded map, stations
-  that are on time aren't marked.
+- A tile that's too narrow for its number, or whose number would be under a pin, has the legend's
+  mark. On a crowded map, stations that are on time aren't marked.

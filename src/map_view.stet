@@ -8,7 +8,7 @@ import ./health { Status }
 import ./tiles { Axis, Layer }
 
 // A range of readings, which starts at `from` milliseconds. Its mark stands in for the number where
-// a tile is too narrow for one, so the map can be read without color.
+// a tile has no room for one, so the map can be read without color.
 data Band { from: Int, label: Str, color: u8, mark: Str }
 
 const warning_bands = [
@@ -142,31 +142,31 @@ fn places_in(app: App, layout: Layout, x: Size, y: Size) -> List<Outlook> {
 fn draw_tile(edit map: Frame, app: App, layout: Layout, x: Size, y: Size, markers: [Marker]) {
   left = layout.across.first_cell(x)
   width = layout.across.first_cell(x + 1) - left
-  var mark = uncovered_mark, style = uncovered_style, number = ""
-  if tiles.reading(places_in(app, layout, x, y), app.layer) is some(millis) {
+  var mark = uncovered_mark, style = uncovered_style
+  reading = tiles.reading(places_in(app, layout, x, y), app.layer)
+  if reading is some(millis) {
     band = band_of(millis, app.layer)
-    number = number_text(millis, app.layer)
-    if not layout.has_room_for(number) { number.clear() }
-    mark = if number.is_empty() { band.mark } else { " " }
-    style = band.style()
+    (mark, style) = (band.mark, band.style())
   }
 
   if layout.has_cursor(app, x, y) { style = cursor_style }
-  for row in layout.down.first_cell(y)..layout.down.first_cell(y + 1) {
-    map.put(left, row, mark.repeat(width), style)
-  }
-
-  // A number that was partly hidden would read as another, so it's left out.
-  label = Marker {
-    column: left + (width - number.size + 1) / 2,
+  text = if reading is some(millis) { number_text(millis, app.layer) } else { "" }
+  number = Marker {
+    column: left + (width - text.size + 1) / 2,
     row: layout.down.middle_cell(y),
-    text: number,
+    text,
     style,
   }
 
-  if not number.is_empty() and not markers.any(marker => marker.overlaps(label)) {
-    map.put(label.column, label.row, label.text, style)
+  // A number that was partly hidden would read as another, so the mark stands in for it.
+  shows_number = not number.text.is_empty()
+    and layout.has_room_for(number.text)
+    and not markers.any(marker => marker.overlaps(number))
+  for row in layout.down.first_cell(y)..layout.down.first_cell(y + 1) {
+    map.put(left, row, (if shows_number { " " } else { mark }).repeat(width), style)
   }
+
+  if shows_number { map.put(number.column, number.row, number.text, style) }
 }
 
 // Whole seconds, rounded down. Places that have lost nothing are left blank, so the others stand

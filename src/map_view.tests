@@ -191,7 +191,7 @@ test "a tile whose number is under a pin doesn't pass for the best, without colo
   var app = equator_app(healthy)
   app.change_city(1)
   expect app.board.map[1].warning == :lead(10_000)
-  expect drawn(app, 21, 1).text().contains(":::▲:::")
+  expect drawn(app, 21, 1).text() == "###▲AAAr::▲:::...▲..."
 }
 
 // The text of a block of cells, without the pins.
