@@ -11,7 +11,19 @@
   average. Leaving it out would let the loss of a station raise the average.
 - **Can a line that was dated in the future count later?** It's skipped when it's read. But if the
   log is read again once that date has come, after a restart or a rewrite, nothing tells the line
-  from a true heartbeat, and it counts as one. Rule 5 relies on the telemetry's clock that far.
+  from a true heartbeat, and it counts as one, for up to `silent_after_seconds`. Setting this
+  computer's clock back does the same to the log's last lines. The alternative is to trust only
+  lines that are seen to arrive, so that every station is silent after a restart until it's heard.
+- **Should silence be timed by a clock that can't be set?** It goes by this computer's. Setting that
+  back by less than a heartbeat's age puts off its station's silence by as much.
+- **Should a station that's hours late still count as working?** It does, however late it is, so its
+  places show 0 s of warning and aren't uncovered. The alternative is a limit in the network file.
+- **Is a slightly negative delay a heartbeat?** A station whose clock is fast may give one. The line
+  is skipped, with a notice, so the station goes silent. The alternative is to count it as on time.
+- **May a station's code be written over an uncovered place?** The selected one's is. A code such as
+  3130 can look like a number there, against rule 3, above all without color. `s` hides it.
+- **Does the log only grow?** That's assumed. A new version that has the same last 256 bytes in the
+  same position passes for the old, so a table of stations that's rewritten may not be read again.
 
 ## Rules that must always hold
 1. A silent station never counts toward the required number of detections.
@@ -29,8 +41,8 @@
 - A station's latest heartbeat goes by its date, and not by the order of the lines. In a tie, the
   longer delay wins. Delays are rounded to a millisecond.
 - A station that has gone silent stays so until it's heard again, even if this computer's clock is
-  set back. Setting it back by over 2 s silences any station whose heartbeat is then in the future.
-- A late station counts as working, however late it is.
+  set back, unless the log is then read again from its start. Setting it back by over 2 s silences
+  any station whose heartbeat is then in the future.
 - The log is read twice a second, and has to be an ordinary file. If it can't be read at the start,
   the program exits with 1. Later, the screen says so, and stations go silent as time passes.
 - A log that's renamed or removed is followed until the new log has something in it, and is then
