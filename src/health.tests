@@ -74,7 +74,14 @@ test "whatever else is in the log, a station that stops goes silent" (noise: Lis
     heartbeats.read_line(concat(["2027-01-07T09:00:05Z BBB ", line]), at("09:00:05"))
   }
 
-  expect heartbeats.statuses(equator(), at("09:00:11"))[0] == :silent
+  // The noise may have a true heartbeat of this station's, which can be dated up to 09:00:07.
+  is_heard_again = noise.any(line => {
+    [stamp, code, delay] = line.words().list() else return false
+    code == "AAA" and time.parse(stamp) is not none and delay.to_float() is not none
+  })
+
+  deadline = if is_heard_again { "09:00:17.001" } else { "09:00:11" }
+  expect heartbeats.statuses(equator(), at(deadline))[0] == :silent
 }
 
 type Second = Int where 0 <= it <= 9
