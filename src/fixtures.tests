@@ -1,6 +1,7 @@
 // A network that's small enough to work out by hand.
 import time
 import ./app { App }
+import ./demo
 import ./network { Network }
 
 // Everything is on the equator, where a degree is 111.195 km, so the P wave crosses one in 10 s and
@@ -52,4 +53,32 @@ pub fn hear(edit app: App, time_of_day: Str, heard: [Str]) {
   now = at(time_of_day)
   for station in heard { app.heartbeats.read_line("{now} {station}", now) }
   app.refresh(now)
+}
+
+// The sample network, with some of its stations and cities renamed.
+pub fn sample(renamed: [(Str, Str)] = []) -> Network {
+  var network = demo.network()
+  for (name, new_name) in renamed {
+    for edit station in network.stations {
+      if station.code == name { station.code = new_name }
+    }
+
+    for edit city in network.cities {
+      if city.name == name { city.name = new_name }
+    }
+  }
+
+  network
+}
+
+// The program at 09:00:00, having just heard a delay of 0.5 from every station but these.
+pub fn hearing_all_but(network: Network, unheard: [Str]) -> App {
+  var app = App.new(network, at("09:00:00"))
+  for station in network.stations {
+    if unheard.has(station.code) { continue }
+    app.heartbeats.read_line("{app.now} {station.code} 0.5", app.now)
+  }
+
+  app.refresh(app.now)
+  app
 }

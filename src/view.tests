@@ -1,7 +1,7 @@
 // A Session runs the view with no terminal.
 import extra/tui { Frame }
 import ./demo
-import ./fixtures { at, equator_app, hear }
+import ./fixtures { at, equator_app, hear, hearing_all_but, sample }
 
 const left = "\x1b[D"
 const right = "\x1b[C"
@@ -152,4 +152,59 @@ fn click_on(take app: App, text: Str) -> Text {
 test "a click chooses a city or a station" {
   expect screen_after(coast(), "c" + click_on(coast(), "Marrow Bay")) == screen_after(coast(), "cc")
   expect screen_after(two_late(), click_on(two_late(), "DDD")) == screen_after(two_late(), "j")
+}
+
+fn lines_after(take app: App, keys: Str = "", size: (Int, Int) = (80, 24)) -> List<Text> {
+  var session = ui.Session.new(size)
+  session.send_keys(keys)
+  render(edit session, edit app).text().lines().map(line => Text(line))
+}
+
+// The rows of the map's panel at 80 by 24, without its border, title or legend.
+fn map_after(take app: App, keys: Str = "") -> Text {
+  lines_after(app, keys)[2..17].map(line => line.split_text("│").list()[1]).join("\n")
+}
+
+fn numbers_in(text: Str) -> List<Text> {
+  var spaced = ""
+  for char in text.chars {
+    spaced.push_char(if char is '0'..='9' | '<' { char } else { ' ' })
+  }
+
+  spaced.words().map(word => Text(word))
+}
+
+test "a station's code doesn't put a number on an uncovered place" {
+  app = App.new(sample([("NOOK", "31")]), at("09:00:00"))
+  keys = each("", "m")
+  expect screen_after(app, keys).contains("│ 1 31 silent")
+  expect screen_after(app, keys).contains("31 never heard")
+  map = map_after(app, keys)
+  expect numbers_in(map).is_empty()
+  expect map.contains("×station")
+}
+
+test "a code with a digit in it doesn't run into the tiles' numbers" {
+  app = hearing_all_but(sample([("NOOK", "K04")]), ["K04"])
+  map = map_after(app)
+  expect not map.contains("K04") and screen_after(app).contains("K04 never heard")
+
+  row = map.lines().find_where(line => line.contains("×station")) else panic("it has no label")
+  expect numbers_in(map_after(app, "s").lines()[row]).join(" ")
+    == "0 0 0 0 <1 7 15 20 27 31 40 48 51"
+  expect numbers_in(map.lines()[row]).join(" ") == "0 0 0 0 <1 7 31 40 48 51"
+}
+
+test "a city's name doesn't run into the tiles' numbers" {
+  app = hearing_all_but(sample([("Port Alder", "District 9")]), [])
+  expect not map_after(app).contains("District")
+  expect map_after(app).contains("■city") and map_after(app).contains("▲ALDR")
+  expect screen_after(app).contains("Seconds of warning for District 9")
+  expect map_after(app, "c").contains("■Cedar Falls")
+}
+
+test "a name that ends in < doesn't turn a second into less than one" {
+  app = hearing_all_but(sample([("ALDR", "ALDER<")]), [])
+  expect map_after(app, "s").contains(" 0  0  0  0  1  9 ")
+  expect map_after(app).contains("▲ALDER<") and not map_after(app).contains("ALDER<1")
 }
