@@ -187,7 +187,9 @@ table station_mark(status: Status) -> Run {
 }
 
 // Something that's marked on the map, with the name to write beside it.
-data Pin { point: Point, mark: Run, name: Text = "" }
+type Pin { point: Point, mark: Run, name: Text = "" }
+  // The only digits on the map are the tiles' own figures.
+  claim not @name.bytes.any(byte => '0' <= byte <= '9')
 
 fn station_pin(app: App, station: Size) -> Pin {
   Pin { point: app.network.stations[station].point(), mark: station_mark(app.statuses[station]) }

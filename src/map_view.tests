@@ -1,5 +1,6 @@
 import ./demo
-import ./fixtures { at, equator, equator_app, hear }
+import ./fixtures { at, equator, equator_app, hear, sample }
+import ./network { Network }
 
 const healthy: List<Str> = ["AAA 1", "BBB 1", "CCC 1", "DDD 1"]
 
@@ -83,8 +84,7 @@ type Delays = [Seconds?; 25]
 
 // The demo's network with no pins, on a grid that isn't square, so that rows can't pass for
 // columns.
-fn coast(delays: Delays, shows_loss: Bool) -> App {
-  var network = demo.network()
+fn coast(delays: Delays, shows_loss: Bool, take network: Network = demo.network()) -> App {
   (network.grid.columns, network.grid.rows) = (6, 4)
   var app = App.new(network, at("09:00:00"))
   for station, delay in delays {
@@ -221,6 +221,77 @@ test "whatever shows of a tile is its whole number or its mark" (delays: Delays,
         expect text.trim() == number or text == expected_mark(app.layer, millis).repeat(text.size)
       } else {
         expect text == "/".repeat(text.size)
+      }
+    }
+  }
+}
+
+// What names are made of: letters, all that a figure has, and characters that aren't one cell wide.
+table Piece | in_code: Str | in_city: Str {
+  letter    | "A"          | "A"
+  zero      | "0"          | "0"
+  nine      | "9"          | "9"
+  less_than | "<"          | "<"
+  gap       | "."          | " "
+  wide      | "W"          | "港"
+  unseen    | "_"          | "\u{200e}"
+  tab       | "-"          | "\t"
+}
+
+type Name = List<Piece> where 1 <= it.size <= 12
+type Columns = Int where 1 <= it <= 60
+type Rows = Int where 1 <= it <= 9
+
+// The numbers that a reader would see in a line, each with the column where it starts.
+fn numbers_along(line: Str) -> List<(Int, Text)> {
+  var numbers = List<(Int, Text)>(), before = ""
+  for char in line.chars {
+    if char.is_digit() {
+      column = tui.display_width(before)
+      if before.bytes.last() is some('0'..='9') {
+        numbers[numbers.size - 1].1.push_char(char)
+      } else {
+        numbers.push(
+          if before.ends_with("<") { (column - 1, "<{char}") } else { (column, "{char}") }
+        )
+      }
+    }
+
+    before.push_char(char)
+  }
+
+  numbers
+}
+
+// Returns the first place of the tile that has this cell, and how many places it has.
+fn block_at(axis: Axis, cell: Int) -> (Int, Int) {
+  var tile = 0
+  while axis.first_cell(tile + 1) <= cell { tile += 1 }
+  (axis.first_place(tile), axis.first_place(tile + 1) - axis.first_place(tile))
+}
+
+test "every number on the map is its tile's own figure, whatever the names" (
+  delays: Delays,
+  shows_loss: Bool,
+  name: Name,
+  station: u8,
+  columns: Columns,
+  rows: Rows,
+) {
+  var network = sample([("Port Alder", name.map(piece => piece.in_city).join(""))])
+  network.stations[station % 25].code = name.map(piece => piece.in_code).join("")
+  var app = coast(delays, shows_loss, network)
+  app.shows_pins = true
+  app.select_row(app.station_order().find(station % 25) else panic("every station is listed"))
+  (across, down) = (Axis.fit(6, columns), Axis.fit(4, rows))
+  for row, line in drawn(app, columns, rows).text().lines() {
+    for (column, number) in numbers_along(line) {
+      (left, width) = block_at(across, column - (columns - across.cells) / 2)
+      (top, height) = block_at(down, row - (rows - down.cells) / 2)
+      expect number == match worst_in(app, left, top, width, height) {
+        none => "no number"
+        some(1..=999) => "<1"
+        some(millis) => "{millis / 1000}"
       }
     }
   }
