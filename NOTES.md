@@ -20,8 +20,6 @@
   places show 0 s of warning and aren't uncovered. The alternative is a limit in the network file.
 - **Is a slightly negative delay a heartbeat?** A station whose clock is fast may give one. The line
   is skipped, with a notice, so the station goes silent. The alternative is to count it as on time.
-- **May a station's code be written over an uncovered place?** The selected one's is. A code such as
-  3130 can look like a number there, against rule 3, above all without color. `s` hides it.
 - **Does the log only grow?** That's assumed. A new version that has the same last 256 bytes in the
   same position passes for the old, so a table of stations that's rewritten may not be read again.
 
@@ -33,6 +31,8 @@
    the shaking reaches the city.
 5. A station that stops sending heartbeats goes silent on time, whatever else is in the log.
 6. The repair list puts first the repair that regains most, and each repair regains what it says.
+7. Every number on the map is one tile's own figure, whole, and an uncovered place has none, whatever
+   the stations and cities are called. That's so on both maps, at every size of terminal.
 
 ## Other rules
 - A heartbeat dated over 2 s ahead of this computer's clock is skipped, and so is a line that can't
@@ -56,5 +56,8 @@
   places need along with others, and then by the order of the network file.
 - A city has no warning time when none of the places is covered.
 - Times on the screen are rounded down.
-- A tile that's too narrow for its number, or whose number would be under a pin, has the legend's
-  mark. On a crowded map, stations that are on time aren't marked.
+- The map names the selected station and the chosen city. In place of a name with a digit (0 to 9)
+  in it, it writes `station` or `city`. The rest of the screen has the real names.
+- A tile that's too narrow for its number has the legend's mark. So does one whose number would be
+  under a pin or its name, or straight after a name that has a `<`.
+- On a crowded map, stations that are on time aren't marked.

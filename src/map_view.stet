@@ -53,10 +53,11 @@ fn Band.style(self) -> Style {
 // Text that's drawn over the tiles, on one row.
 data Marker { column: Int, row: Int, text: Text, style: Style }
 
-fn Marker.overlaps(self, other: Marker) -> Bool {
-  @row == other.row
-    and @column < other.column + tui.display_width(other.text)
-    and other.column < @column + tui.display_width(@text)
+// A number would read as another if it were partly hidden, or came straight after a name's "<".
+fn Marker.garbles(self, number: Marker) -> Bool {
+  if @row != number.row or @column >= number.column + number.text.size { return false }
+  end = @column + tui.display_width(@text)
+  number.column < end or (number.column == end and @text.contains("<"))
 }
 
 data Layout { across: Axis, down: Axis }
@@ -158,10 +159,10 @@ fn draw_tile(edit map: Frame, app: App, layout: Layout, x: Size, y: Size, marker
     style,
   }
 
-  // A number that was partly hidden would read as another, so the mark stands in for it.
+  // The mark stands in for a number that can't be shown as it is.
   shows_number = not number.text.is_empty()
     and layout.has_room_for(number.text)
-    and not markers.any(marker => marker.overlaps(number))
+    and not markers.any(marker => marker.garbles(number))
   for row in layout.down.first_cell(y)..layout.down.first_cell(y + 1) {
     map.put(left, row, (if shows_number { " " } else { mark }).repeat(width), style)
   }
@@ -195,6 +196,11 @@ fn station_pin(app: App, station: Size) -> Pin {
   Pin { point: app.network.stations[station].point(), mark: station_mark(app.statuses[station]) }
 }
 
+// A digit in a name would pass for a tile's figure, so the pin just says what kind of thing it is.
+fn label(name: Str, kind: Str) -> Text {
+  if name.bytes.any(byte => byte.is_digit()) { kind } else { name }
+}
+
 // Later pins cover earlier ones, so nothing hides a broken station but one that matters more.
 fn pins_of(app: App, layout: Layout) -> List<Pin> {
   var pins = List<Pin>()
@@ -208,9 +214,15 @@ fn pins_of(app: App, layout: Layout) -> List<Pin> {
 
   city_mark = Run { text: "■", style: city_style }
   for city in app.network.cities { pins.push(Pin { point: city.point(), mark: city_mark }) }
-  pins.push(Pin { point: app.city().point(), mark: city_mark, name: app.city().name })
+  pins.push(Pin {
+    point: app.city().point(),
+    mark: city_mark,
+    name: label(app.city().name, "city"),
+  })
+
   selected = app.selected_station()
-  pins.push(Pin { ..station_pin(app, selected), name: app.network.stations[selected].code })
+  code = app.network.stations[selected].code
+  pins.push(Pin { ..station_pin(app, selected), name: label(code, "station") })
   for repair in reverse app.board.repairs { pins.push(station_pin(app, repair.station)) }
   pins
 }
