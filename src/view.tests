@@ -1,7 +1,7 @@
 // A Session runs the view with no terminal.
 import extra/tui { Frame }
 import ./demo
-import ./fixtures { at, equator_app, hear, hearing_all_but, sample }
+import ./fixtures { at, equator, equator_app, hear, hearing_all_but, sample }
 
 const left = "\x1b[D"
 const right = "\x1b[C"
@@ -207,4 +207,33 @@ test "a name that ends in < doesn't turn a second into less than one" {
   app = hearing_all_but(sample([("ALDR", "ALDER<")]), [])
   expect map_after(app, "s").contains(" 0  0  0  0  1  9 ")
   expect map_after(app).contains("▲ALDER<") and not map_after(app).contains("ALDER<1")
+}
+
+// The words of each row of the repair table that's on the screen, without the scroll bar.
+fn repair_rows(take app: App, keys: Str = "", size: (Int, Int) = (80, 24)) -> List<Text> {
+  cells = lines_after(app, keys, size).filter_map(line => line.split_text("│").get(3))
+  heading = cells.find_where(cell => cell.contains("Regains")) else panic("there's no table")
+  cells[heading + 1..].map(cell => cell.replace("┃", "").words().list().join(" "))
+}
+
+test "long codes can be told apart in the repair list" {
+  network = sample([("ALDR", "AC.COAST.00.ALDR"), ("BLUF", "AC.COAST.00.BLUF")])
+  app = hearing_all_but(network, ["AC.COAST.00.ALDR", "AC.COAST.00.BLUF"])
+  expect repair_rows(app, size: (200, 50))[..2]
+    == ["1 AC.COAST.00.BLUF silent 0.82s 23.3s", "2 AC.COAST.00.ALDR silent 0.70s 22.3s"]
+  expect repair_rows(app)[..2]
+    == ["1 AC.CO….BLUF silent 0.82s 23.3s", "2 AC.CO….ALDR silent 0.70s 22.3s"]
+}
+
+test "a code of 12 characters is whole, and doesn't cut into the delay beside it" {
+  var app = hearing_all_but(sample([("ALDR", "AC.COAST.ALD")]), [])
+  hear(edit app, "09:00:01", ["AC.COAST.ALD 14"])
+  expect repair_rows(app, size: (200, 50))[0].starts_with("1 AC.COAST.ALD late 14.0s ")
+  expect repair_rows(app)[0].starts_with("1 AC.COAST.ALD !14.0s ")
+}
+
+test "a repair's seconds are whole, however many they are" {
+  var network = equator()
+  network.s_wave_km_per_second = 0.1
+  expect repair_rows(hearing_all_but(network, ["DDD"]))[0] == "1 DDD silent 737.29s 2211.8s"
 }
