@@ -237,3 +237,97 @@ test "a repair's seconds are whole, however many they are" {
   network.s_wave_km_per_second = 0.1
   expect repair_rows(hearing_all_but(network, ["DDD"]))[0] == "1 DDD silent 737.29s 2211.8s"
 }
+
+type CodeSize = Int where 1 <= it <= 45
+type Columns = Int where 80 <= it <= 240
+type Trouble = on_time | never_heard | stopped | late(u32) | switched_off
+data Site { code_size: CodeSize, trouble: Trouble }
+
+// The sample network on a small grid, whose first stations have these troubles and sizes of code.
+fn troubled(sites: [Site], has_slow_waves: Bool) -> App {
+  var network = sample()
+  (network.grid.columns, network.grid.rows) = (3, 3)
+  if has_slow_waves { network.s_wave_km_per_second = 0.1 }
+  for station, site in sites {
+    letters = "{Char(u8(Int('A') + station))}abcdefghijklmnopqrstuvwxyz.0123456789.RSTUVW"
+    network.stations[station].code = letters[..site.code_size]
+  }
+
+  var app = App.new(network, at("09:00:00"))
+  for station, site in network.stations {
+    match sites.get(station)?.trouble else :on_time {
+      :on_time | :switched_off => hear(edit app, "09:00:00", ["{site.code} 0.5"])
+      :late(millis) => hear(edit app, "09:00:00", ["{site.code} {F64(millis) / 1000.0 + 3.0}"])
+      :stopped => app.heartbeats.read_line("{at("08:59:30")} {site.code} 0.5", app.now)
+      :never_heard => {}
+    }
+  }
+
+  app.refresh(app.now)
+  for station, site in sites {
+    if site.trouble is not :switched_off { continue }
+    app.select_row(app.station_order().find(station) else panic("every station is listed"))
+    app.toggle_selected()
+  }
+
+  app.select_row(0)
+  app
+}
+
+// What each row of the repair table would say if it had all the room that it needs.
+fn whole_rows(app: App) -> List<[Text; 5]> {
+  order = app.station_order()
+  List.filled_by(order.size, row => {
+    (code, state) = (app.network.stations[order[row]].code, state_text(app, order[row]))
+    repair = app.board.repairs.get(row) else return ["", code, state, "", ""]
+    [
+      "{row + 1}",
+      code,
+      state,
+      average_text(app.board.average_gain(repair)),
+      seconds(repair.best_gain),
+    ]
+  })
+}
+
+test "a row of the repair list says which station it is, and cuts no seconds" (
+  sites: List<Site>,
+  has_slow_waves: Bool,
+  is_narrow: Bool,
+  any_columns: Columns,
+) {
+  app = troubled(sites.first_items(25), has_slow_waves)
+  size = (if is_narrow { 80 } else { any_columns }, 40)
+  rows = whole_rows(app)
+
+  // The table has a border on each side, a blank between its columns, and maybe a scroll bar.
+  var needed = 2 + 4 + 1
+  for column, least in [1, 4, 5, 7, 6] {
+    needed += rows.map(row => max(row[column].size, least)).max() else least
+  }
+
+  has_room = needed <= max(size.0 / 3, 39)
+  shown_rows = repair_rows(app, size: size)
+  for row, cells in rows {
+    [rank, code, state, regains, up_to] = cells
+    if has_room { expect shown_rows[row] == cells.join(" ").trim() }
+
+    after_rank = shown_rows[row].strip_prefix(rank) else panic("its rank is cut")
+    middle = after_rank.strip_suffix("{regains} {up_to}".trim()) else panic("its seconds are cut")
+    (shown_code, shown_state) = middle.trim().cut(' ')
+    if shown_code.cut_text("…") is (start, some(end)) {
+      expect code.size > 12 and start.size >= 4 and end.size >= 5
+      expect code.starts_with(start) and code.ends_with(end) and start.size + end.size < code.size
+    } else {
+      expect shown_code == code
+    }
+
+    // A delay or a silence is whole, unless there's no room for it even without its word.
+    time = state.cut(' ').1 else ""
+    if time.bytes.any(byte => byte.is_digit()) {
+      shown = shown_state else ""
+      expect shown.ends_with(time)
+        or (has_slow_waves and not shown.bytes.any(byte => byte.is_digit()))
+    }
+  }
+}
