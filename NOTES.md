@@ -54,6 +54,11 @@
 - Each repair is judged as if it were the only one, so the seconds regained needn't add up to the
   seconds lost. Ties go to the repair that covers more places, then to the one that more uncovered
   places need along with others, and then by the order of the network file.
+- The repair list shows a code whole if it fits beside the list's longest state. If not, `…` stands
+  for its middle, and at least its first four and last five characters show. A code of 12 characters
+  or fewer is always whole, and the list's seconds are never cut.
+- Where a state such as `late 14.0s` or `silent 30s` doesn't fit beside the codes, it's written with
+  the map's mark, as `!14.0s` or `×30s`. If even that doesn't fit, it's written without its time.
 - A city has no warning time when none of the places is covered.
 - Times on the screen are rounded down.
 - The map names the selected station and the chosen city. In place of a name with a digit (0 to 9)

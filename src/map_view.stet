@@ -181,7 +181,7 @@ const on_time_style = Style { color: :numbered(120), background: :numbered(22) }
 const late_style = Style { color: :numbered(226), background: :numbered(16), bold: true }
 const silent_style = Style { color: :numbered(231), background: :numbered(124), bold: true }
 
-table station_mark(status: Status) -> Run {
+pub table station_mark(status: Status) -> Run {
   :on_time => Run { text: "▲", style: on_time_style }
   :late(_) => Run { text: "!", style: late_style }
   :silent  => Run { text: "×", style: silent_style }

@@ -17,13 +17,8 @@ const city_columns = [
   ui.TableColumn { title: "Worst", width: :fixed(6), align: :right },
 ]
 
-const station_columns = [
-  ui.TableColumn { title: "#", width: :fit, align: :right },
-  ui.TableColumn { title: "Code", width: :at_most(12) },
-  ui.TableColumn { title: "State" },
-  ui.TableColumn { title: "Regains", width: :fixed(7), align: :right },
-  ui.TableColumn { title: "Up to", width: :fixed(6), align: :right },
-]
+// The repair table's border, its scroll bar and the blanks between its five columns.
+const repair_table_margins = 7
 
 const arrows: [(Key, Int, Int); 4] = [(:left, -1, 0), (:right, 1, 0), (:up, 0, -1), (:down, 0, 1)]
 
@@ -59,9 +54,10 @@ pub fn show(edit app: App) {
   header(app)
   ui.with_size((columns, _) => ui.row(() => {
     map_view.show(app)
-    ui.column(width: :fixed(max(columns / 3, min(columns / 2, table_width))), () => {
+    width = max(columns / 3, min(columns / 2, table_width))
+    ui.column(width: :fixed(width), () => {
       city_table(edit app)
-      repair_table(edit app)
+      repair_table(edit app, width)
     })
   }))
 
@@ -137,32 +133,79 @@ fn city_cell(app: App, city: Size, column: Size) -> Text {
   }
 }
 
-fn repair_table(edit app: App) {
+// How wide the repair table's columns may be. The state gets what the others leave.
+data RepairWidths { rank: Size, code: Size, regains: Size, up_to: Size }
+
+// The seconds have all the room that they need. Long codes give way to the states, as far as they
+// can.
+fn RepairWidths.fit(app: App, order: [Size], width: Size) -> RepairWidths {
+  rank = widest_cell(app, order, 0, at_least: 1)
+  state = widest_cell(app, order, 2, at_least: 5)
+  regains = widest_cell(app, order, 3, at_least: 7)
+  up_to = widest_cell(app, order, 4, at_least: 6)
+  var code = max(width - repair_table_margins - rank - state - regains - up_to, "Code".size)
+  for station in app.network.stations { code = max(code, wording.least_width(station.code)) }
+  RepairWidths { rank, code, regains, up_to }
+}
+
+fn widest_cell(app: App, order: [Size], column: Size, at_least: Size) -> Size {
+  var widest = at_least
+  for row, station in order {
+    widest = max(widest, station_cell(app, row, station, column).size)
+  }
+
+  widest
+}
+
+fn RepairWidths.columns(self) -> [ui.TableColumn; 5] {
+  [
+    ui.TableColumn { title: "#", width: :at_most(@rank), align: :right },
+    ui.TableColumn { title: "Code", width: :at_most(@code) },
+    ui.TableColumn { title: "State" },
+    ui.TableColumn { title: "Regains", width: :fixed(@regains), align: :right },
+    ui.TableColumn { title: "Up to", width: :fixed(@up_to), align: :right },
+  ]
+}
+
+fn repair_table(edit app: App, width: Size) {
   order = app.station_order()
   selected = app.selected_row()
+  widths = RepairWidths.fit(app, order, width)
+  columns = widths.columns()
   ui.panel("Repairs for {ranked_for(app)}", () => {
     clicked = ui.table_list(
       "stations",
-      station_columns,
+      columns,
       order.size,
       selected,
       takes_focus: false,
       (row, column) => {
-        style = if column == 2 and row != selected {
-          status_style(app.statuses[order[row]])
-        } else {
-          Style {}
+        station = order[row]
+        text = station_cell(app, row, station, column)
+        match column {
+          1 => ui.label(wording.shortened_code(text, widths.code))
+          2 => state_label(text, app.statuses[station], is_selected: row == selected)
+          else => ui.label(text, align: columns[column].align)
         }
-
-        ui.label(
-          station_cell(app, row, order[row], column),
-          style: style,
-          align: station_columns[column].align,
-        )
       },
     )
     if clicked != selected { app.select_row(clicked) }
   })
+}
+
+fn state_label(state: Str, status: Status, is_selected: Bool) {
+  style = if is_selected { Style {} } else { status_style(status) }
+  ui.with_size(height: :fixed(1), (width, _) => {
+    ui.label(fitted_state(state, status, width), style: style)
+  })
+}
+
+// Part of a time would read as another. So where "late 14.0s" doesn't fit, the map's mark stands in
+// for the word, and if that's not enough, the time is left out.
+fn fitted_state(state: Str, status: Status, width: Size) -> Text {
+  if state.size <= width or not state.bytes.any(byte => byte.is_digit()) { return state }
+  (word, some(time)) = state.cut(' ') else panic("a time comes after a word")
+  if time.size < width { map_view.station_mark(status).text + time } else { word }
 }
 
 fn ranked_for(app: App) -> Text {

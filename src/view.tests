@@ -331,3 +331,17 @@ test "a row of the repair list says which station it is, and cuts no seconds" (
     }
   }
 }
+
+test "codes are fitted again when the terminal is resized" {
+  var app = hearing_all_but(sample([("ALDR", "AC.COAST.00.ALDR")]), [])
+  hear(edit app, "09:00:01", ["AC.COAST.00.ALDR 9"])
+  var session = ui.Session.new((80, 24))
+  for (columns, row) in [
+    (80, "1 AC.C….ALDR !9.0s "),
+    (200, "1 AC.COAST.00.ALDR late 9.0s "),
+    (120, "1 AC.C….ALDR late 9.0s "),
+  ] {
+    session.resize((columns, 24))
+    expect render(edit session, edit app).text().words().list().join(" ").contains(row)
+  }
+}

@@ -1,5 +1,6 @@
-// How times and positions are written on the screen.
+// How times, positions and codes are written on the screen.
 import ./earth { Point }
+import ./network { Code }
 import ./warning { Warning }
 
 // Rounds down, so that a warning is never overstated. A time that's too short for these decimal
@@ -40,11 +41,34 @@ pub fn position(point: Point) -> Text {
   "{point.latitude.abs().to_fixed(2)}°{north} {point.longitude.abs().to_fixed(2)}°{east}"
 }
 
+// The fewest columns that a code can be shown in. One of up to 12 characters is always whole, and a
+// longer one keeps its first four and its last five, around an ellipsis.
+pub fn least_width(code: Str) -> Size {
+  if code.size <= 12 { code.size } else { 10 }
+}
+
+// Leaves out the middle of a code that's too wide, since the codes of one network tend to begin
+// alike. A code is ASCII, so each byte takes one column.
+pub fn shortened_code(code: Code, width: Size) -> Text {
+  require width >= least_width(code)
+  claim if code.size <= max(width, 12) { result == code }
+  claim result.starts_with(code.first_bytes(4)) and result.ends_with(code.last_bytes(5))
+
+  // One that's shortened fills the width exactly. Its ellipsis is three bytes, in one column.
+  claim if code.size > width { result.size - 2 == width }
+
+  if code.size <= width { return code }
+  "{code[..(width - 1) / 2]}…{code[code.size - width / 2..]}"
+}
+
 expect seconds(12_399) == "12.3s" and seconds(1050, 2) == "1.05s" and seconds(0) == "0.0s"
 expect seconds(99) == "<0.1s" and seconds(9, 2) == "<0.01s"
 expect average_text(7) == "0.007s" and average_text(1239) == "1.23s"
 expect [99s, 100s, 3h, 100h].map(time => roughly(time)) == ["99s", "1m", "3h", "4d"]
 expect position(Point { latitude: -41.29, longitude: 174.776 }) == "41.29°S 174.78°E"
+
+expect [10, 15, 16].map(width => shortened_code("AC.COAST.00.ALDR", width))
+  == ["AC.C….ALDR", "AC.COAS…00.ALDR", "AC.COAST.00.ALDR"]
 
 test "a time is never overstated, nor understated by a whole step" {
   (places, step) = each((1, 100), (2, 10), (3, 1))
