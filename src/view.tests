@@ -345,3 +345,26 @@ test "codes are fitted again when the terminal is resized" {
     expect render(edit session, edit app).text().words().list().join(" ").contains(row)
   }
 }
+
+// All of the sample's stations but ALDR are heard, and then there's this line of ALDR's.
+fn after_delay_of(delay: Str) -> App {
+  var app = hearing_all_but(sample(), ["ALDR"])
+  hear(edit app, "09:00:00", ["ALDR {delay}"])
+  app
+}
+
+test "a line with a negative delay is skipped, and the notice says whose it is" {
+  (delay, notice) = each(
+    ("-0.02", "Skipped 1 line. Last, ALDR's delay is negative: 2027-01-07T09:00:00"),
+    ("soon", "Skipped 1 line. Last, the delay isn't a number of seconds: 2027-01-07"),
+  )
+  lines = lines_after(after_delay_of(delay))
+  expect lines[0].contains("24 on time  0 late  1 silent")
+  expect lines[22].starts_with(notice)
+}
+
+test "a station that's a day late still counts, at its measured delay" {
+  app = after_delay_of("86400")
+  expect screen_after(app).contains("24 on time 1 late 0 silent")
+  expect repair_rows(app)[0] == "1 ALDR late 24h 0.12s 3.7s"
+}
