@@ -124,6 +124,11 @@ pub fn Heartbeats.read_line(edit self, line: [u8], now: Moment) {
     }
   }
 
+  // A station whose clock is fast can't keep itself working.
+  claim if line.trim().word_list() is [_, _, delay] and is_negative(delay) {
+    @latest == old @latest
+  }
+
   text = line.trim()
   if text.is_empty() or text.starts_with("#") { return }
   (station, beat) = @parse(text, now) catch problem {
@@ -164,6 +169,8 @@ fn parse_delay(text: [u8]) -> Millis? {
   if seconds < 0.0 { return none }
   Millis.of(try (seconds * 1000.0).round().to_int())
 }
+
+spec fn is_negative(word: [u8]) -> Bool { word.to_float() is some(number) and number < 0.0 }
 
 spec fn later_of(held: Heartbeat?, beat: Heartbeat, now: Moment) -> Heartbeat {
   other = held else return beat

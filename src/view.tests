@@ -368,3 +368,46 @@ test "a station that's a day late still counts, at its measured delay" {
   expect screen_after(app).contains("24 on time 1 late 0 silent")
   expect repair_rows(app)[0] == "1 ALDR late 24h 0.12s 3.7s"
 }
+
+type Stamp = now | future | unreadable
+type Magnitude = Int where 0 <= it <= 9999
+type Exponent = Int where -9 <= it <= 4
+type DelayWord = number(is_signed: Bool, Magnitude, Exponent) | word | missing
+
+test "a skipped line's notice gives what's really wrong with it" (
+  stamp: Stamp,
+  station: u8?,
+  delay: DelayWord,
+) {
+  var app = equator_app([])
+  code = if station is some(number) { app.network.stations[number % 4].code } else { "ZZZ" }
+  stamp_text = match stamp {
+    :now => "2027-01-07T09:00:00Z"
+    :future => "2027-01-07T09:00:03Z"
+    :unreadable => "today"
+  }
+
+  delay_text = match delay {
+    :number(is_signed, digits, exponent) => "{if is_signed { "-" } else { "" }}{digits}e{exponent}"
+    :word => "-soon"
+    :missing => ""
+  }
+
+  reason: Text? = match (stamp, station, delay) {
+    (_, _, :missing) => "expected a time, a station and a delay"
+    (:unreadable, _, _) => "the time isn't like 2027-01-07T09:30:00Z"
+    (_, none, _) => "no such station"
+    (_, _, :word) => "the delay isn't a number of seconds"
+    (_, _, :number(true, digits, _)) if digits > 0 => "{code}'s delay is negative"
+    (:future, _, _) => "dated in the future"
+    else => none
+  }
+
+  line = "{stamp_text} {code} {delay_text}"
+  app.heartbeats.read_line(line, app.now)
+  app.refresh(app.now)
+  notice = lines_after(app, size: (120, 24))[22]
+  expect notice
+    == if reason is some(why) { "Skipped 1 line. Last, {why}: {line.trim()}" } else { "" }
+  expect app.statuses.all(status => status is :silent) == (reason is not none)
+}
