@@ -18,8 +18,6 @@
   back by less than a heartbeat's age puts off its station's silence by as much.
 - **Should a station that's hours late still count as working?** It does, however late it is, so its
   places show 0 s of warning and aren't uncovered. The alternative is a limit in the network file.
-- **Is a slightly negative delay a heartbeat?** A station whose clock is fast may give one. The line
-  is skipped, with a notice, so the station goes silent. The alternative is to count it as on time.
 - **Does the log only grow?** That's assumed. A new version that has the same last 256 bytes in the
   same position passes for the old, so a table of stations that's rewritten may not be read again.
 
@@ -33,10 +31,13 @@
 6. The repair list puts first the repair that regains most, and each repair regains what it says.
 7. Every number on the map is one tile's own figure, whole, and an uncovered place has none, whatever
    the stations and cities are called. That's so on both maps, at every size of terminal.
+8. A line with a negative delay never keeps a station working.
 
 ## Other rules
 - A heartbeat dated over 2 s ahead of this computer's clock is skipped, and so is a line that can't
   be read, is over 1 MB or names no known station. The screen counts these, and shows the last.
+- A line with a negative delay is skipped and counted too, so its station goes silent. The reason
+  names the station, as in `ALDR's delay is negative`. A delay of `-0.00` is zero, and is accepted.
 - Blank lines and lines that start with `#` are ignored. A line isn't read until its newline is there.
 - A station's latest heartbeat goes by its date, and not by the order of the lines. In a tie, the
   longer delay wins. Delays are rounded to a millisecond.

@@ -68,13 +68,25 @@ pub spec fn is_status_of(
   }
 }
 
-pub table Problem | message: Str {
-  malformed       | "expected a time, a station and a delay"
-  bad_time        | "the time isn't like 2027-01-07T09:30:00Z"
-  bad_delay       | "the delay isn't a number of seconds"
-  unknown_station | "no such station"
-  in_the_future   | "dated in the future"
-  too_long        | "far too long for a heartbeat"
+pub type Problem =
+  | malformed
+  | bad_time
+  | bad_delay
+  | negative_delay(station: Size)
+  | unknown_station
+  | in_the_future
+  | too_long
+
+pub fn Problem.message(self, network: Network) -> Text {
+  match self {
+    :malformed => "expected a time, a station and a delay"
+    :bad_time => "the time isn't like 2027-01-07T09:30:00Z"
+    :bad_delay => "the delay isn't a number of seconds"
+    :negative_delay(station) => "{network.stations[station].code}'s delay is negative"
+    :unknown_station => "no such station"
+    :in_the_future => "dated in the future"
+    :too_long => "far too long for a heartbeat"
+  }
 }
 
 const max_shown_bytes = 500
@@ -159,15 +171,16 @@ fn Heartbeats.parse(self, line: [u8], now: Moment) -> (Size, Heartbeat) {
   [stamp, code, seconds] = line.words().list() else fail Problem.malformed
   received = time.parse(stamp) else fail Problem.bad_time
   station = @positions.get(code.utf8_lossy()) else fail Problem.unknown_station
-  beat = Heartbeat { received, delay: parse_delay(seconds) else fail Problem.bad_delay }
+  beat = Heartbeat { received, delay: parse_delay(seconds, station) }
   if beat.is_ahead_of(now) { fail Problem.in_the_future }
   (station, beat)
 }
 
-fn parse_delay(text: [u8]) -> Millis? {
-  seconds = try text.to_float()
-  if seconds < 0.0 { return none }
-  Millis.of(try (seconds * 1000.0).round().to_int())
+fn parse_delay(text: [u8], station: Size) -> Millis {
+  seconds = text.to_float() else fail Problem.bad_delay
+  if seconds < 0.0 { fail Problem.negative_delay(station) }
+  millis = (seconds * 1000.0).round().to_int() else fail Problem.bad_delay
+  Millis.of(millis) else fail Problem.bad_delay
 }
 
 spec fn is_negative(word: [u8]) -> Bool { word.to_float() is some(number) and number < 0.0 }

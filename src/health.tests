@@ -50,13 +50,20 @@ test "after the clock is set back, a station is silent until it's heard again" {
   expect heartbeats.statuses(equator(), at("08:00:00"))[0] == :late(3000)
 }
 
+test "a station whose delays turn negative goes silent on time" {
+  lines: List<Str> = ["2027-01-07T09:00:00Z AAA 0.2", "2027-01-07T09:00:05Z AAA -0.02"]
+  expect first_status(lines, "09:00:10") == :on_time
+  expect first_status(lines, "09:00:10.001") == :silent
+}
+
 test "a bad line is skipped, with its reason" {
   (line, problem) = each(
     ("2027-01-07T09:00:00Z AAA", Problem.malformed),
     ("2027-01-07T09:00:00Z AAA 1 2", Problem.malformed),
     ("09:00:00 AAA 1", Problem.bad_time),
     ("2027-01-07T09:00:00Z ZZZ 1", Problem.unknown_station),
-    ("2027-01-07T09:00:00Z AAA -0.0001", Problem.bad_delay),
+    ("2027-01-07T09:00:00Z AAA -0.0001", Problem.negative_delay(0)),
+    ("2027-01-07T09:00:00Z CCC -1e300", Problem.negative_delay(2)),
     ("2027-01-07T09:00:00Z AAA NaN", Problem.bad_delay),
     ("2027-01-07T09:00:00Z AAA 1e300", Problem.bad_delay),
     ("2027-01-07T09:00:07.001Z AAA 1", Problem.in_the_future),
@@ -115,9 +122,8 @@ test "a station's status comes from its latest heartbeat, in any log" (log: List
   }
 }
 
-test parse_delay {
-  "0.84"   => 840
-  "1.0004" => 1000
-  "1.0006" => 1001
-  "86400"  => 86_400_000
+test "a delay is rounded to a millisecond" {
+  (text, millis) =
+    each(("0.84", 840), ("1.0004", 1000), ("1.0006", 1001), ("86400", 86_400_000), ("-0.00", 0))
+  expect parse_delay(text, 0) == millis
 }

@@ -279,7 +279,7 @@ fn feed_notice(app: App) {
     ui.label("Can't read the heartbeats: {problem}", style: Style { color: :red, bold: true })
   } else if app.heartbeats.last_skipped is some(line) {
     count = app.heartbeats.skipped_count.with_noun("line", "lines")
-    notice = "Skipped {count}. Last, {line.problem.message}: {line.text}"
+    notice = "Skipped {count}. Last, {line.problem.message(app.network)}: {line.text}"
     ui.label(notice, style: Style { color: :yellow })
   } else {
     ui.label(" ")
