@@ -1,25 +1,7 @@
 # Notes
 
 ## Open questions about the spec
-- **Which stations can detect an earthquake?** The spec has places with too few working stations,
-  but gives no reach. The network file supplies one range for all stations, whatever the magnitude.
-- **What does a station that is on time count as?** It counts at its allowed delay, even when its
-  heartbeats are quicker. So the figures err on the safe side, and every second lost is the fault of
-  a station that is late or silent.
-- **How does a grid become one figure for a city or a repair?** It is the average over all of the
-  grid's places, each as likely as the next. An uncovered place gives no warning, and stays in the
-  average. Leaving it out would let the loss of a station raise the average.
-- **Can a line that was dated in the future count later?** It's skipped when it's read. But if the
-  log is read again once that date has come, after a restart or a rewrite, nothing tells the line
-  from a true heartbeat, and it counts as one, for up to `silent_after_seconds`. Setting this
-  computer's clock back does the same to the log's last lines. The alternative is to trust only
-  lines that are seen to arrive, so that every station is silent after a restart until it's heard.
-- **Should silence be timed by a clock that can't be set?** It goes by this computer's. Setting that
-  back by less than a heartbeat's age puts off its station's silence by as much.
-- **Should a station that's hours late still count as working?** It does, however late it is, so its
-  places show 0 s of warning and aren't uncovered. The alternative is a limit in the network file.
-- **Does the log only grow?** That's assumed. A new version that has the same last 256 bytes in the
-  same position passes for the old, so a table of stations that's rewritten may not be read again.
+None.
 
 ## Rules that must always hold
 1. A silent station never counts toward the required number of detections.
@@ -34,6 +16,19 @@
 8. A line with a negative delay never keeps a station working.
 
 ## Other rules
+- One detection range serves all stations, whatever the earthquake's magnitude.
+- A station that's on time counts at its allowed delay, even when its heartbeats are quicker. So the
+  figures err on the safe side, and every second lost is the fault of a late or silent station.
+- A late station counts as working, at its measured delay, however late it is. So its places may
+  show 0 s of warning, and aren't uncovered.
+- A figure for a city or a repair is the average over all of the grid's places. An uncovered place
+  gives no warning, and stays in the average, so that losing a station can't raise it.
+- Silence goes by this computer's clock. Setting that back by less than a heartbeat's age puts off
+  its station's silence by as much.
+- A line that was dated in the future may count if it's read again once its date has come, as after
+  a restart or a rewrite of the log.
+- The log has to grow by appending. A new version that has the same last 256 bytes in the same
+  position passes for the old, and isn't read again.
 - A heartbeat dated over 2 s ahead of this computer's clock is skipped, and so is a line that can't
   be read, is over 1 MB or names no known station. The screen counts these, and shows the last.
 - A line with a negative delay is skipped and counted too, so its station goes silent. The reason
