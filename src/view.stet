@@ -142,9 +142,13 @@ fn RepairWidths.fit(app: App, order: [Size], width: Size) -> RepairWidths {
   rank = widest_cell(app, order, 0, at_least: 1)
   state = widest_cell(app, order, 2, at_least: 5)
   regains = widest_cell(app, order, 3, at_least: 7)
-  up_to = widest_cell(app, order, 4, at_least: 6)
-  var code = max(width - repair_table_margins - rank - state - regains - up_to, "Code".size)
+  var up_to = widest_cell(app, order, 4, at_least: 6)
+  room = width - repair_table_margins - rank - state - regains - up_to
+  var code = max(room, "Code".size)
   for station in app.network.stations { code = max(code, wording.least_width(station.code)) }
+
+  // If the states are still short of room, they get the spare blank between the last two headings.
+  if code > room { up_to = widest_cell(app, order, 4, at_least: "Up to".size) }
   RepairWidths { rank, code, regains, up_to }
 }
 

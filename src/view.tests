@@ -232,6 +232,13 @@ test "a code of 12 characters is whole, and doesn't cut into the delay beside it
   expect repair_rows(app)[0].starts_with("1 AC.COAST.ALD !14.0s ")
 }
 
+test "nor does it when the ranks have two digits" {
+  network = sample([("ALDR", "AC.COAST.ALD")])
+  var app = hearing_all_but(network, [])
+  for station in network.stations[..10] { hear(edit app, "09:00:01", ["{station.code} 14"]) }
+  expect repair_rows(app, size: (80, 40))[..10].all(row => row.contains(" !14.0s "))
+}
+
 test "a repair's seconds are whole, however many they are" {
   var network = equator()
   network.s_wave_km_per_second = 0.1
@@ -334,12 +341,12 @@ test "a row of the repair list says which station it is, and cuts no seconds" (
 
 test "codes are fitted again when the terminal is resized" {
   var app = hearing_all_but(sample([("ALDR", "AC.COAST.00.ALDR")]), [])
-  hear(edit app, "09:00:01", ["AC.COAST.00.ALDR 9"])
+  hear(edit app, "09:00:01", ["AC.COAST.00.ALDR 14"])
   var session = ui.Session.new((80, 24))
   for (columns, row) in [
-    (80, "1 AC.C….ALDR !9.0s "),
-    (200, "1 AC.COAST.00.ALDR late 9.0s "),
-    (120, "1 AC.C….ALDR late 9.0s "),
+    (80, "1 AC.C….ALDR !14.0s "),
+    (200, "1 AC.COAST.00.ALDR late 14.0s "),
+    (120, "1 AC.C….ALDR late 14.0s "),
   ] {
     session.resize((columns, 24))
     expect render(edit session, edit app).text().words().list().join(" ").contains(row)
