@@ -1,19 +1,28 @@
 # Notes
 
 ## Open questions about the spec
-None.
+- Is an outline that only touches itself, or runs back along itself, one that "crosses itself"? For
+  now it is, and it's refused. A corner that's repeated straight away, or at the end, is accepted.
+- Which side is inside an outline that goes right round the globe? For now it's the side with the
+  pole that the outline is nearer to on average, or the north in a tie.
+- Which way does an edge go between corners exactly 180° apart? For now it goes as the numbers are
+  written, so it doesn't cross the 180th meridian.
 
 ## Rules that must always hold
 1. A silent station never counts toward the required number of detections.
-2. Losing a station never improves a warning time on the screen, nor shrinks the seconds lost.
+2. Losing a station never improves a warning time on the screen, nor shrinks the seconds lost,
+   whichever zones are chosen.
 3. A place with too few working stations is shown as uncovered, with no number.
 4. A warning is the time from the alert, which waits for the last of the required reports, until
    the shaking reaches the city.
 5. A station that stops sending heartbeats goes silent on time, whatever else is in the log.
-6. The repair list puts first the repair that regains most, and each repair regains what it says.
+6. The repair list puts first the repair that regains most, and each repair regains what it says,
+   whichever zones are chosen.
 7. Every number on the map is one tile's own figure, whole, and an uncovered place has none, whatever
    the stations and cities are called. That's so on both maps, at every size of terminal.
 8. A line with a negative delay never keeps a station working.
+9. The warning at a place that doesn't count for a city never affects that city's Warning, Lost or
+   Worst, nor the seconds that a repair regains for it.
 
 ## Other rules
 - One detection range serves all stations, whatever the earthquake's magnitude.
@@ -21,8 +30,11 @@ None.
   figures err on the safe side, and every second lost is the fault of a late or silent station.
 - A late station counts as working, at its measured delay, however late it is. So its places may
   show 0 s of warning, and aren't uncovered.
-- A figure for a city or a repair is the average over all of the grid's places. An uncovered place
-  gives no warning, and stays in the average, so that losing a station can't raise it.
+- A figure for a city or a repair is an average over the places that count, weighted by their
+  shares. An uncovered place gives no warning, and stays in the average, so that losing a station
+  can't raise it. Shares are exact fractions, and only the final time is rounded.
+- A zone's weight is shared among the grid's places that it holds, even those too far from a city
+  to count for it. A place within 0.2 mm of an outline is on it.
 - Silence goes by this computer's clock. Setting that back by less than a heartbeat's age puts off
   its station's silence by as much.
 - A line that was dated in the future may count if it's read again once its date has come, as after
@@ -44,18 +56,25 @@ None.
 - A log that's renamed or removed is followed until the new log has something in it, and is then
   read to its end. A log that's emptied in place loses the lines of up to the last half second.
 - The network file is read only at the start. A mistake in it, such as an unknown field or a
-  repeated code, exits with 1. Its times have at most three decimal places.
+  repeated code, exits with 1. Its times have at most three decimal places. The message is about the
+  first mistake, and names its zone or city. `zones` and `population` may be left out, but not null.
 - Places are at the middles of the grid's cells. A grid whose `east` is less than its `west` crosses
   the 180th meridian. Stations and cities outside the grid count, but aren't drawn.
 - Each repair is judged as if it were the only one, so the seconds regained needn't add up to the
-  seconds lost. Ties go to the repair that covers more places, then to the one that more uncovered
-  places need along with others, and then by the order of the network file.
+  seconds lost. The order goes by the gain before rounding. Ties go to the repair that covers more
+  places, then to the one that more uncovered places need along with others, and then by the order
+  of the network file. Those places are counted over the whole grid, whichever zones are chosen.
 - The repair list shows a code whole if it fits beside the list's longest state. If not, `…` stands
   for its middle, and at least its first four and last five characters show. A code of 12 characters
   or fewer is always whole, and the list's seconds are never cut.
 - Where a state such as `late 14.0s` or `silent 30s` doesn't fit beside the codes, it's written with
   the map's mark, as `!14.0s` or `×30s`. If even that doesn't fit, it's written without its time.
-- A city has no warning time when none of the places is covered.
+- A city reads `uncovered` when all of the places that count for it are. If none counts, it reads
+  `too far`, with no figures, and no repair regains anything for it.
+- The cities' title says `all zones`, `whole grid`, or a zone's number and name. A network without
+  zones always has `whole grid`.
+- A tile is faded if none of its places counts for the chosen city. Its figure is still the worst of
+  all of its places. The legend has a row about fading whenever the network has zones.
 - Times on the screen are rounded down.
 - The map names the selected station and the chosen city. In place of a name with a digit (0 to 9)
   in it, it writes `station` or `city`. The rest of the screen has the real names.
