@@ -92,3 +92,47 @@ fn Edge.contact_with(self, meridian: Int) -> Contact? {
 fn height_at(along: Int, west: Spot, east: Spot) -> Int {
   west.y + Int(i128(east.y - west.y) * along / (east.x - west.x))
 }
+
+// Touching counts too, since an outline can cross itself at a corner or along an edge.
+pub fn Outline.crosses_itself(self) -> Bool {
+  if @edges.size < 3 { return true }
+  for at, edge in @edges {
+    if @edges[(at + 1) % @edges.size].runs_back_along(edge) { return true }
+
+    // Neighbors share a corner, and the last edge is the first one's neighbor.
+    for later in at + 2..(if at == 0 { @edges.size - 1 } else { @edges.size }) {
+      if [-1, 0, 1].any(turns => edge.meets(@edges[later].moved_east(turns))) { return true }
+    }
+  }
+
+  false
+}
+
+fn Edge.moved_east(self, turns: Int) -> Edge {
+  Edge {
+    from: Spot { ..@from, x: @from.x + turns * full_turn },
+    to: Spot { ..@to, x: @to.x + turns * full_turn },
+  }
+}
+
+fn Edge.runs_back_along(self, other: Edge) -> Bool {
+  (east, north) = (i128(@to.x - @from.x), i128(@to.y - @from.y))
+  (other_east, other_north) = (other.to.x - other.from.x, other.to.y - other.from.y)
+  east * other_north == north * other_east and east * other_east + north * other_north < 0
+}
+
+fn Edge.meets(self, other: Edge) -> Bool {
+  @side_of(other.from) * @side_of(other.to) <= 0
+    and other.side_of(@from) * other.side_of(@to) <= 0
+    and overlap((@from.x, @to.x), (other.from.x, other.to.x))
+    and overlap((@from.y, @to.y), (other.from.y, other.to.y))
+}
+
+// Returns 1 for a spot to the left of the edge, -1 for one to the right, and 0 for one in line.
+fn Edge.side_of(self, spot: Spot) -> i128 {
+  (i128(@to.x - @from.x) * (spot.y - @from.y) - i128(@to.y - @from.y) * (spot.x - @from.x)).sign()
+}
+
+fn overlap(a: (Int, Int), b: (Int, Int)) -> Bool {
+  min(a.0, a.1) <= max(b.0, b.1) and min(b.0, b.1) <= max(a.0, a.1)
+}

@@ -77,3 +77,46 @@ test "the places that are held match a plain model" (shape: Shape, origin: Origi
   expect outline(corners_of(shape, origin)).places_held(box(north, south, west, east, 7, 7))
     == List.filled_by(49, place => model_holds(shape, place % 7, 6 - place / 7))
 }
+
+fn crosses(shape: [(Step, Step)]) -> Bool {
+  outline(corners_of(shape, each(Origin.all))).crosses_itself()
+}
+
+test "an outline may be concave, repeat a corner or have corners in line" {
+  expect not crosses([(0, 0), (6, 0), (6, 6), (4, 6), (3, 1), (2, 6), (0, 6)])
+  expect not crosses([(0, 0), (6, 0), (6, 0), (3, 3), (0, 0)])
+  expect not crosses([(0, 0), (2, 0), (4, 0), (6, 0), (3, 3)])
+  expect not outline([(40.0, 0.0), (50.0, 120.0), (40.0, -120.0)]).crosses_itself()
+}
+
+test "an outline that crosses or touches itself is found" {
+  shapes: List<List<(Step, Step)>> = [
+    [(0, 0), (6, 6), (6, 0), (0, 6)],                  // between corners
+    [(0, 0), (3, 3), (6, 6), (6, 0), (3, 3), (0, 6)],  // at a corner
+    [(0, 0), (6, 0), (6, 6), (3, 0), (0, 6)],          // a corner on an edge
+    [(0, 0), (3, 3), (6, 6)],                          // a line
+    [(1, 1), (1, 1), (1, 1)],                          // a point
+  ]
+  expect crosses(shapes[each(0..5)])
+}
+
+// Walks the outline in steps that are short enough to land on any crossing of a 3 by 3 lattice.
+fn model_crosses(shape: [(Step, Step)]) -> Bool {
+  steps = 840
+  var visited = Set<(Int, Int)>()
+  for at, (ax, ay) in shape {
+    (bx, by) = shape[(at + 1) % shape.size]
+    if (ax, ay) == (bx, by) { continue }
+    for step in 0..steps {
+      spot = (ax * steps + (bx - ax) * step, ay * steps + (by - ay) * step)
+      if not visited.add(spot) { return true }
+    }
+  }
+
+  visited.size == 0
+}
+
+test "an outline crosses itself just when a walk along it comes to some spot twice" (shape: Shape) {
+  small: List<(Step, Step)> = shape.map(((x, y)) => (2 + x % 3, 2 + y % 3))
+  expect crosses(small) == model_crosses(small)
+}
