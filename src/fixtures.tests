@@ -71,6 +71,13 @@ pub fn sample(renamed: [(Str, Str)] = []) -> Network {
   network
 }
 
+pub const zoned_json: Str = embed "../sample/zoned.json"
+
+// The sample network, with two zones and the cities' populations.
+pub fn zoned() -> Network {
+  Network.from_json(zoned_json) catch e { panic("the zoned sample is invalid: {e}") }
+}
+
 // The program at 09:00:00, having just heard a delay of 0.5 from every station but these.
 pub fn hearing_all_but(network: Network, unheard: [Str]) -> App {
   var app = App.new(network, at("09:00:00"))

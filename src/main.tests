@@ -4,7 +4,7 @@ import system { FakeDisk, FakeEnv, FakeLog, FakeStdin, FakeStdout }
 import tasks
 import unix { FakeTerminal }
 import extra/tui
-import ./fixtures { equator_json }
+import ./fixtures { equator_json, zoned_json }
 
 fn disk_with_files() -> FakeDisk {
   var disk = FakeDisk.new()
@@ -51,6 +51,35 @@ test "it says what's wrong with the network file" {
   run_as_written()
   Fs.write_file("network.json", equator_json.replace("BBB", "AAA"))
   expect main() == 1 and Log.lines.any(line => line.contains("two stations have the code AAA"))
+}
+
+fn corners(points: [(F64, F64)]) -> Text {
+  points
+    .map(((north, east)) => "\{ \"latitude\": {north}, \"longitude\": {east} }")
+    .join(",\n        ")
+}
+
+test "it names the zone or the city that's at fault" {
+  run_as_written()
+  valley = corners([(45.9, -122.6), (45.5, -122.0), (44.0, -123.9), (44.4, -124.3)])
+  mistakes: List<(Text, Text, Str)> = [
+    (`"weight": 1`, `"weight": 0`, `in the zone Offshore, "zones[0].weight": must be 1 to 1000`),
+    ("Valley Fault", "Offshore", "two zones are called Offshore"),
+    (
+      corners([(43.1, -123.9), (43.1, -124.6)]),
+      corners([(43.1, -124.6), (43.1, -123.9)]),
+      "the outline of the zone Offshore crosses or touches itself",
+    ),
+    (
+      valley,
+      corners([(44.7, -122.45), (44.7, -122.3), (44.5, -122.3)]),
+      `the zone "Valley Fault" holds none of the grid's places`,
+    ),
+    (`, "population": 2000`, "", `the city "Kiln Ridge" has no population`),
+  ]
+  (from, to, message) = mistakes[each(0..5)]
+  Fs.write_file("network.json", zoned_json.replace(from, to))
+  expect main() == 1 and Log.lines.any(line => line.contains(message))
 }
 
 test "it says so if the heartbeat log isn't there" {

@@ -1,6 +1,7 @@
-// The network file: the stations, the cities, the grid and the speeds of the waves.
+// The network file: the stations, the cities, the grid, the zones and the speeds of the waves.
 import json { Json }
 import ./earth { Grid, Latitude, Longitude, Point }
+import ./outline { Outline }
 
 pub type Seconds = Decimal(3) where 0 <= it <= 1_000_000
 
@@ -20,8 +21,28 @@ pub data Station {
   allowed_delay_seconds: Seconds,
 }
 
-pub data City { name: Text, latitude: Latitude, longitude: Longitude }
+pub type Population = Int where 1 <= it <= 50_000_000
 
+pub data City {
+  name: Text,
+  latitude: Latitude,
+  longitude: Longitude,
+  population: Population? = none,
+}
+
+City is Json { null_is_none = false }
+
+pub const max_zones = 20
+
+pub type Weight = Int where 1 <= it <= 1000
+pub type Reach = F64 where 1.0 <= it <= 2000.0, "must be 1 to 2000"
+pub data Corner { latitude: Latitude, longitude: Longitude }
+pub type Corners = List<Corner> where 3 <= it.size <= 100, "needs 3 to 100 corners"
+
+// A source of earthquakes. `weight` is how likely they are, and `reach_km` how far they do harm.
+pub data Zone { name: Text, weight: Weight, reach_km: Reach, outline: Corners }
+
+pub type Zones = List<Zone> where 1 <= it.size <= max_zones, "needs 1 to 20 zones"
 pub type Cities = List<City> where it.size > 0, "needs at least one city"
 pub type Stations = List<Station> where it.size > 0, "needs at least one station"
 
@@ -36,15 +57,38 @@ pub data Network {
   grid: Grid,
   cities: Cities,
   stations: Stations,
+  zones: Zones? = none,
 } where s_wave_km_per_second < p_wave_km_per_second, "the P wave must be faster than the S wave"
 
-Network is Json
+Network is Json { null_is_none = false }
 
 // A station that was listed twice would count as two detections.
 pub data RepeatedCode { code: Text }
 
 RepeatedCode is Shown {
   fn text(self) -> LogLine { "two stations have the code {@code}" }
+}
+
+// A mistake in one zone or city, which is known by its name.
+pub type Mistake =
+  | in_zone(name: Text, json.Error)
+  | in_city(name: Text, json.Error)
+  | repeated_zone(name: Text)
+  | crossed_outline(name: Text)
+  | empty_zone(name: Text)
+  | no_population(name: Text, other: Text)
+
+Mistake is Shown {
+  fn text(self) -> LogLine {
+    match self {
+      :in_zone(name, error) => "in the zone {name}, {error}"
+      :in_city(name, error) => "in the city {name}, {error}"
+      :repeated_zone(name) => "two zones are called {name}"
+      :crossed_outline(name) => "the outline of the zone {name} crosses or touches itself"
+      :empty_zone(name) => "the zone {name} holds none of the grid's places"
+      :no_population(name, other) => "the city {name} has no population, though {other} has one"
+    }
+  }
 }
 
 pub fn Network.from_json(bytes: [u8]) -> Network {
@@ -54,13 +98,53 @@ pub fn Network.from_json(bytes: [u8]) -> Network {
     }
   }
 
-  network = json.decode_strict<Network>(bytes)
+  network = json.decode_strict<Network>(bytes) catch e {
+    if name_at(bytes, e.path, "zones") is some(name) { fail Mistake.in_zone(name, e) }
+    if name_at(bytes, e.path, "cities") is some(name) { fail Mistake.in_city(name, e) }
+    fail e
+  }
+
   var codes = Set<Text>()
   for station in network.stations {
     if not codes.add(station.code) { fail RepeatedCode { code: station.code } }
   }
 
+  check_populations(network.cities)
+  check_zones(network)
   network
+}
+
+// Returns the name of the item that a path such as "zones[1].weight" leads into, if it's in `list`.
+fn name_at(bytes: [u8], path: Str, list: Str) -> Text? {
+  (digits, _) = (try path.strip_prefix("{list}[")).cut(']')
+  file = json.parse(bytes) catch _ { return none }
+  try file.at(list).item(try digits.to_int()).at("name").as_text()
+}
+
+fn check_populations(cities: [City]) {
+  counted = cities.first_where(city => city.population is not none) else return
+  uncounted = cities.first_where(city => city.population is none) else return
+  fail Mistake.no_population(uncounted.name, counted.name)
+}
+
+fn check_zones(network: Network) {
+  var names = Set<Text>()
+  for zone in network.zone_list() {
+    if not names.add(zone.name) { fail Mistake.repeated_zone(zone.name) }
+    if zone.shape().crosses_itself() { fail Mistake.crossed_outline(zone.name) }
+    if not zone.shape().places_held(network.grid).has(true) { fail Mistake.empty_zone(zone.name) }
+  }
+}
+
+pub fn Network.zone_list(self) -> [Zone] {
+  if @zones is some(zones) { zones } else { [] }
+}
+
+pub fn Zone.shape(self) -> Outline {
+  Outline.of(@outline.map(corner => Point {
+    latitude: corner.latitude,
+    longitude: corner.longitude,
+  }))
 }
 
 pub fn Station.point(self) -> Point { Point { latitude: @latitude, longitude: @longitude } }
