@@ -1,13 +1,45 @@
-// The travel times from each of the grid's places, which don't depend on the stations' health.
+// What doesn't depend on the stations' health: the travel times from each of the grid's places, and
+// which cities each place counts for.
 import ./earth { Point }
 import ./health
-import ./network { Network, Speed, Station }
+import ./network { Network, Population, Speed, Station, Zone }
+import ./shares { Division, Shares, Source, Sources, source_count }
 import ./warning { Delay, Listener, Millis, is_time_of }
 
 pub data Place {
   listeners: List<Listener>,
   shaking: List<Millis>,     // when the S wave reaches each city
   healthy_detection: Size?,  // when the required reports are in, if every station is on time
+  // For each city, the zones that hold this place and reach that far. It's empty if none holds it.
+  threats: List<Sources>,
+}
+
+// The earthquakes that the figures go by.
+pub type Scope = all_zones | zone(Source) | whole_grid
+
+pub spec fn Place.threatens(self, city: Int, zone: Int) -> Bool {
+  @threats.get(city) is some(zones) and zones.has(zone)
+}
+
+// Says that the share that this source gives to the place counts for the city.
+pub spec fn Place.counts_in(self, source: Int, scope: Scope, city: Int) -> Bool {
+  match scope {
+    :all_zones => @threatens(city, source)
+    :zone(chosen) => source == chosen and @threatens(city, source)
+    :whole_grid => source == shares.whole_grid
+  }
+}
+
+pub fn Place.sources(self, scope: Scope, city: Size) -> Sources {
+  claim every source in 0..source_count { result.has(source) == @counts_in(source, scope, city) }
+
+  match scope {
+    :whole_grid => Sources.empty().and_also(shares.whole_grid)
+    _ if @threats.is_empty() => Sources.empty()
+    :all_zones => @threats[city]
+    :zone(chosen) if @threats[city].has(chosen) => Sources.empty().and_also(chosen)
+    :zone(_) => Sources.empty()
+  }
 }
 
 pub type Atlas {
@@ -16,7 +48,9 @@ pub type Atlas {
   pub readonly city_count: Size,
   pub readonly required: Int,
   pub readonly processing: Millis,
-} where required >= 1 and places.size >= 1
+  pub readonly shares: Shares,
+  pub readonly populations: List<Population>,
+} where required >= 1 and places.size >= 1 and populations.size == city_count
   claim every place in @places {
     are_distinct(place.listeners, @allowed_delays.size) and place.shaking.size == @city_count
   }
@@ -55,6 +89,17 @@ pub fn Atlas.of(network: Network) -> Atlas {
       and place.shaking == shaking_times(network, network.grid.center_of(at))
   }
 
+  claim every city, site in network.cities { result.populations[city] == (site.population else 1) }
+
+  // A place counts for a city in each zone that holds it and reaches that far, and in no other.
+  claim every at, place in result.places {
+    place.threats == threats_of(network, places_held(network), at)
+  }
+
+  // A zone's weight is shared equally among all of the places that it holds.
+  claim result.shares == shares_of(network, places_held(network))
+
+  held = places_held(network)
   allowed_delays: List<Millis> = network.stations.map(station => health.allowed_delay(station))
   on_time: List<Delay> = allowed_delays.map(delay => delay)
   places = List.filled_by(network.grid.place_count(), place => {
@@ -64,6 +109,7 @@ pub fn Atlas.of(network: Network) -> Atlas {
       healthy_detection: warning.detect(listeners, on_time, network.required_detections),
       listeners,
       shaking: shaking_times(network, epicenter),
+      threats: threats_of(network, held, place),
     }
   })
 
@@ -73,7 +119,45 @@ pub fn Atlas.of(network: Network) -> Atlas {
     city_count: network.cities.size,
     required: network.required_detections,
     processing: network.processing_seconds.units,
+    shares: shares_of(network, held),
+    populations: network.cities.map(city => city.population else 1),
   }
+}
+
+// Says, for each zone and each place, whether the zone holds the place.
+fn places_held(network: Network) -> List<List<Bool>> {
+  network.zone_list().map(zone => zone.shape().places_held(network.grid))
+}
+
+fn shares_of(network: Network, held: [List<Bool>]) -> Shares {
+  zones = network.zone_list()
+  Shares.of(List.filled_by(zones.size, zone => Division {
+    weight: zones[zone].weight,
+    places: held[zone].count(is_held => is_held),
+  }))
+}
+
+fn threats_of(network: Network, held: [List<Bool>], place: Size) -> List<Sources> {
+  if not held.any(places => places[place]) { return [] }
+  epicenter = network.grid.center_of(place)
+  network.cities.map(city => {
+    zones_within(earth.surface_km(epicenter, city.point()), network.zone_list(), held, place)
+  })
+}
+
+// Returns the zones that hold the place, and whose earthquakes do harm at this distance.
+fn zones_within(distance_km: F64, zones: [Zone], held: [List<Bool>], place: Size) -> Sources {
+  claim every source in 0..source_count {
+    result.has(source)
+      == (source < zones.size and held[source][place] and distance_km <= zones[source].reach_km)
+  }
+
+  var within = Sources.empty()
+  for source, zone in zones {
+    if held[source][place] and distance_km <= zone.reach_km { within = within.and_also(source) }
+  }
+
+  within
 }
 
 // The first distance is never over the second, except by rounding.
