@@ -1,5 +1,5 @@
 // The program's state, and what the user can do to it. It knows nothing about the screen.
-import ./atlas { Atlas }
+import ./atlas { Atlas, Scope }
 import ./board { Board, Focus }
 import ./forecast
 import ./health { Heartbeats, Status, is_status_of }
@@ -43,8 +43,12 @@ pub type App {
 
   // The map is never left over from other delays, or from another city.
   claim @atlas.city_count == @network.cities.size and @board.focus.city < @atlas.city_count
-  claim @board.map
-    == forecast.outlooks(@atlas, forecast.detections(@atlas, @board.delays), @board.focus.city)
+  claim @board.map == forecast.outlooks(
+    @atlas,
+    forecast.detections(@atlas, @board.delays),
+    @board.focus.scope,
+    @board.focus.city,
+  )
 
   // Nor are the cities' figures or the repair list.
   claim @board == Board.of(@atlas, @board.delays, @board.focus)
@@ -55,7 +59,8 @@ pub fn App.new(take network: Network, now: Moment) -> App {
   atlas = Atlas.of(network)
   heartbeats = Heartbeats.new(network)
   statuses = heartbeats.statuses(network, now)
-  first_board = Board.of(atlas, board.delays_of(atlas, statuses), Focus {})
+  scope: Scope = if network.zones is none { :whole_grid } else { :all_zones }
+  first_board = Board.of(atlas, board.delays_of(atlas, statuses), Focus { scope })
   cursor: (Size, Size) = (network.grid.columns / 2, network.grid.rows / 2)
   App { network, atlas, heartbeats, now, statuses, board: first_board, cursor }
 }

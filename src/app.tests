@@ -71,9 +71,10 @@ test "no figure improves as stations drop out" (
       expect outlook.warning is :uncovered or before.map[place].warning is not :uncovered
     }
 
-    for at, summary in app.board.summaries {
-      expect summary.average.millis() <= before.summaries[at].average.millis()
-      expect summary.average_lost >= before.summaries[at].average_lost
+    for at, figures in app.board.summaries {
+      (some(summary), some(earlier)) = (figures, before.summaries[at]) else panic("it's too far")
+      expect summary.average.millis() <= earlier.average.millis()
+      expect summary.average_lost >= earlier.average_lost
     }
   }
 }

@@ -1,15 +1,16 @@
 // All of the figures on the screen, for one state of the stations.
 part proofs/board
 
-import ./atlas { Atlas }
+import ./atlas { Atlas, Scope }
 import ./forecast { Outlook, Summary, is_map_of }
 import ./health { Status }
 import ./repairs { Repair, is_ranking }
 import ./warning { Delay }
 import ./worth { are_possible, gain_at, mended }
 
-// What the user is looking at: a city's map, and the repairs for that city or for all of them.
-pub data Focus { city: Size = 0, ranks_for_all: Bool = false }
+// What the user is looking at: a city's map, and the repairs for that city or for all of them,
+// going by the earthquakes in one scope.
+pub data Focus { scope: Scope, city: Size = 0, ranks_for_all: Bool = false }
 
 // The cities that the repairs are ranked for.
 pub spec fn Focus.cities(self, atlas: Atlas) -> [Size] {
@@ -20,14 +21,16 @@ pub data Board {
   delays: List<Delay>,
   focus: Focus,
   map: List<Outlook>,
-  summaries: List<Summary>,
+  summaries: List<Summary?>,  // none for a city that no place counts for
   repairs: List<Repair>,
 }
 
 // The screen has no way to write a negative time, and would panic on one.
 pub spec fn Board.has_no_negative_figure(self) -> Bool {
   every seen in @map { seen.lost() >= 0 }
-    and every summary in @summaries { summary.average_lost >= 0 and summary.worst_lost >= 0 }
+    and every summary in @summaries {
+      if summary is some(figures) { figures.average_lost >= 0 and figures.worst_lost >= 0 }
+    }
     and every repair in @repairs { repair.total_gain >= 0 and repair.best_gain >= 0 }
 }
 
@@ -56,38 +59,40 @@ pub proof fn silence_is_no_better(atlas: Atlas, before: [Status], after: [Status
 pub fn Board.of(atlas: Atlas, take delays: List<Delay>, focus: Focus) -> Board {
   proved require are_possible(delays, atlas), focus.city < atlas.city_count
   claim result.delays == delays and result.focus == focus
-  claim result.map == forecast.outlooks(atlas, forecast.detections(atlas, delays), focus.city)
+  claim result.map
+    == forecast.outlooks(atlas, forecast.detections(atlas, delays), focus.scope, focus.city)
   claim every city, summary in result.summaries {
-    summary
-      == forecast.summarize(forecast.outlooks(atlas, forecast.detections(atlas, delays), city))
+    summary == summary_for(atlas, forecast.detections(atlas, delays), focus.scope, city)
   }
 
   claim result.summaries.size == atlas.city_count
-  claim is_map_of(result.map, atlas, delays, focus.city)
+  claim is_map_of(result.map, atlas, delays, focus.scope, focus.city)
   claim is_ranking(result.repairs, atlas, delays, focus.cities(atlas))
   claim result.has_no_negative_figure()
 
   detections = forecast.detections(atlas, delays)
   prove every city in 0..atlas.city_count {
-    if forecast.outlooks(atlas, detections, city) returns map {
-      is_map_of(map, atlas, delays, city) and every seen in map { seen.lost() >= 0 }
+    if forecast.outlooks(atlas, detections, focus.scope, city) returns map {
+      is_map_of(map, atlas, delays, focus.scope, city) and every seen in map { seen.lost() >= 0 }
     }
   } by {
-    forecast.losses_are_from_healthy(atlas, delays, detections, city)
+    forecast.losses_are_from_healthy(atlas, delays, detections, focus.scope, city)
   }
 
   every_city: List<Size> = List.filled_by(atlas.city_count, city => city)
   ranked_for: List<Size> = if focus.ranks_for_all { copy every_city } else { [focus.city] }
   prove ranked_for == focus.cities(atlas)
   Board {
-    map: forecast.outlooks(atlas, detections, focus.city),
-    summaries: every_city.map(
-      city => forecast.summarize(forecast.outlooks(atlas, detections, city))
-    ),
+    map: forecast.outlooks(atlas, detections, focus.scope, focus.city),
+    summaries: every_city.map(city => summary_for(atlas, detections, focus.scope, city)),
     repairs: repairs.rank(atlas, delays, detections, ranked_for),
     delays,
     focus,
   }
+}
+
+fn summary_for(atlas: Atlas, detections: [Size?], scope: Scope, city: Size) -> Summary? {
+  forecast.summarize(forecast.outlooks(atlas, detections, scope, city), atlas.shares)
 }
 
 // The milliseconds that a repair regains, averaged over the places and the cities that it's for.
@@ -102,10 +107,15 @@ pub fn Board.average_gain(self, repair: Repair) -> Int {
   repair.total_gain / (@map.size * cities)
 }
 
+spec fn warning_in(summary: Summary?) -> Int {
+  if summary is some(figures) { figures.average.millis() } else { 0 }
+}
+
 // Making a repair raises the chosen city's average by what the list said, or by a millisecond more,
 // since all three figures are rounded down.
 pub proof fn repair_keeps_its_promise(
   atlas: Atlas,
+  scope: Scope,
   city: Size,
   delays: List<Delay>,
   repair: Repair,
@@ -114,17 +124,20 @@ pub proof fn repair_keeps_its_promise(
   require city < atlas.city_count, are_possible(delays, atlas)
   require delays_after == mended(atlas, delays, repair.station), are_possible(delays_after, atlas)
 
-  claim if Board.of(atlas, delays, Focus { city }) returns before and before.repairs.has(repair) {
-    if Board.of(atlas, delays_after, Focus { city }) returns after {
-      rise = after.summaries[city].average.millis() - before.summaries[city].average.millis()
+  claim if Board.of(atlas, delays, Focus { scope, city }) returns before
+      and before.repairs.has(repair) {
+    if Board.of(atlas, delays_after, Focus { scope, city }) returns after {
+      rise = warning_in(after.summaries[city]) - warning_in(before.summaries[city])
       before.average_gain(repair) <= rise <= before.average_gain(repair) + 1
     }
   }
 
-  if Board.of(atlas, delays, Focus { city }) returns before and before.repairs.has(repair) {
-    if Board.of(atlas, delays_after, Focus { city }) returns after {
+  if Board.of(atlas, delays, Focus { scope, city }) returns before and before.repairs.has(repair) {
+    if Board.of(atlas, delays_after, Focus { scope, city }) returns after {
       prove repairs.is_right(repair, atlas, atlas.places, delays, [city])
-      gains_add_up(atlas, city, delays, repair.station, before.map, after.map, atlas.places.size)
+      gains_add_up(
+        atlas, scope, city, delays, repair.station, before.map, after.map, atlas.places.size,
+      )
       total_before = before.map.sum(seen => Int(seen.warning.millis()))
       rounding_loses_one(total_before, repair.total_gain, atlas.places.size)
     }

@@ -1,21 +1,33 @@
 // What the stations' delays mean for every place and every city.
-import ./atlas { Atlas, Place, all_on_time }
+import big { Integer }
+import ./atlas { Atlas, Place, Scope, all_on_time }
+import ./shares { Shares, Sources, Tally, average, average_of }
 import ./warning { Delay, Millis, Warning, is_no_better, is_time_of, time_of, working }
-import ./worth { are_possible, lead_at }
+import ./worth { are_possible, counts_for, lead_at, share_at }
 
 // What one city gets from an earthquake at one place. `healthy` is with every station on time.
-pub data Outlook { warning: Warning, healthy: Warning }
+// `sources` are those whose share of the place counts for the city.
+pub data Outlook { warning: Warning, healthy: Warning, sources: Sources }
+
+pub fn Outlook.counts(self) -> Bool { not @sources.is_empty() }
 
 // A place that has become uncovered has lost all of its warning.
 pub fn Outlook.lost(self) -> Int { @healthy.millis() - @warning.millis() }
 
-// One city's figures over the whole grid.
-pub data Summary { average: Warning, average_lost: Int, worst_lost: Int }
+// One city's figures over the places that count for it, whose shares add up to `weight`.
+pub data Summary { average: Warning, average_lost: Int, worst_lost: Int, weight: Integer }
 
-pub fn outlook(place: Place, detection: Size?, processing: Millis, city: Size) -> Outlook {
+pub fn outlook(
+  place: Place,
+  detection: Size?,
+  processing: Millis,
+  scope: Scope,
+  city: Size,
+) -> Outlook {
   Outlook {
     warning: Warning.of(detection, processing, place.shaking[city]),
     healthy: Warning.of(place.healthy_detection, processing, place.shaking[city]),
+    sources: place.sources(scope, city),
   }
 }
 
@@ -32,35 +44,70 @@ pub fn detections(atlas: Atlas, delays: [Delay]) -> List<Size?> {
   atlas.places.map(place => warning.detect(place.listeners, delays, atlas.required))
 }
 
-pub fn outlooks(atlas: Atlas, detections: [Size?], city: Size) -> List<Outlook> {
+pub fn outlooks(atlas: Atlas, detections: [Size?], scope: Scope, city: Size) -> List<Outlook> {
   claim result.size == atlas.places.size
   claim every at, place in atlas.places {
     result[at].warning == Warning.of(detections[at], atlas.processing, place.shaking[city])
       and result[at].healthy
         == Warning.of(place.healthy_detection, atlas.processing, place.shaking[city])
+      and result[at].sources == place.sources(scope, city)
   }
 
   List.filled_by(atlas.places.size, place => {
-    outlook(atlas.places[place], detections[place], atlas.processing, city)
+    outlook(atlas.places[place], detections[place], atlas.processing, scope, city)
   })
 }
 
-// Uncovered places stay in the average, as no warning. If they were left out, losing the stations
-// around a place with little warning would raise it.
-pub fn summarize(outlooks: [Outlook]) -> Summary {
-  require outlooks.size > 0
-  claim (result.average is :uncovered) == outlooks.all(seen => seen.warning is :uncovered)
-  claim result.average.millis() == outlooks.sum(seen => Int(seen.warning.millis())) / outlooks.size
-  claim result.average_lost == outlooks.sum(seen => seen.lost()) / outlooks.size
-  claim outlooks.all(seen => seen.lost() <= result.worst_lost)
-    and outlooks.any(seen => seen.lost() == result.worst_lost)
+pub spec fn total_share(outlooks: [Outlook], shares: Shares) -> Int {
+  outlooks.sum(seen => shares.of_all(seen.sources))
+}
 
-  average = outlooks.sum(each => Int(each.warning.millis())) / outlooks.size
-  is_covered = outlooks.any(seen => seen.warning is not :uncovered)
+pub spec fn total_warning(outlooks: [Outlook], shares: Shares) -> Int {
+  outlooks.sum(seen => shares.of_all(seen.sources) * seen.warning.millis())
+}
+
+pub spec fn total_lost(outlooks: [Outlook], shares: Shares) -> Int {
+  outlooks.sum(seen => shares.of_all(seen.sources) * seen.lost())
+}
+
+// Returns none if no place counts. Uncovered places stay in the average, as no warning. If they
+// were left out, losing the stations around a place with little warning would raise it.
+pub fn summarize(outlooks: [Outlook], shares: Shares) -> Summary? {
+  claim (result is none) == outlooks.all(seen => not seen.counts())
+  claim if result is some(summary) {
+    (summary.average is :uncovered)
+      == outlooks.all(seen => not seen.counts() or seen.warning is :uncovered)
+  }
+
+  claim if result is some(summary) {
+    weight = total_share(outlooks, shares)
+    summary.weight.value() == weight
+      and summary.average.millis() == average_of(total_warning(outlooks, shares), weight)
+      and summary.average_lost == average_of(total_lost(outlooks, shares), weight)
+  }
+
+  claim if result is some(summary) {
+    outlooks.all(seen => not seen.counts() or seen.lost() <= summary.worst_lost)
+      and outlooks.any(seen => seen.counts() and seen.lost() == summary.worst_lost)
+  }
+
+  var share = Tally.new(), lead = Tally.new(), lost = Tally.new()
+  var worst_lost: Int? = none, is_covered = false
+  for seen in outlooks {
+    if not seen.counts() { continue }
+    share.add(seen.sources, 1)
+    lead.add(seen.sources, seen.warning.millis())
+    lost.add(seen.sources, seen.lost())
+    worst_lost = max(seen.lost(), worst_lost else seen.lost())
+    if seen.warning is not :uncovered { is_covered = true }
+  }
+
+  weight = share.total(shares)
   Summary {
-    average: if is_covered { :lead(average) } else { :uncovered },
-    average_lost: outlooks.sum(seen => seen.lost()) / outlooks.size,
-    worst_lost: outlooks.map(seen => seen.lost()).max() else panic("there's a place"),
+    worst_lost: try worst_lost,
+    average: if is_covered { :lead(average(lead.total(shares), weight)) } else { :uncovered },
+    average_lost: average(lost.total(shares), weight),
+    weight,
   }
 }
 
@@ -70,24 +117,41 @@ pub spec fn is_no_longer(after: Warning, before: Warning) -> Bool {
 
 pub spec fn is_no_brighter(after: [Outlook], before: [Outlook]) -> Bool {
   after.size == before.size and every place, worse in after {
-    is_no_longer(worse.warning, before[place].warning) and worse.healthy == before[place].healthy
+    is_no_longer(worse.warning, before[place].warning)
+      and worse.healthy == before[place].healthy
+      and worse.sources == before[place].sources
   }
 }
 
-// Says that a map has the warning for these delays, and the one with every station on time.
-pub spec fn is_map_of(map: [Outlook], atlas: Atlas, delays: [Delay], city: Int) -> Bool {
+// Says that a map has the warning for these delays, and the one with every station on time, and
+// each place's share.
+pub spec fn is_map_of(
+  map: [Outlook],
+  atlas: Atlas,
+  delays: [Delay],
+  scope: Scope,
+  city: Int,
+) -> Bool {
   map.size == atlas.places.size and every at, place in atlas.places {
     map[at].warning.millis() == lead_at(atlas, place, delays, city)
       and map[at].healthy.millis() == lead_at(atlas, place, all_on_time(atlas.allowed_delays), city)
       and (map[at].warning is :uncovered) == (working(place.listeners, delays) < atlas.required)
+      and map[at].counts() == counts_for(place, scope, city)
+      and atlas.shares.of_all(map[at].sources) == share_at(atlas, place, scope, city)
   }
 }
 
 // Seconds lost are measured from a network that's all on time, and no network does better.
-pub proof fn losses_are_from_healthy(atlas: Atlas, delays: [Delay], times: [Size?], city: Size) {
+pub proof fn losses_are_from_healthy(
+  atlas: Atlas,
+  delays: [Delay],
+  times: [Size?],
+  scope: Scope,
+  city: Size,
+) {
   require are_possible(delays, atlas), are_detections(times, atlas, delays), city < atlas.city_count
-  claim if outlooks(atlas, times, city) returns map {
-    is_map_of(map, atlas, delays, city) and every seen in map { seen.lost() >= 0 }
+  claim if outlooks(atlas, times, scope, city) returns map {
+    is_map_of(map, atlas, delays, scope, city) and every seen in map { seen.lost() >= 0 }
   }
 
   on_time = all_on_time(atlas.allowed_delays)
@@ -111,8 +175,8 @@ pub proof fn losses_are_from_healthy(atlas: Atlas, delays: [Delay], times: [Size
 }
 
 // A place is uncovered exactly when too few of the stations in its range are working.
-pub proof fn too_few_means_uncovered(atlas: Atlas, delays: [Delay], city: Size) {
-  claim if outlooks(atlas, detections(atlas, delays), city) returns map {
+pub proof fn too_few_means_uncovered(atlas: Atlas, delays: [Delay], scope: Scope, city: Size) {
+  claim if outlooks(atlas, detections(atlas, delays), scope, city) returns map {
     every at, place in atlas.places {
       (map[at].warning is :uncovered) == (working(place.listeners, delays) < atlas.required)
     }
@@ -122,6 +186,7 @@ pub proof fn too_few_means_uncovered(atlas: Atlas, delays: [Delay], city: Size) 
 // Losing stations, or their falling behind, improves no place on the map.
 pub proof fn no_place_improves(
   atlas: Atlas,
+  scope: Scope,
   city: Size,
   before: [Delay],
   times_before: [Size?],
@@ -131,18 +196,37 @@ pub proof fn no_place_improves(
   require is_no_better(after, before)
   require are_detections(times_before, atlas, before), are_detections(times_after, atlas, after)
 
-  claim if outlooks(atlas, times_before, city) returns map_before {
-    if outlooks(atlas, times_after, city) returns map_after {
+  claim if outlooks(atlas, times_before, scope, city) returns map_before {
+    if outlooks(atlas, times_after, scope, city) returns map_after {
       is_no_brighter(map_after, map_before)
     }
   }
 }
 
 // If no place improves, nor does any of a city's figures.
-pub proof fn no_summary_improves(before: [Outlook], after: [Outlook]) {
-  require before.size > 0, is_no_brighter(after, before)
+pub proof fn no_summary_improves(before: [Outlook], after: [Outlook], shares: Shares) {
+  require is_no_brighter(after, before)
 
-  claim is_no_longer(summarize(after).average, summarize(before).average)
-  claim summarize(after).average_lost >= summarize(before).average_lost
-  claim summarize(after).worst_lost >= summarize(before).worst_lost
+  claim if summarize(before, shares) returns earlier and summarize(after, shares) returns later {
+    (earlier is none) == (later is none)
+      and if earlier is some(better) and later is some(worse) {
+        is_no_longer(worse.average, better.average)
+          and worse.average_lost >= better.average_lost
+          and worse.worst_lost >= better.worst_lost
+      }
+  }
+}
+
+// The warning at a place that doesn't count for a city affects none of its figures.
+pub proof fn summary_ignores_other_places(one: [Outlook], other: [Outlook], shares: Shares) {
+  require one.size == other.size
+  require every at, seen in one {
+    seen == other[at] or not (seen.counts() or other[at].counts())
+  }
+
+  claim if summarize(one, shares) returns first and summarize(other, shares) returns second {
+    first?.average == second?.average
+      and first?.average_lost == second?.average_lost
+      and first?.worst_lost == second?.worst_lost
+  }
 }

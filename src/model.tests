@@ -77,7 +77,7 @@ test "the map and a city's figures match the model" (
 ) {
   city = Size(Int(is_near))
   atlas = atlas_of(sensors, required)
-  map = forecast.outlooks(atlas, forecast.detections(atlas, delays_of(sensors)), city)
+  map = forecast.outlooks(atlas, forecast.detections(atlas, delays_of(sensors)), :whole_grid, city)
   expected = model_map(sensors, required, city)
   healthy = model_map(sensors.map(sensor => Sensor { ..sensor, lateness: 0 }), required, city)
   losses = List.filled_by(3, place => (healthy[place] else 0) - (expected[place] else 0))
@@ -86,7 +86,7 @@ test "the map and a city's figures match the model" (
     expect outlook.lost() == losses[place] and outlook.lost() >= 0
   }
 
-  summary = forecast.summarize(map)
+  summary = forecast.summarize(map, atlas.shares) else panic("every place counts")
   expect summary.average.millis() == expected.sum(lead => lead else 0) / 3
   expect (summary.average is :uncovered) == expected.all(lead => lead is none)
   expect summary.average_lost == losses.sum() / 3 and summary.worst_lost == losses.max()
@@ -249,8 +249,9 @@ fn expect_figures(app: App, sensors: [Sensor], required: Int, city: Size, ranked
   for other in 0..2 {
     total = model_map(sensors, required, other).sum(lead => lead else 0)
     healthy_total = model_map(on_time, required, other).sum(lead => lead else 0)
-    expect app.board.summaries[other].average.millis() == total / 3
-    expect app.board.summaries[other].average_lost == (healthy_total - total) / 3
+    summary = app.board.summaries[other] else panic("every place counts")
+    expect summary.average.millis() == total / 3
+    expect summary.average_lost == (healthy_total - total) / 3
   }
 
   expect app.board.repairs == model_ranking(sensors, required, ranked_for)

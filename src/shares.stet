@@ -139,8 +139,12 @@ pub fn Tally.total(self, shares: Shares) -> Integer {
 }
 
 // Rounds down. An average of nothing is zero.
+pub spec fn average_of(total: Int, weight: Int) -> Int {
+  if weight == 0 { 0 } else { total.floor_div(weight) }
+}
+
 pub fn average(total: Integer, weight: Integer) -> Int {
-  claim result == if weight.value() == 0 { 0 } else { total.value().floor_div(weight.value()) }
+  claim result == average_of(total.value(), weight.value())
 
   division = total.div_rem_floor(weight) else return 0
   division.quotient.to_int() else panic("an average is within the range of its figures")

@@ -124,9 +124,9 @@ fn city_table(edit app: App) {
 }
 
 fn city_cell(app: App, city: Size, column: Size) -> Text {
-  summary = app.board.summaries[city]
+  if column == 0 { return app.network.cities[city].name }
+  summary = app.board.summaries[city] else return if column == 1 { "too far" } else { "" }
   match column {
-    0 => app.network.cities[city].name
     1 => warning_text(summary.average)
     2 => average_text(summary.average_lost)
     else => seconds(summary.worst_lost)

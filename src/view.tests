@@ -1,7 +1,8 @@
 // A Session runs the view with no terminal.
 import extra/tui { Frame }
 import ./demo
-import ./fixtures { at, equator, equator_app, hear, hearing_all_but, sample }
+import ./fixtures { at, equator, equator_app, hear, hearing_all_but, sample, zoned }
+import ./network { Network }
 
 const left = "\x1b[D"
 const right = "\x1b[C"
@@ -417,4 +418,34 @@ test "a skipped line's notice gives what's really wrong with it" (
   expect notice
     == if reason is some(why) { "Skipped 1 line. Last, {why}: {line.trim()}" } else { "" }
   expect app.statuses.all(status => status is :silent) == (reason is not none)
+}
+
+// Returns what the cities' table says after a city's name.
+fn figures_for(city: Str, take app: App, keys: Str = "") -> Text {
+  cells = lines_after(app, keys).filter_map(line => line.split_text("│").get(3))
+  row = cells.first_where(cell => cell.starts_with(city)) else panic("it isn't in the table")
+  row.trim_prefix(city).words().list().join(" ")
+}
+
+fn three_silent(network: Network = zoned()) -> App {
+  hearing_all_but(network, ["DUNE", "MILL", "YEW"])
+}
+
+fn coast_silent() -> App {
+  network = zoned()
+  hearing_all_but(network, network.stations[..11].map(station => station.code[..]))
+}
+
+test "a city's figures go by the places that count for it" {
+  healthy = hearing_all_but(zoned(), [])
+  expect healthy.network.cities.map(city => figures_for(city.name, healthy))
+    == ["5.8s 0.00s 0.0s", "13.6s 0.00s 0.0s", "14.6s 0.00s 0.0s", "40.3s 0.00s 0.0s"]
+  expect figures_for("Port Alder", three_silent()) == "5.2s 0.59s 4.7s"
+}
+
+test "a city is uncovered when all of the places that count for it are" {
+  app = coast_silent()
+  expect figures_for("Port Alder", app) == "0.4s 5.41s 26.0s"
+  expect figures_for("Marrow Bay", app) == "uncovered 14.62s 41.2s"
+  expect not numbers_in(map_after(app, "cc")).is_empty()
 }

@@ -1,6 +1,7 @@
 // What a repair is worth, for claims to use. It makes the repair and works the warnings out again,
 // with none of the shortcuts in repairs.stet.
-import ./atlas { Atlas, Place, all_on_time }
+import ./atlas { Atlas, Place, Scope, all_on_time }
+import ./shares { source_count }
 import ./warning { Delay, delay_of, is_no_better, time_of, working }
 
 // Says that there's a delay for each station, and that none counts as quicker than on time.
@@ -27,6 +28,20 @@ pub spec fn lead_at(atlas: Atlas, place: Place, delays: [Delay], city: Int) -> I
 
 pub spec fn gain_at(atlas: Atlas, place: Place, delays: [Delay], station: Int, city: Int) -> Int {
   lead_at(atlas, place, mended(atlas, delays, station), city) - lead_at(atlas, place, delays, city)
+}
+
+pub spec fn counts_for(place: Place, scope: Scope, city: Int) -> Bool {
+  any source in 0..source_count { place.counts_in(source, scope, city) }
+}
+
+// The place's shares that count for a city, added up.
+pub spec fn share_at(atlas: Atlas, place: Place, scope: Scope, city: Int) -> Int {
+  claim result >= 0
+  claim counts_for(place, scope, city) or result == 0
+
+  range_list(0, source_count).sum(source => {
+    if place.counts_in(source, scope, city) { atlas.shares.of_source(source) } else { 0 }
+  })
 }
 
 pub spec fn would_cover(atlas: Atlas, place: Place, delays: [Delay], station: Int) -> Bool {

@@ -3,6 +3,7 @@ part of board
 
 proof fn gains_add_up(
   atlas: Atlas,
+  scope: Scope,
   city: Size,
   delays: [Delay],
   station: Size,
@@ -10,8 +11,8 @@ proof fn gains_add_up(
   after: [Outlook],
   count: Int,
 ) {
-  require is_map_of(before, atlas, delays, city)
-  require is_map_of(after, atlas, mended(atlas, delays, station), city)
+  require is_map_of(before, atlas, delays, scope, city)
+  require is_map_of(after, atlas, mended(atlas, delays, station), scope, city)
   require 0 <= count <= atlas.places.size
   decreases count
   claim after[..count].sum(seen => Int(seen.warning.millis()))
@@ -20,7 +21,7 @@ proof fn gains_add_up(
     )
 
   if count > 0 {
-    gains_add_up(atlas, city, delays, station, before, after, count - 1)
+    gains_add_up(atlas, scope, city, delays, station, before, after, count - 1)
   }
 }
 
