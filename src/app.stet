@@ -52,7 +52,13 @@ pub type App {
 
   // Nor are the cities' figures or the repair list.
   claim @board == Board.of(@atlas, @board.delays, @board.focus)
-  claim is_ranking(@board.repairs, @atlas, @board.delays, @board.focus.cities(@atlas))
+  claim is_ranking(
+    @board.repairs,
+    @atlas,
+    @board.delays,
+    @board.focus.scope,
+    @board.focus.cities(@atlas),
+  )
   claim @board.has_no_negative_figure()
 
 pub fn App.new(take network: Network, now: Moment) -> App {

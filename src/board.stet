@@ -1,12 +1,14 @@
 // All of the figures on the screen, for one state of the stations.
 part proofs/board
 
+import big { Integer }
 import ./atlas { Atlas, Scope }
 import ./forecast { Outlook, Summary, is_map_of }
 import ./health { Status }
 import ./repairs { Repair, is_ranking }
+import ./shares { average, average_of }
 import ./warning { Delay }
-import ./worth { are_possible, gain_at, mended }
+import ./worth { are_possible, mended, people_in, share_at, weighted_gain }
 
 // What the user is looking at: a city's map, and the repairs for that city or for all of them,
 // going by the earthquakes in one scope.
@@ -23,6 +25,8 @@ pub data Board {
   map: List<Outlook>,
   summaries: List<Summary?>,  // none for a city that no place counts for
   repairs: List<Repair>,
+  // Share times population, over the places and the cities that the repairs are ranked for.
+  repair_weight: Integer,
 }
 
 // The screen has no way to write a negative time, and would panic on one.
@@ -31,7 +35,8 @@ pub spec fn Board.has_no_negative_figure(self) -> Bool {
     and every summary in @summaries {
       if summary is some(figures) { figures.average_lost >= 0 and figures.worst_lost >= 0 }
     }
-    and every repair in @repairs { repair.total_gain >= 0 and repair.best_gain >= 0 }
+    and every repair in @repairs { repair.total_gain.value() >= 0 and repair.best_gain >= 0 }
+    and @repair_weight.value() >= 0
 }
 
 // Returns the delay that each station counts at.
@@ -67,7 +72,11 @@ pub fn Board.of(atlas: Atlas, take delays: List<Delay>, focus: Focus) -> Board {
 
   claim result.summaries.size == atlas.city_count
   claim is_map_of(result.map, atlas, delays, focus.scope, focus.city)
-  claim is_ranking(result.repairs, atlas, delays, focus.cities(atlas))
+  claim is_ranking(result.repairs, atlas, delays, focus.scope, focus.cities(atlas))
+  claim result.repair_weight.value() == focus.cities(atlas).sum(city => {
+    people_in(atlas, city) * atlas.places.sum(place => share_at(atlas, place, focus.scope, city))
+  })
+
   claim result.has_no_negative_figure()
 
   detections = forecast.detections(atlas, delays)
@@ -82,10 +91,12 @@ pub fn Board.of(atlas: Atlas, take delays: List<Delay>, focus: Focus) -> Board {
   every_city: List<Size> = List.filled_by(atlas.city_count, city => city)
   ranked_for: List<Size> = if focus.ranks_for_all { copy every_city } else { [focus.city] }
   prove ranked_for == focus.cities(atlas)
+  summaries = every_city.map(city => summary_for(atlas, detections, focus.scope, city))
   Board {
     map: forecast.outlooks(atlas, detections, focus.scope, focus.city),
-    summaries: every_city.map(city => summary_for(atlas, detections, focus.scope, city)),
-    repairs: repairs.rank(atlas, delays, detections, ranked_for),
+    repairs: repairs.rank(atlas, delays, detections, focus.scope, ranked_for),
+    repair_weight: weight_of(atlas, summaries, ranked_for),
+    summaries,
     delays,
     focus,
   }
@@ -95,16 +106,21 @@ fn summary_for(atlas: Atlas, detections: [Size?], scope: Scope, city: Size) -> S
   forecast.summarize(forecast.outlooks(atlas, detections, scope, city), atlas.shares)
 }
 
-// The milliseconds that a repair regains, averaged over the places and the cities that it's for.
-pub fn Board.average_gain(self, repair: Repair) -> Int {
-  claim if @focus.ranks_for_all {
-    result == repair.total_gain / (@map.size * @summaries.size)
-  } else {
-    result == repair.total_gain / @map.size
+fn weight_of(atlas: Atlas, summaries: [Summary?], cities: [Size]) -> Integer {
+  var weight = Integer.from_int(0)
+  for city in cities {
+    summary = summaries[city] else continue
+    weight = weight.add(summary.weight.mul_int(atlas.populations[city]))
   }
 
-  cities = if @focus.ranks_for_all { @summaries.size } else { 1 }
-  repair.total_gain / (@map.size * cities)
+  weight
+}
+
+// The milliseconds that a repair regains, averaged over the places and the cities that it's for.
+pub fn Board.average_gain(self, repair: Repair) -> Int {
+  claim result == average_of(repair.total_gain.value(), @repair_weight.value())
+
+  average(repair.total_gain, @repair_weight)
 }
 
 spec fn warning_in(summary: Summary?) -> Int {
@@ -134,12 +150,12 @@ pub proof fn repair_keeps_its_promise(
 
   if Board.of(atlas, delays, Focus { scope, city }) returns before and before.repairs.has(repair) {
     if Board.of(atlas, delays_after, Focus { scope, city }) returns after {
-      prove repairs.is_right(repair, atlas, atlas.places, delays, [city])
+      prove repairs.is_right(repair.figures(), atlas, atlas.places, delays, scope, [city])
       gains_add_up(
         atlas, scope, city, delays, repair.station, before.map, after.map, atlas.places.size,
       )
-      total_before = before.map.sum(seen => Int(seen.warning.millis()))
-      rounding_loses_one(total_before, repair.total_gain, atlas.places.size)
+      total_before = forecast.total_warning(before.map, atlas.shares)
+      rounding_loses_one(total_before, repair.total_gain.value(), atlas.places.size)
     }
   }
 }

@@ -1,5 +1,6 @@
 // A plain model of the spec, which shares no code with the program, compared with it on generated
 // networks. It finds an alert by letting the clock run, and a repair's worth by making the repair.
+import big { Integer }
 import ./app { App }
 import ./atlas { Atlas }
 import ./fixtures { at, equator }
@@ -97,13 +98,13 @@ fn model_repairs(sensors: [Sensor], required: Int, cities: [Size]) -> List<Repai
   var made = List<Repair>()
   for station, sensor in sensors {
     if sensor.lateness == 0 { continue }
-    var mended = copy sensors, repair = Repair { station }
+    var mended = copy sensors, repair = Repair { station, total_gain: Integer.from_int(0) }
     mended[station].lateness = 0
     for epicenter in epicenters {
       for city in cities {
         gain = (model_warning(mended, required, epicenter, city) else 0)
           - (model_warning(sensors, required, epicenter, city) else 0)
-        repair.total_gain += gain
+        repair.total_gain = repair.total_gain.add_int(gain)
         repair.best_gain = max(repair.best_gain, gain)
       }
 
@@ -121,12 +122,14 @@ fn model_repairs(sensors: [Sensor], required: Int, cities: [Size]) -> List<Repai
   made
 }
 
+fn whole(number: Integer) -> Int { number.to_int() else panic("it's small") }
+
 // Picks the best of the repairs that are left, over and over. Of equals, it picks the first.
 fn model_ranking(sensors: [Sensor], required: Int, cities: [Size]) -> List<Repair> {
   var left = model_repairs(sensors, required, cities), ranked = List<Repair>()
   while not left.is_empty() {
-    most_gain = left.map(repair => repair.total_gain).max()
-    var best = left.filter(repair => repair.total_gain == most_gain)
+    most_gain = left.map(repair => whole(repair.total_gain)).max()
+    var best = left.filter(repair => whole(repair.total_gain) == most_gain)
     most_covered = best.map(repair => repair.covers).max()
     best.retain(repair => repair.covers == most_covered)
     most_helped = best.map(repair => repair.helps).max()
@@ -146,7 +149,7 @@ test "the repairs and their order match the model, for each city and for both" (
   delays = delays_of(sensors)
   choices: List<List<Size>> = [[0], [1], [0, 1]]
   for cities in choices {
-    expect repairs.rank(atlas, delays, forecast.detections(atlas, delays), cities)
+    expect repairs.rank(atlas, delays, forecast.detections(atlas, delays), :whole_grid, cities)
       == model_ranking(sensors, required, cities)
   }
 }
@@ -161,7 +164,7 @@ test "ties are settled as in the model, for every state of a small network" {
 
   atlas = atlas_of(sensors, each(1..=3))
   delays = delays_of(sensors)
-  expect repairs.rank(atlas, delays, forecast.detections(atlas, delays), [1])
+  expect repairs.rank(atlas, delays, forecast.detections(atlas, delays), :whole_grid, [1])
     == model_ranking(sensors, atlas.required, [1])
 }
 
@@ -256,6 +259,6 @@ fn expect_figures(app: App, sensors: [Sensor], required: Int, city: Size, ranked
 
   expect app.board.repairs == model_ranking(sensors, required, ranked_for)
   for repair in app.board.repairs {
-    expect app.board.average_gain(repair) == repair.total_gain / (3 * ranked_for.size)
+    expect app.board.average_gain(repair) == whole(repair.total_gain) / (3 * ranked_for.size)
   }
 }

@@ -1,49 +1,99 @@
 // What mending each late or silent station would regain, if it were the only one to be mended.
 part proofs/repairs
 
-import ./atlas { Atlas, Place, all_on_time, are_distinct }
+import big { Integer }
+import ./atlas { Atlas, Place, Scope, all_on_time, are_distinct }
 import ./forecast { are_detections }
+import ./shares { Tally }
 import ./warning { Delay, Listener, Millis, Warning, delay_of, is_time_of, time_of, working }
-import ./worth { are_possible, gain_at, mended, would_cover, would_help }
+import ./worth {
+  are_possible, counted_gain, gain_at, mended, weighted_gain, would_cover, would_help,
+}
 
 pub data Repair {
   station: Size,
-  total_gain: Int = 0,  // milliseconds, added up over the places and the cities
-  best_gain: Int = 0,   // the most for one city from one place
-  covers: Size = 0,     // how many uncovered places it would cover
+  total_gain: Integer,  // milliseconds times share times population, over the places and the cities
+  best_gain: Int = 0,   // the most for one city from one place that counts for it
+  covers: Size = 0,     // how many uncovered places it would cover, on the whole grid
   helps: Size = 0,      // how many it would bring closer to that, which need other repairs too
+}
+
+// A repair whose figures are still being added up.
+data Draft { station: Size, gain: Tally, best_gain: Int = 0, covers: Size = 0, helps: Size = 0 }
+
+fn Draft.finished(self, atlas: Atlas) -> Repair {
+  claim result.figures() == @figures(atlas)
+
+  Repair {
+    station: @station,
+    total_gain: @gain.total(atlas.shares),
+    best_gain: @best_gain,
+    covers: @covers,
+    helps: @helps,
+  }
 }
 
 // Repairs that regain the same go by what they do for uncovered places. So when it takes two
 // repairs to regain anything, those two still come before one that's no use.
-fn Repair.priority(self) -> (Int, Int, Int) { (-@total_gain, -@covers, -@helps) }
+fn Repair.outranks(self, other: Repair) -> Bool {
+  claim result == comes_before(@figures(), other.figures())
+
+  order = @total_gain.compare(other.total_gain)
+  if order != 0 { return order > 0 }
+  (@covers, @helps, other.station) > (other.covers, other.helps, @station)
+}
+
+// A repair or a draft in plain numbers, for claims.
+pub spec data Figures { station: Int, total_gain: Int, best_gain: Int, covers: Int, helps: Int }
+
+pub spec fn Repair.figures(self) -> Figures {
+  Figures {
+    station: @station,
+    total_gain: @total_gain.value(),
+    best_gain: @best_gain,
+    covers: @covers,
+    helps: @helps,
+  }
+}
+
+spec fn Draft.figures(self, atlas: Atlas) -> Figures {
+  Figures {
+    station: @station,
+    total_gain: @gain.value(atlas.shares),
+    best_gain: @best_gain,
+    covers: @covers,
+    helps: @helps,
+  }
+}
 
 // Says that a repair's figures are what making it would do at these places, for these cities.
 pub spec fn is_right(
-  repair: Repair,
+  repair: Figures,
   atlas: Atlas,
   places: [Place],
   delays: [Delay],
+  scope: Scope,
   cities: [Size],
 ) -> Bool {
   station = repair.station
-  repair.total_gain
-      == places.sum(place => cities.sum(city => gain_at(atlas, place, delays, station, city)))
+  repair.total_gain == places.sum(
+    place => cities.sum(city => weighted_gain(atlas, place, delays, station, scope, city))
+  )
     and every place in places {
       every city in cities {
-        0 <= gain_at(atlas, place, delays, station, city) <= repair.best_gain
+        0 <= counted_gain(atlas, place, delays, station, scope, city) <= repair.best_gain
       }
     }
     and (repair.best_gain == 0 or any place in places {
       any city in cities {
-        gain_at(atlas, place, delays, station, city) == repair.best_gain
+        counted_gain(atlas, place, delays, station, scope, city) == repair.best_gain
       }
     })
     and repair.covers == places.count(place => would_cover(atlas, place, delays, station))
     and repair.helps == places.count(place => would_help(atlas, place, delays, station))
 }
 
-pub spec fn comes_before(first: Repair, second: Repair) -> Bool {
+pub spec fn comes_before(first: Figures, second: Figures) -> Bool {
   if first.total_gain != second.total_gain { return first.total_gain > second.total_gain }
   if first.covers != second.covers { return first.covers > second.covers }
   if first.helps != second.helps { return first.helps > second.helps }
@@ -51,51 +101,69 @@ pub spec fn comes_before(first: Repair, second: Repair) -> Bool {
 }
 
 // Says that the list has each late or silent station once, with the right figures, and in order.
-pub spec fn is_ranking(list: [Repair], atlas: Atlas, delays: [Delay], cities: [Size]) -> Bool {
+pub spec fn is_ranking(
+  list: [Repair],
+  atlas: Atlas,
+  delays: [Delay],
+  scope: Scope,
+  cities: [Size],
+) -> Bool {
   every station, allowed in atlas.allowed_delays {
     (delay_of(delays, station) != allowed) == any repair in list { repair.station == station }
   }
     and every i, repair in list {
       repair.station < delays.size
-        and is_right(repair, atlas, atlas.places, delays, cities)
+        and is_right(repair.figures(), atlas, atlas.places, delays, scope, cities)
         and every j in 0..i {
-          list[j].station != repair.station and comes_before(list[j], repair)
+          list[j].station != repair.station and comes_before(list[j].figures(), repair.figures())
         }
     }
 }
 
 // Returns a repair for each station that's late or silent, with the best for these cities first.
-pub fn rank(atlas: Atlas, delays: [Delay], detections: [Size?], cities: [Size]) -> List<Repair> {
+pub fn rank(
+  atlas: Atlas,
+  delays: [Delay],
+  detections: [Size?],
+  scope: Scope,
+  cities: [Size],
+) -> List<Repair> {
   proved require are_possible(delays, atlas), are_detections(detections, atlas, delays)
-  claim every i in 1..result.size { result[i - 1].total_gain >= result[i].total_gain }
-  claim is_ranking(result, atlas, delays, cities)
+  claim every i in 1..result.size {
+    result[i - 1].total_gain.value() >= result[i].total_gain.value()
+  }
 
-  var repairs = List.filled_by(delays.size, station => Repair { station })
+  claim is_ranking(result, atlas, delays, scope, cities)
+
+  var repairs = List.filled_by(delays.size, station => Draft { station, gain: Tally.new() })
   for at, place in atlas.places {
     invariant every station, repair in repairs {
-      repair.station == station and is_right(repair, atlas, atlas.places[..at], delays, cities)
+      repair.station == station
+        and is_right(repair.figures(atlas), atlas, atlas.places[..at], delays, scope, cities)
     }
 
     spec before = repairs
-    add_gains(edit repairs, atlas, place, delays, detections[at], cities)
+    add_gains(edit repairs, atlas, place, delays, detections[at], scope, cities)
     prove every station, repair in repairs {
-      is_right(repair, atlas, atlas.places[..at + 1], delays, cities)
+      is_right(repair.figures(atlas), atlas, atlas.places[..at + 1], delays, scope, cities)
     } by {
-      one_more_place(before[station], repair, atlas, at, delays, cities)
+      one_more_place(before[station], repair, atlas, at, delays, scope, cities)
     }
   }
 
   repairs.retain(repair => delays[repair.station] != atlas.allowed_delays[repair.station])
-  repairs.sort_by(repair => repair.priority())
-  repairs
+  var ranked = repairs.map(repair => repair.finished(atlas))
+  ranked.sort_with((first, second) => first.outranks(second))
+  ranked
 }
 
 fn add_gains(
-  edit repairs: [Repair],
+  edit repairs: [Draft],
   atlas: Atlas,
   place: Place,
   delays: [Delay],
   detected: Size?,
+  scope: Scope,
   cities: [Size],
 ) {
   proved require are_possible(delays, atlas), repairs.size == delays.size
@@ -106,14 +174,16 @@ fn add_gains(
   proved require atlas.places.has(place)
   proved require is_time_of(detected, atlas.required, place.listeners, delays)
   claim every station, repair in repairs {
-    is_credited(repair, (old repairs)[station], atlas, place, delays, cities)
+    is_credited(repair, (old repairs)[station], atlas, place, delays, scope, cities)
   }
 
   proof warning.time_is_unique(detected, atlas.required, place.listeners, delays)
 
   // Nothing can be regained where the alert is as early as in a healthy network.
   if detected == place.healthy_detection {
-    prove every repair in repairs { is_credited(repair, repair, atlas, place, delays, cities) } by {
+    prove every repair in repairs {
+      is_credited(repair, repair, atlas, place, delays, scope, cities)
+    } by {
       no_use_if_healthy(atlas, place, delays, repair.station)
     }
 
@@ -124,7 +194,7 @@ fn add_gains(
   for at, listener in place.listeners {
     invariant every station, repair in repairs {
       if any i in 0..at { place.listeners[i].station == station } {
-        is_credited(repair, (old repairs)[station], atlas, place, delays, cities)
+        is_credited(repair, (old repairs)[station], atlas, place, delays, scope, cities)
       } else {
         repair == (old repairs)[station]
       }
@@ -134,28 +204,29 @@ fn add_gains(
     allowed = atlas.allowed_delays[listener.station]
     repaired = detection_after_repair(one_short, detected, listener.travel, delay, allowed)
     proof mending_a_listener(atlas, place, delays, at, one_short, detected, repaired)
-    repairs[listener.station].credit(atlas, place, delays, detected, repaired, cities)
+    repairs[listener.station].credit(atlas, place, delays, detected, repaired, scope, cities)
   }
 
   // The loop skipped the stations that are out of range, whose repairs do nothing here.
   prove every station, repair in repairs {
     if every listener in place.listeners { listener.station != station } {
-      is_credited(repair, (old repairs)[station], atlas, place, delays, cities)
+      is_credited(repair, (old repairs)[station], atlas, place, delays, scope, cities)
     }
   } by {
     no_use_out_of_range(atlas, place, delays, station)
-    nothing_to_credit(repair, atlas, place, delays, cities)
+    nothing_to_credit(repair, atlas, place, delays, scope, cities)
   }
 }
 
 // Adds what this repair does at one place, where it moves the alert from `detected` to `repaired`.
-fn Repair.credit(
+fn Draft.credit(
   edit self,
   atlas: Atlas,
   place: Place,
   delays: [Delay],
   detected: Size?,
   repaired: Size?,
+  scope: Scope,
   cities: [Size],
 ) {
   proved require @best_gain >= 0, place.listeners.size >= atlas.required, @station < delays.size
@@ -165,7 +236,7 @@ fn Repair.credit(
   proved require if detected is some(later) { repaired is some(sooner) and sooner <= later }
   proved require working(place.listeners, mended(atlas, delays, @station))
     == working(place.listeners, delays) + Int(delays[@station] is none)
-  claim is_credited(self, old self, atlas, place, delays, cities)
+  claim is_credited(self, old self, atlas, place, delays, scope, cities)
 
   if detected is none and delays[@station] is none {
     if repaired is none { @helps += 1 } else { @covers += 1 }
@@ -173,24 +244,26 @@ fn Repair.credit(
 
   if repaired == detected { return }
   for at, city in cities {
-    invariant @total_gain
-      == old @total_gain
-        + cities[..at].sum(done => gain_at(atlas, place, delays, old @station, done))
+    invariant @gain.value(atlas.shares)
+      == (old @gain).value(atlas.shares)
+        + cities[..at].sum(done => weighted_gain(atlas, place, delays, old @station, scope, done))
     invariant every done in cities[..at] {
-      0 <= gain_at(atlas, place, delays, old @station, done) <= @best_gain
+      0 <= counted_gain(atlas, place, delays, old @station, scope, done) <= @best_gain
     }
 
     invariant @best_gain >= old @best_gain
     invariant @best_gain == old @best_gain or any done in cities[..at] {
-      gain_at(atlas, place, delays, old @station, done) == @best_gain
+      counted_gain(atlas, place, delays, old @station, scope, done) == @best_gain
     }
 
+    sources = place.sources(scope, city)
+    if sources.is_empty() { continue }
     gain = Warning.of(repaired, atlas.processing, place.shaking[city]).millis()
       - Warning.of(detected, atlas.processing, place.shaking[city]).millis()
 
     // This ties the figures to making the repair and starting again.
     prove gain == gain_at(atlas, place, delays, @station, city)
-    @total_gain += gain
+    @gain.add(sources, i128(atlas.populations[city]) * gain)
     @best_gain = max(@best_gain, gain)
   }
 }

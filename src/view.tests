@@ -449,3 +449,21 @@ test "a city is uncovered when all of the places that count for it are" {
   expect figures_for("Marrow Bay", app) == "uncovered 14.62s 41.2s"
   expect not numbers_in(map_after(app, "cc")).is_empty()
 }
+
+// The first three rows of the repair list, without their ranks and states.
+fn top_repairs(take app: App, keys: Str = "") -> Text {
+  repair_rows(app, keys)[..3].map(row => row[2..].replace(" silent", "")).join(", ")
+}
+
+test "repairs go by the places that count for the city" {
+  expect top_repairs(three_silent()) == "DUNE 0.29s 4.7s, MILL 0.29s 3.9s, YEW 0.00s 0.0s"
+}
+
+test "repairs for all cities go by their populations" {
+  expect top_repairs(three_silent(), "a") == "MILL 0.59s 3.9s, DUNE 0.17s 4.7s, YEW 0.00s 0.0s"
+
+  var network = zoned()
+  for edit city in network.cities { city.population = none }
+  expect top_repairs(three_silent(network), "a")
+    == "DUNE 0.38s 4.7s, MILL 0.35s 3.9s, YEW 0.00s 0.0s"
+}

@@ -44,6 +44,33 @@ pub spec fn share_at(atlas: Atlas, place: Place, scope: Scope, city: Int) -> Int
   })
 }
 
+pub spec fn people_in(atlas: Atlas, city: Int) -> Int { atlas.populations.get(city) else 0 }
+
+// What a repair regains for a city at a place, if that place counts for it.
+pub spec fn counted_gain(
+  atlas: Atlas,
+  place: Place,
+  delays: [Delay],
+  station: Int,
+  scope: Scope,
+  city: Int,
+) -> Int {
+  if counts_for(place, scope, city) { gain_at(atlas, place, delays, station, city) } else { 0 }
+}
+
+// The same, times the place's share and the city's population.
+pub spec fn weighted_gain(
+  atlas: Atlas,
+  place: Place,
+  delays: [Delay],
+  station: Int,
+  scope: Scope,
+  city: Int,
+) -> Int {
+  share_at(atlas, place, scope, city)
+    * (people_in(atlas, city) * gain_at(atlas, place, delays, station, city))
+}
+
 pub spec fn would_cover(atlas: Atlas, place: Place, delays: [Delay], station: Int) -> Bool {
   working(place.listeners, delays)
     < atlas.required

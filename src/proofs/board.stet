@@ -15,10 +15,11 @@ proof fn gains_add_up(
   require is_map_of(after, atlas, mended(atlas, delays, station), scope, city)
   require 0 <= count <= atlas.places.size
   decreases count
-  claim after[..count].sum(seen => Int(seen.warning.millis()))
-    == before[..count].sum(seen => Int(seen.warning.millis())) + atlas.places[..count].sum(
-      place => [city].sum(only => gain_at(atlas, place, delays, station, only))
-    )
+  claim people_in(atlas, city) * forecast.total_warning(after[..count], atlas.shares)
+    == people_in(atlas, city) * forecast.total_warning(before[..count], atlas.shares)
+      + atlas.places[..count].sum(
+        place => [city].sum(only => weighted_gain(atlas, place, delays, station, scope, only))
+      )
 
   if count > 0 {
     gains_add_up(atlas, scope, city, delays, station, before, after, count - 1)

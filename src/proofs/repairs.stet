@@ -3,40 +3,43 @@ part of repairs
 
 // Says that `after` is `before` with what the repair would do at one more place.
 spec fn is_credited(
-  after: Repair,
-  before: Repair,
+  after: Draft,
+  before: Draft,
   atlas: Atlas,
   place: Place,
   delays: [Delay],
+  scope: Scope,
   cities: [Size],
 ) -> Bool {
   station = before.station
   after.station == station
-    and after.total_gain
-      == before.total_gain + cities.sum(city => gain_at(atlas, place, delays, station, city))
+    and after.gain.value(atlas.shares)
+      == before.gain.value(atlas.shares)
+        + cities.sum(city => weighted_gain(atlas, place, delays, station, scope, city))
     and every city in cities {
-      0 <= gain_at(atlas, place, delays, station, city) <= after.best_gain
+      0 <= counted_gain(atlas, place, delays, station, scope, city) <= after.best_gain
     }
     and after.best_gain >= before.best_gain
     and (after.best_gain == before.best_gain or any city in cities {
-      gain_at(atlas, place, delays, station, city) == after.best_gain
+      counted_gain(atlas, place, delays, station, scope, city) == after.best_gain
     })
     and after.covers == before.covers + Int(would_cover(atlas, place, delays, station))
     and after.helps == before.helps + Int(would_help(atlas, place, delays, station))
 }
 
 proof fn one_more_place(
-  before: Repair,
-  after: Repair,
+  before: Draft,
+  after: Draft,
   atlas: Atlas,
   at: Int,
   delays: [Delay],
+  scope: Scope,
   cities: [Size],
 ) {
   require 0 <= at < atlas.places.size
-  require is_right(before, atlas, atlas.places[..at], delays, cities)
-  require is_credited(after, before, atlas, atlas.places[at], delays, cities)
-  claim is_right(after, atlas, atlas.places[..at + 1], delays, cities)
+  require is_right(before.figures(atlas), atlas, atlas.places[..at], delays, scope, cities)
+  require is_credited(after, before, atlas, atlas.places[at], delays, scope, cities)
+  claim is_right(after.figures(atlas), atlas, atlas.places[..at + 1], delays, scope, cities)
 }
 
 // Says that the repair would change nothing at this place.
@@ -48,14 +51,15 @@ spec fn is_no_use(atlas: Atlas, place: Place, delays: [Delay], station: Int) -> 
 }
 
 proof fn nothing_to_credit(
-  repair: Repair,
+  repair: Draft,
   atlas: Atlas,
   place: Place,
   delays: [Delay],
+  scope: Scope,
   cities: [Size],
 ) {
   require repair.best_gain >= 0, is_no_use(atlas, place, delays, repair.station)
-  claim is_credited(repair, repair, atlas, place, delays, cities)
+  claim is_credited(repair, repair, atlas, place, delays, scope, cities)
 }
 
 proof fn no_use_out_of_range(atlas: Atlas, place: Place, delays: [Delay], station: Int) {
@@ -95,7 +99,7 @@ proof fn no_use_if_healthy(atlas: Atlas, place: Place, delays: [Delay], station:
   warning.worse_is_never_sooner(place.listeners, atlas.required, after, time_after, delays, time)
 }
 
-// What `Repair.credit` needs to know about a station that's in the place's range.
+// What `Draft.credit` needs to know about a station that's in the place's range.
 proof fn mending_a_listener(
   atlas: Atlas,
   place: Place,
