@@ -61,11 +61,17 @@ pub type App {
   )
   claim @board.has_no_negative_figure()
 
+// The scopes that the user can choose, in order.
+fn scopes_of(network: Network) -> List<Scope> {
+  zones = network.zones else return [:whole_grid]
+  [Scope.all_zones] + List.filled_by(zones.size, zone => Scope.zone(zone)) + [Scope.whole_grid]
+}
+
 pub fn App.new(take network: Network, now: Moment) -> App {
   atlas = Atlas.of(network)
   heartbeats = Heartbeats.new(network)
   statuses = heartbeats.statuses(network, now)
-  scope: Scope = if network.zones is none { :whole_grid } else { :all_zones }
+  scope = scopes_of(network)[0]
   first_board = Board.of(atlas, board.delays_of(atlas, statuses), Focus { scope })
   cursor: (Size, Size) = (network.grid.columns / 2, network.grid.rows / 2)
   App { network, atlas, heartbeats, now, statuses, board: first_board, cursor }
@@ -123,6 +129,13 @@ pub fn App.stop_pretending(edit self) {
 pub fn App.change_city(edit self, step: Int) {
   city = (@board.focus.city + step).floor_mod(@network.cities.size)
   @set_focus(Focus { ..@board.focus, city })
+}
+
+// Moves this many scopes on, or back if it's negative, going round at the ends.
+pub fn App.change_scope(edit self, step: Int) {
+  scopes = scopes_of(@network)
+  current = scopes.find(@board.focus.scope) else panic("the scope is one of the network's")
+  @set_focus(Focus { ..@board.focus, scope: scopes[(current + step).floor_mod(scopes.size)] })
 }
 
 pub fn App.toggle_ranking(edit self) {

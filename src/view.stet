@@ -20,24 +20,30 @@ const city_columns = [
 // The repair table's border, its scroll bar and the blanks between its five columns.
 const repair_table_margins = 7
 
+// A panel's corners, and the blanks around its title.
+const title_margins = 4
+
 const arrows: [(Key, Int, Int); 4] = [(:left, -1, 0), (:right, 1, 0), (:up, 0, -1), (:down, 0, 1)]
 
+// With any more lines, the dialog would hide the stations' counts on a screen of 24 rows.
 const help = """
   Each tile is a place where an earthquake might start. A hatched one is
   uncovered: too few working stations are in range to raise an alert.
+  A faded one doesn't count: no chosen zone's quake there harms the city.
 
-  Warning   the city's average over the map, with uncovered as nothing
+  Warning   the city's average by likelihood, with uncovered as nothing
   Lost      how much less that is than with every station on time
-  Worst     the most that the city has lost at any one place
+  Worst     the most that the city has lost at any place that counts
   Regains   what that one repair would add to the average
-  Up to     the most that it would add at any one place
+  Up to     the most that it would add at any place that counts
 
   arrows    move over the map, ten places at a time with Shift
   c C       next or previous city
   j k       next or previous station, or ten with Page Down and Page Up
   m         map the warning, or the seconds lost
   s         hide or show the stations and cities on the map
-  a         rank repairs for all cities, or for the chosen one
+  a         rank repairs for all cities by population, or the chosen one
+  z Z       next or previous of all zones, each zone and the whole grid
   x         pretend that the selected station is silent, or stop
   u         stop pretending for every station
   """
@@ -56,7 +62,7 @@ pub fn show(edit app: App) {
     map_view.show(app)
     width = max(columns / 3, min(columns / 2, table_width))
     ui.column(width: :fixed(width), () => {
-      city_table(edit app)
+      city_table(edit app, width)
       repair_table(edit app, width)
     })
   }))
@@ -84,6 +90,11 @@ fn handle_keys(edit app: App) {
   if ui.is_pressed(:char('m'), help: "map") { app.toggle_layer() }
   if ui.is_pressed(:char('s')) { app.shows_pins = not app.shows_pins }
   if ui.is_pressed(:char('a'), help: "all cities") { app.toggle_ranking() }
+  if app.network.zones is not none {
+    if ui.is_pressed(:char('z'), help: "zone") { app.change_scope(1) }
+    if ui.is_pressed(:char('Z')) { app.change_scope(-1) }
+  }
+
   if ui.is_pressed(:char('x'), help: "what if off") { app.toggle_selected() }
   if ui.is_pressed(:char('u')) { app.stop_pretending() }
   if ui.is_pressed(:char('?'), help: "help") { app.shows_help = true }
@@ -110,17 +121,30 @@ fn header(app: App) {
   })
 }
 
-fn city_table(edit app: App) {
+fn city_table(edit app: App, width: Size) {
   count = app.network.cities.size
   city = app.board.focus.city
   frame_rows = 3  // the border and the heading
-  ui.panel("Cities, averaged over the map", height: :fixed(min(count, 6) + frame_rows), () => {
+  ui.panel(cities_title(app, width), height: :fixed(min(count, 6) + frame_rows), () => {
     clicked = ui.table_list("cities", city_columns, count, city, takes_focus: false, (row, at) => {
       ui.label(city_cell(app, row, at), align: city_columns[at].align)
     })
 
     if clicked != city { app.change_city(clicked - city) }
   })
+}
+
+// A zone's number tells it from the others even if its name is cut.
+fn cities_title(app: App, width: Size) -> Text {
+  match app.board.focus.scope {
+    :all_zones => "Cities, over all zones"
+    :whole_grid => "Cities, over the whole grid"
+    :zone(zone) => {
+      name = "{zone + 1}: {app.network.zone_list()[zone].name}"
+      title = "Cities, zone {name}"
+      if tui.display_width(title) + title_margins <= width { title } else { name }
+    }
+  }
 }
 
 fn city_cell(app: App, city: Size, column: Size) -> Text {

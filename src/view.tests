@@ -467,3 +467,72 @@ test "repairs for all cities go by their populations" {
   expect top_repairs(three_silent(network), "a")
     == "DUNE 0.38s 4.7s, MILL 0.35s 3.9s, YEW 0.00s 0.0s"
 }
+
+test "z steps through the zones and the whole grid, and Z steps back" {
+  (keys, title) = each(
+    ("", "over all zones"),
+    ("z", "zone 1: Offshore"),
+    ("zz", "zone 2: Valley Fault"),
+    ("zzz", "over the whole grid"),
+    ("zzzz", "over all zones"),
+    ("Z", "over the whole grid"),
+    ("ZZ", "zone 2: Valley Fault"),
+  )
+  expect lines_after(three_silent(), keys)[1].contains("╭ Cities, {title} ─")
+}
+
+test "a long zone name gets the whole title" {
+  var network = zoned()
+  if edit network.zones is some(zones) { zones[0].name = "Cascadia Subduction Zone (North)" }
+  expect lines_after(three_silent(network), "z")[1]
+    .ends_with("╭ 1: Cascadia Subduction Zone (North) ╮")
+}
+
+test "each zone has its own figures and repairs" {
+  app = three_silent()
+  expect figures_for("Port Alder", app, "z") == "9.6s 0.66s 4.7s"
+  expect top_repairs(app, "z") == "DUNE 0.66s 4.7s, YEW 0.00s 0.0s, MILL 0.00s 0.0s"
+  expect figures_for("Port Alder", app, "zz") == "2.0s 0.53s 3.9s"
+  expect top_repairs(app, "zz") == "MILL 0.50s 3.9s, DUNE 0.035s 0.4s, YEW 0.00s 0.0s"
+  expect app.network.cities.all(city => {
+    figures_for(city.name, coast_silent(), "z").starts_with("uncovered")
+  })
+}
+
+test "a city that no place counts for is too far, and no repair regains anything for it" {
+  expect figures_for("Kiln Ridge", three_silent(), "zz") == "too far"
+  expect top_repairs(three_silent(), "zzC") == "YEW 0.00s 0.0s, DUNE 0.00s 0.0s, MILL 0.00s 0.0s"
+}
+
+test "on the whole grid every place counts equally, as in a network without zones" {
+  (app, keys) =
+    each((three_silent(), "Z"), (three_silent(sample()), ""), (three_silent(sample()), "z"))
+  expect screen_after(app, keys).contains("whole grid")
+  expect figures_for("Port Alder", app, keys) == "24.9s 1.82s 57.5s"
+  expect top_repairs(app, keys) == "YEW 1.34s 57.5s, MILL 0.33s 3.9s, DUNE 0.16s 4.7s"
+}
+
+test "populations still apply on the whole grid" {
+  expect top_repairs(three_silent(), "Za") == "YEW 0.90s 74.4s, DUNE 0.21s 4.7s, MILL 0.16s 3.9s"
+  expect top_repairs(three_silent(sample()), "a")
+    == "YEW 1.08s 74.4s, MILL 0.28s 3.9s, DUNE 0.19s 4.7s"
+}
+
+test "choosing a zone keeps the city, the cursor and the pretending" {
+  screen = screen_after(three_silent(), "xc{up}z")
+  expect screen.contains("DUNE what if off") and screen.contains("WHAT IF: 1 off")
+  expect screen.contains("Repairs for Cedar Falls") and screen.contains("At 44.83°N 122.50°W")
+}
+
+test "without zones, z and Z do nothing and aren't offered" {
+  expect screen_after(two_late(), each("z", "Z")) == screen_after(two_late())
+  expect not screen_after(two_late()).contains("z zone")
+}
+
+test "the keys and every line of the help fit a small terminal" {
+  expect lines_after(three_silent())[23].contains("z zone")
+  expect lines_after(three_silent())[23].ends_with("q quit")
+  shown = lines_after(three_silent(), "?")
+  for line in help.lines() { expect shown.any(row => row.contains(line)) }
+  expect shown.any(row => row.contains("│ escape close  q quit"))
+}
