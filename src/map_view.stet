@@ -50,6 +50,9 @@ fn Band.style(self) -> Style {
   Style { color: :numbered(234), background: :numbered(@color) }
 }
 
+// A faded tile is dark, and its color moves to its text. It's dim too, for terminals without color.
+fn faded(color: tui.Color) -> Style { Style { color, background: :numbered(233), dim: true } }
+
 // Text that's drawn over the tiles, on one row.
 data Marker { column: Int, row: Int, text: Text, style: Style }
 
@@ -76,6 +79,9 @@ pub fn show(app: App) {
   ui.panel("{subject} {app.city().name}", width: :fill, height: :fill, () => {
     ui.canvas((edit frame) => draw(edit frame, app))
     legend(app.layer)
+
+    // This stays when the whole grid is chosen, so that the map keeps its size.
+    if app.network.zones is not none { fading_legend(app.layer) }
   })
 }
 
@@ -86,6 +92,14 @@ fn legend(layer: Layer) {
   key: List<Run> = [
     Run { text: uncovered_mark, style: uncovered_style },
     Run { text: " uncovered ▲ ok ! late × silent ■ city" },
+  ]
+  ui.styled_text(key, wraps: false, align: :center)
+}
+
+fn fading_legend(layer: Layer) {
+  key: List<Run> = [
+    Run { text: " faded ", style: faded(bands_of(layer)[2].style().background) },
+    Run { text: " doesn't count for this city" },
   ]
   ui.styled_text(key, wraps: false, align: :center)
 }
@@ -144,13 +158,19 @@ fn draw_tile(edit map: Frame, app: App, layout: Layout, x: Size, y: Size, marker
   left = layout.across.first_cell(x)
   width = layout.across.first_cell(x + 1) - left
   var mark = uncovered_mark, style = uncovered_style
-  reading = tiles.reading(places_in(app, layout, x, y), app.layer)
+  places = places_in(app, layout, x, y)
+  reading = tiles.reading(places, app.layer)
   if reading is some(millis) {
     band = band_of(millis, app.layer)
     (mark, style) = (band.mark, band.style())
   }
 
-  if layout.has_cursor(app, x, y) { style = cursor_style }
+  is_faded = not places.any(place => place.counts())
+  if is_faded {
+    style = faded(if reading is none { style.color } else { style.background })
+  }
+
+  if layout.has_cursor(app, x, y) { style = Style { ..cursor_style, dim: is_faded } }
   text = if reading is some(millis) { number_text(millis, app.layer) } else { "" }
   number = Marker {
     column: left + (width - text.size + 1) / 2,

@@ -1,5 +1,5 @@
 import ./demo
-import ./fixtures { at, equator, equator_app, hear, sample }
+import ./fixtures { at, equator, equator_app, hear, hearing_all_but, sample, zoned }
 import ./network { Network }
 
 const healthy: List<Str> = ["AAA 1", "BBB 1", "CCC 1", "DDD 1"]
@@ -295,4 +295,45 @@ test "every number on the map is its tile's own figure, whatever the names" (
       }
     }
   }
+}
+
+// Says whether each cell is faded, row by row.
+fn fading(app: App, columns: Int, rows: Int) -> List<Bool> {
+  runs = drawn(app, columns, rows).runs().flat_map(row => row)
+  runs.flat_map(run => run.text.char_list().map(_ => run.style.dim))
+}
+
+test "the tiles that don't count for the chosen city are faded" {
+  var app = hearing_all_but(zoned(), ["DUNE", "MILL", "YEW"])
+  app.shows_pins = false
+  (scope_step, city, counted) = each((0, 0, 44), (2, 3, 0), (-1, 0, 169))
+  app.change_scope(scope_step)
+  app.change_city(city)
+  expect fading(app, 13, 13).count(is_faded => is_faded) == 169 - counted
+}
+
+test "a tile is faded only if none of its places counts" {
+  var app = coast([0; 25], each(false, true), zoned())
+  app.change_city(each(0..4))
+  for (width, height) in [(1, 1), (2, 1), (3, 2), (6, 4)] {
+    var expected = List.filled(24 / (width * height), true)
+    for place, outlook in app.board.map {
+      if outlook.counts() {
+        expected[place / 6 / height * (6 / width) + place % 6 / width] = false
+      }
+    }
+
+    shown = fading(app, 6 / width, 4 / height)
+    expect shown == expected
+  }
+}
+
+test "fading keeps every figure and uncovered mark" (
+  delays: Delays,
+  shows_loss: Bool,
+  columns: Columns,
+  rows: Rows,
+) {
+  expect drawn(coast(delays, shows_loss, zoned()), columns, rows).text()
+    == drawn(coast(delays, shows_loss, sample()), columns, rows).text()
 }

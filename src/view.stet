@@ -273,7 +273,11 @@ fn place_text(app: App) -> Text {
   }
 
   center = wording.position(app.network.grid.center_of(place))
-  "At {center}: {verdict}. {working} of {in_range} in range work."
+  if outlook.counts() {
+    "At {center}: {verdict}. {working} of {in_range} in range work."
+  } else {
+    "At {center}: {verdict}. Doesn't count. {working}/{in_range} work."
+  }
 }
 
 fn station_line(app: App) {

@@ -536,3 +536,31 @@ test "the keys and every line of the help fit a small terminal" {
   for line in help.lines() { expect shown.any(row => row.contains(line)) }
   expect shown.any(row => row.contains("│ escape close  q quit"))
 }
+
+test "the line under the map says when the cursor's place doesn't count" {
+  app = hearing_all_but(zoned(), [])
+  expect lines_after(app)[20]
+    == "At 44.60°N 122.50°W: 15.8s of warning, 0.0s lost. Doesn't count. 12/12 work."
+  expect lines_after(app, each(left + left, "Z"))[20].ends_with(" in range work.")
+}
+
+test "that line fits a small terminal at every place" {
+  var app = each(three_silent(), coast_silent())
+  app.move_cursor(-13, -13)
+  for _ in 0..13 {
+    for _ in 0..13 {
+      expect tui.display_width(place_text(app)) <= 80
+      app.move_cursor(1, 0)
+    }
+
+    app.move_cursor(-13, 1)
+  }
+}
+
+test "the legend explains fading, and still leaves a row for each of the sample's" {
+  keys = each("s", "sm", "sZ")
+  expect lines_after(three_silent(), keys)[18].contains("faded  doesn't count for this city")
+  expect map_after(three_silent(), keys).lines()[..13]
+    == map_after(three_silent(sample()), keys).lines()[1..14]
+  expect not screen_after(three_silent(sample())).contains("faded")
+}
