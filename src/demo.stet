@@ -1,7 +1,7 @@
 // A made-up network whose stations fail and recover, for trying the program without a real one.
 import ./network { Network }
 
-const network_file: [u8] = embed "../sample/network.json"
+const network_file: [u8] = embed "../sample/zoned.json"
 const story_length = 90s
 
 // From `start` until `end`, a station sends heartbeats with this delay, or sends none.

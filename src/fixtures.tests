@@ -1,7 +1,6 @@
 // A network that's small enough to work out by hand.
 import time
 import ./app { App }
-import ./demo
 import ./network { Network }
 
 // Everything is on the equator, where a degree is 111.195 km, so the P wave crosses one in 10 s and
@@ -55,9 +54,11 @@ pub fn hear(edit app: App, time_of_day: Str, heard: [Str]) {
   app.refresh(now)
 }
 
+const sample_json: Str = embed "../sample/network.json"
+
 // The sample network, with some of its stations and cities renamed.
 pub fn sample(renamed: [(Str, Str)] = []) -> Network {
-  var network = demo.network()
+  var network = Network.from_json(sample_json) catch e { panic("the sample is invalid: {e}") }
   for (name, new_name) in renamed {
     for edit station in network.stations {
       if station.code == name { station.code = new_name }

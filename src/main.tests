@@ -187,6 +187,7 @@ test "the demo needs no files, and its stations drop out as time passes" {
     () => {
       expect screen_in(100ms).contains("23 on time  1 late  1 silent")
       expect screen_in(12s).contains("21 on time  2 late  2 silent")
+      expect screen_in(0s).contains("all zones")
     },
   )
   expect exit_code == 0

@@ -78,13 +78,13 @@ test "on a crowded map, only the broken stations are marked" {
   expect crowded.contains("!") and crowded.contains("×") and not crowded.contains("▲")
 }
 
-// Each of the demo's stations is silent, or has a delay of up to 15 seconds.
+// Each of the sample's stations is silent, or has a delay of up to 15 seconds.
 type Seconds = Int where 0 <= it <= 15
 type Delays = [Seconds?; 25]
 
-// The demo's network with no pins, on a grid that isn't square, so that rows can't pass for
+// The sample network with no pins, on a grid that isn't square, so that rows can't pass for
 // columns.
-fn coast(delays: Delays, shows_loss: Bool, take network: Network = demo.network()) -> App {
+fn coast(delays: Delays, shows_loss: Bool, take network: Network = sample()) -> App {
   (network.grid.columns, network.grid.rows) = (6, 4)
   var app = App.new(network, at("09:00:00"))
   for station, delay in delays {
@@ -335,5 +335,5 @@ test "fading keeps every figure and uncovered mark" (
   rows: Rows,
 ) {
   expect drawn(coast(delays, shows_loss, zoned()), columns, rows).text()
-    == drawn(coast(delays, shows_loss, sample()), columns, rows).text()
+    == drawn(coast(delays, shows_loss), columns, rows).text()
 }

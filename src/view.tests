@@ -1,6 +1,5 @@
 // A Session runs the view with no terminal.
 import extra/tui { Frame }
-import ./demo
 import ./fixtures { at, equator, equator_app, hear, hearing_all_but, sample, zoned }
 import ./network { Network }
 
@@ -132,8 +131,8 @@ test "s hides the pins, and Page Up goes back" {
   expect screen_after(two_late(), "jjj\x1b[5~") == screen_after(two_late())
 }
 
-// The demo has several rows, and more than two cities.
-fn coast() -> App { App.new(demo.network(), at("09:00:00")) }
+// The sample has several rows, and more than two cities.
+fn coast() -> App { App.new(sample(), at("09:00:00")) }
 
 test "Up goes north, and C goes back a city" {
   expect screen_after(coast()).contains("At 44.60°N 122.50°W")
