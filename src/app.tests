@@ -1,4 +1,4 @@
-import ./fixtures { equator_app, hear }
+import ./fixtures { equator_app, hear, hearing_all_but, zoned }
 
 fn App.gains(self) -> List<(Size, Int)> {
   @board.repairs.map(repair => (repair.station, @board.average_gain(repair)))
@@ -93,4 +93,33 @@ test "a station that has stopped doesn't come back when the clock is set back" {
   expect app.board.map[2].warning == :uncovered
   hear(edit app, "09:00:06", ["DDD 1"])
   expect app.board.map[2].warning == :lead(28_000)
+}
+
+type Choice = Int where 0 <= it <= 3
+type StationRow = Int where 0 <= it <= 24
+type StationRows = List<StationRow> where it.size <= 10
+
+test "in any zone, losing a station improves nothing, and its repair regains what it cost" (
+  scope: Choice,
+  city: Choice,
+  rows: StationRows,
+) {
+  var app = hearing_all_but(zoned(), [])
+  app.change_scope(scope)
+  app.change_city(city)
+  for row in rows {
+    app.select_row(row)
+    station = app.selected_station()
+    if app.switched_off.has(station) { continue }
+    before = copy app.board.summaries[city]
+    app.toggle_selected()
+    repair = app.board.repairs.first_where(it => it.station == station) else panic("it's off")
+    regains = app.board.average_gain(repair)
+    if before is some(better) and app.board.summaries[city] is some(worse) {
+      expect regains <= better.average.millis() - worse.average.millis() <= regains + 1
+      expect worse.average_lost >= better.average_lost and worse.worst_lost >= better.worst_lost
+    } else {
+      expect before is none and app.board.summaries[city] is none and regains == 0
+    }
+  }
 }

@@ -5,7 +5,7 @@ import ./app { App }
 import ./atlas { Atlas }
 import ./fixtures { at, equator }
 import ./forecast
-import ./network { Network, Station }
+import ./network { Corner, Network, Population, Station, Weight, Zone }
 import ./repairs { Repair }
 import ./warning { Delay }
 
@@ -93,21 +93,35 @@ test "the map and a city's figures match the model" (
   expect summary.average_lost == losses.sum() / 3 and summary.worst_lost == losses.max()
 }
 
-// Returns what making each repair does for these cities, in the order of the network file.
-fn model_repairs(sensors: [Sensor], required: Int, cities: [Size]) -> List<Repair> {
+// A city, a place that counts for it, and how much that pair weighs in an average.
+data Pair { city: Size, epicenter: Int, weight: Int }
+
+fn equal_pairs(cities: [Size]) -> List<Pair> {
+  cities.flat_map(city => List.filled_by(3, place => Pair {
+    city,
+    epicenter: epicenters[place],
+    weight: 1,
+  }))
+}
+
+fn model_lead(sensors: [Sensor], required: Int, pair: Pair) -> Int {
+  model_warning(sensors, required, pair.epicenter, pair.city) else 0
+}
+
+// Returns what making each repair does for these pairs, in the order of the network file.
+fn model_repairs(sensors: [Sensor], required: Int, pairs: [Pair]) -> List<Repair> {
   var made = List<Repair>()
   for station, sensor in sensors {
     if sensor.lateness == 0 { continue }
     var mended = copy sensors, repair = Repair { station, total_gain: Integer.from_int(0) }
     mended[station].lateness = 0
-    for epicenter in epicenters {
-      for city in cities {
-        gain = (model_warning(mended, required, epicenter, city) else 0)
-          - (model_warning(sensors, required, epicenter, city) else 0)
-        repair.total_gain = repair.total_gain.add_int(gain)
-        repair.best_gain = max(repair.best_gain, gain)
-      }
+    for pair in pairs {
+      gain = model_lead(mended, required, pair) - model_lead(sensors, required, pair)
+      repair.total_gain = repair.total_gain.add_int(pair.weight * gain)
+      repair.best_gain = max(repair.best_gain, gain)
+    }
 
+    for epicenter in epicenters {
       in_range = sensors.filter(other => other.hears(epicenter))
       missing = required - in_range.count(other => other.lateness is not none)
       if sensor.lateness is none and sensor.hears(epicenter) {
@@ -125,8 +139,8 @@ fn model_repairs(sensors: [Sensor], required: Int, cities: [Size]) -> List<Repai
 fn whole(number: Integer) -> Int { number.to_int() else panic("it's small") }
 
 // Picks the best of the repairs that are left, over and over. Of equals, it picks the first.
-fn model_ranking(sensors: [Sensor], required: Int, cities: [Size]) -> List<Repair> {
-  var left = model_repairs(sensors, required, cities), ranked = List<Repair>()
+fn model_ranking(sensors: [Sensor], required: Int, pairs: [Pair]) -> List<Repair> {
+  var left = model_repairs(sensors, required, pairs), ranked = List<Repair>()
   while not left.is_empty() {
     most_gain = left.map(repair => whole(repair.total_gain)).max()
     var best = left.filter(repair => whole(repair.total_gain) == most_gain)
@@ -150,7 +164,7 @@ test "the repairs and their order match the model, for each city and for both" (
   choices: List<List<Size>> = [[0], [1], [0, 1]]
   for cities in choices {
     expect repairs.rank(atlas, delays, forecast.detections(atlas, delays), :whole_grid, cities)
-      == model_ranking(sensors, required, cities)
+      == model_ranking(sensors, required, equal_pairs(cities))
   }
 }
 
@@ -165,7 +179,55 @@ test "ties are settled as in the model, for every state of a small network" {
   atlas = atlas_of(sensors, each(1..=3))
   delays = delays_of(sensors)
   expect repairs.rank(atlas, delays, forecast.detections(atlas, delays), :whole_grid, [1])
-    == model_ranking(sensors, atlas.required, [1])
+    == model_ranking(sensors, atlas.required, equal_pairs([1]))
+}
+
+// A zone holds the places from one of its ends to the other. Its reach is in tenths of a degree.
+type End = Int where 0 <= it <= 2
+type Reach = Int where 0 <= it <= 40
+data Fault { ends: (End, End), weight: Weight, reach: Reach }
+
+type Faults = List<Fault> where it.size <= 4
+data Hazard { faults: Faults, populations: [Population; 2]? }
+
+fn Fault.holds(self, epicenter: Int) -> Bool {
+  min(@ends.0, @ends.1) * 10 <= epicenter <= max(@ends.0, @ends.1) * 10
+}
+
+// Choice 0 is all zones, and the last is the whole grid. Shares are in sixths, so they're whole.
+fn Hazard.pairs(self, choice: Int, cities: [Size]) -> List<Pair> {
+  var pairs = equal_pairs(cities)
+  for edit pair in pairs {
+    if not @faults.is_empty() and choice <= @faults.size {
+      chosen = if choice == 0 { @faults[..] } else { @faults[choice - 1..choice] }
+      pair.weight = chosen
+        .filter(fault => fault.holds(pair.epicenter))
+        .filter(fault => (city_positions[pair.city] - pair.epicenter).abs() <= fault.reach)
+        .sum(fault => 6 * fault.weight / epicenters.count(other => fault.holds(other)))
+    }
+
+    if @populations is some(people) { pair.weight *= people[pair.city] }
+  }
+
+  pairs.filter(pair => pair.weight > 0)
+}
+
+fn with_hazard(take network: Network, hazard: Hazard) -> Network {
+  for at, edit city in network.cities {
+    city.population = hazard.populations.map(people => people[at])
+  }
+
+  if hazard.faults.is_empty() { return network }
+  network.zones = List.filled_by(hazard.faults.size, zone => {
+    Fault { ends, weight, reach } = hazard.faults[zone]
+    (west, east) = (F64(min(ends.0, ends.1)) - 0.5, F64(max(ends.0, ends.1)))
+    outline = [(1.0, west), (1.0, east), (-1.0, east), (-1.0, west)].map(
+      ((latitude, longitude)) => Corner { latitude, longitude }
+    )
+    Zone { name: "Z{zone}", weight, reach_km: F64(reach) * 11.1195 + 1.0, outline }
+  })
+
+  network
 }
 
 // A station's number wraps around, so that any will do.
@@ -180,6 +242,7 @@ type Event =
   | stop_pretending
   | next_city
   | toggle_ranking
+  | step_zone(is_back: Bool)
 
 type Events = List<Event> where it.size <= 12
 
@@ -189,10 +252,11 @@ data Heard { age: Int = 99, delay: Int = 0, is_off: Bool = false }
 test "the whole program's figures match the model after each event" (
   sensors: Sensors,
   required: Required,
+  hazard: Hazard,
   events: Events,
 ) {
-  var app = App.new(network_of(sensors, required), at("09:00:00"))
-  var heard = sensors.map(_ => Heard {}), city: Size = 0, is_for_all = false
+  var app = App.new(with_hazard(network_of(sensors, required), hazard), at("09:00:00"))
+  var heard = sensors.map(_ => Heard {}), city: Size = 0, is_for_all = false, choice = 0
   for event in [Event.hear_all] + events {
     match event {
       :hear_all => for station in 0..sensors.size { send(edit app, edit heard, station, 2) }
@@ -219,6 +283,11 @@ test "the whole program's figures match the model after each event" (
         app.toggle_ranking()
         is_for_all = not is_for_all
       }
+      :step_zone(is_back) => {
+        step = if is_back { -1 } else { 1 }
+        app.change_scope(step)
+        choice = (choice + step).floor_mod(hazard.faults.size + 2)
+      }
     }
 
     var current = copy sensors
@@ -228,7 +297,13 @@ test "the whole program's figures match the model after each event" (
       current[station].lateness = if is_silent { none } else { lateness }
     }
 
-    expect_figures(app, current, required, city, if is_for_all { [0, 1] } else { [city] })
+    expect_map(app, current, required, city, hazard.pairs(choice, [city]))
+    for other in 0..2 {
+      expect_summary(app, current, required, other, hazard.pairs(choice, [other]))
+    }
+
+    ranked_for: List<Size> = if is_for_all { [0, 1] } else { [city] }
+    expect_repairs(app, current, required, hazard.pairs(choice, ranked_for))
   }
 }
 
@@ -240,25 +315,43 @@ fn send(edit app: App, edit heard: [Heard], station: Size, delay: Int) {
   last.age = 0
 }
 
-fn expect_figures(app: App, sensors: [Sensor], required: Int, city: Size, ranked_for: List<Size>) {
+fn expect_map(app: App, sensors: [Sensor], required: Int, city: Size, pairs: [Pair]) {
   for place, lead in model_map(sensors, required, city) {
     expect app.board.map[place].warning == if lead is some(ms) { :lead(ms) } else { :uncovered }
+    expect app.board.map[place].counts() == pairs.any(pair => pair.epicenter == epicenters[place])
     in_range = sensors.filter(sensor => sensor.hears(epicenters[place]))
     expect app.stations_near(place)
       == (in_range.count(sensor => sensor.lateness is not none), in_range.size)
   }
+}
 
+fn expect_summary(app: App, sensors: [Sensor], required: Int, city: Size, pairs: [Pair]) {
+  expect (app.board.summaries[city] is none) == pairs.is_empty()
+  summary = app.board.summaries[city] else return
   on_time = sensors.map(sensor => Sensor { ..sensor, lateness: 0 })
-  for other in 0..2 {
-    total = model_map(sensors, required, other).sum(lead => lead else 0)
-    healthy_total = model_map(on_time, required, other).sum(lead => lead else 0)
-    summary = app.board.summaries[other] else panic("every place counts")
-    expect summary.average.millis() == total / 3
-    expect summary.average_lost == (healthy_total - total) / 3
-  }
+  weight = pairs.sum(pair => pair.weight)
+  total = pairs.sum(pair => pair.weight * model_lead(sensors, required, pair))
+  healthy_total = pairs.sum(pair => pair.weight * model_lead(on_time, required, pair))
+  losses =
+    pairs.map(pair => model_lead(on_time, required, pair) - model_lead(sensors, required, pair))
+  expect summary.average.millis() == total / weight
+  expect summary.average_lost == (healthy_total - total) / weight
+  expect summary.worst_lost == losses.max()
+  expect (summary.average is :uncovered)
+    == pairs.all(pair => model_warning(sensors, required, pair.epicenter, city) is none)
+}
 
-  expect app.board.repairs == model_ranking(sensors, required, ranked_for)
-  for repair in app.board.repairs {
-    expect app.board.average_gain(repair) == whole(repair.total_gain) / (3 * ranked_for.size)
+fn expect_repairs(app: App, sensors: [Sensor], required: Int, pairs: [Pair]) {
+  ranking = model_ranking(sensors, required, pairs)
+  weight = pairs.sum(pair => pair.weight)
+  expect app.board.repairs.size == ranking.size
+  for row, repair in app.board.repairs {
+    expected = ranking[row]
+    expect Repair { ..repair, total_gain: expected.total_gain } == expected
+
+    // The model's shares are in other units, so the totals are compared as exact fractions.
+    expect repair.total_gain.mul_int(weight) == expected.total_gain.mul(app.board.repair_weight)
+    expect app.board.average_gain(repair)
+      == if weight == 0 { 0 } else { whole(expected.total_gain) / weight }
   }
 }
