@@ -91,7 +91,13 @@ pub fn Board.of(atlas: Atlas, take delays: List<Delay>, focus: Focus) -> Board {
   every_city: List<Size> = List.filled_by(atlas.city_count, city => city)
   ranked_for: List<Size> = if focus.ranks_for_all { copy every_city } else { [focus.city] }
   prove ranked_for == focus.cities(atlas)
-  summaries = every_city.map(city => summary_for(atlas, detections, focus.scope, city))
+
+  // Each city takes a pass over the whole grid, which is most of the work.
+  var summaries: List<Summary?> = List.filled(atlas.city_count, none)
+  summaries.parallel_each((city, edit summary) => {
+    summary = summary_for(atlas, detections, focus.scope, city)
+  })
+
   Board {
     map: forecast.outlooks(atlas, detections, focus.scope, focus.city),
     repairs: repairs.rank(atlas, delays, detections, focus.scope, ranked_for),
