@@ -1,8 +1,12 @@
 #!/usr/bin/env python3
-"""Runs the built program on a pseudo-terminal, with the largest grid and 1,700 stations."""
+"""Runs the built program on a pseudo-terminal, with the largest grid and 1,700 stations.
+
+It's run without zones, and then with the most zones, corners and people that a file may have.
+"""
 import datetime
 import fcntl
 import json
+import math
 import os
 import pty
 import random
@@ -15,7 +19,19 @@ import time
 STATIONS = 1700
 
 
-def write_network():
+def star_zone(n):
+    """The zones are stars of 100 corners, which all overlap."""
+    outline = []
+    for corner in range(100):
+        radius, angle = (4 if corner % 2 else 12), (corner + n / 20) * math.tau / 100
+        outline.append({
+            "latitude": 40.5 + radius * math.sin(angle),
+            "longitude": -119.5 + radius * math.cos(angle),
+        })
+    return {"name": f"Star{n}", "weight": 1000 - n, "reach_km": 2000 - 80 * n, "outline": outline}
+
+
+def write_network(has_zones):
     random.seed(1)
 
     def point():
@@ -38,6 +54,10 @@ def write_network():
             {"code": f"S{n}", "allowed_delay_seconds": 1, **point()} for n in range(STATIONS)
         ],
     }
+    if has_zones:
+        network["zones"] = [star_zone(n) for n in range(20)]
+        for n, city in enumerate(network["cities"]):
+            city["population"] = 50_000_000 - n
     with open("network.json", "w") as file:
         json.dump(network, file)
 
@@ -60,40 +80,49 @@ def wait_for(terminal, text, seconds=120):
             os.write(terminal, b"\x0c")
 
 
-write_network()
-send_heartbeats(range(2, STATIONS), 0.5)
-terminal, other_end = pty.openpty()
-fcntl.ioctl(terminal, termios.TIOCSWINSZ, struct.pack("HHHH", 40, 130, 0, 0))
-program = subprocess.Popen(
-    [os.environ["PROGRAM"], "network.json", "beats.log"],
-    stdin=other_end, stdout=other_end, stderr=other_end,
-    env={**os.environ, "TERM": "xterm-256color"},
-)
-try:
-    wait_for(terminal, "2 silent")
-    send_heartbeats([0], 7.5)
-    wait_for(terminal, "late 7.5s")
+def run(has_zones):
+    write_network(has_zones)
+    open("beats.log", "w").close()
+    send_heartbeats(range(2, STATIONS), 0.5)
+    terminal, other_end = pty.openpty()
+    fcntl.ioctl(terminal, termios.TIOCSWINSZ, struct.pack("HHHH", 40, 130, 0, 0))
+    program = subprocess.Popen(
+        [os.environ["PROGRAM"], "network.json", "beats.log"],
+        stdin=other_end, stdout=other_end, stderr=other_end,
+        env={**os.environ, "TERM": "xterm-256color"},
+    )
+    try:
+        wait_for(terminal, "2 silent")
+        send_heartbeats([0], 7.5)
+        wait_for(terminal, "late 7.5s")
 
-    os.rename("beats.log", "beats.log.1")
-    send_heartbeats([1], 8.5)
-    wait_for(terminal, "late 8.5s")
+        os.rename("beats.log", "beats.log.1")
+        send_heartbeats([1], 8.5)
+        wait_for(terminal, "late 8.5s")
 
-    # If a log is emptied under a writer that doesn't append, zeros fill it up to the next line.
-    os.truncate("beats.log", 0)
-    os.truncate("beats.log", 400_000_000)
-    send_heartbeats([2, 3], 9.5)
-    wait_for(terminal, "Skipped 1 line", seconds=30)
-    wait_for(terminal, "3 late", seconds=30)
+        # If a log is emptied under a writer that doesn't append, zeros fill it up to the next line.
+        os.truncate("beats.log", 0)
+        os.truncate("beats.log", 400_000_000)
+        send_heartbeats([2, 3], 9.5)
+        wait_for(terminal, "Skipped 1 line", seconds=30)
+        wait_for(terminal, "3 late", seconds=30)
 
-    os.write(terminal, b"cm")
-    wait_for(terminal, "Seconds lost by City1")
-    os.write(terminal, b"q")
+        os.write(terminal, b"cm")
+        wait_for(terminal, "Seconds lost by City1")
+        if has_zones:
+            os.write(terminal, b"aZZ")
+            wait_for(terminal, "zone 20: Star19")
+        os.write(terminal, b"q")
 
-    # It can't end while the terminal's buffer is full.
-    deadline = time.monotonic() + 60
-    while program.poll() is None and time.monotonic() < deadline:
-        if select.select([terminal], [], [], 0.1)[0]:
-            os.read(terminal, 1 << 16)
-    assert program.poll() == 0, f"it ended with {program.poll()}"
-finally:
-    program.kill()
+        # It can't end while the terminal's buffer is full.
+        deadline = time.monotonic() + 60
+        while program.poll() is None and time.monotonic() < deadline:
+            if select.select([terminal], [], [], 0.1)[0]:
+                os.read(terminal, 1 << 16)
+        assert program.poll() == 0, f"it ended with {program.poll()}"
+    finally:
+        program.kill()
+
+
+run(has_zones=False)
+run(has_zones=True)
