@@ -91,13 +91,11 @@ pub fn Atlas.of(network: Network) -> Atlas {
 
   claim every city, site in network.cities { result.populations[city] == (site.population else 1) }
 
-  // A place counts for a city in each zone that holds it and reaches that far, and in no other.
   claim every at, place in result.places {
-    place.threats == threats_of(network, places_held(network), at)
+    are_threats(place.threats, network, places_held(network), at)
   }
 
-  // A zone's weight is shared equally among all of the places that it holds.
-  claim result.shares == shares_of(network, places_held(network))
+  claim are_shares(result.shares, network.zone_list(), places_held(network))
 
   held = places_held(network)
   allowed_delays: List<Millis> = network.stations.map(station => health.allowed_delay(station))
@@ -119,7 +117,7 @@ pub fn Atlas.of(network: Network) -> Atlas {
     city_count: network.cities.size,
     required: network.required_detections,
     processing: network.processing_seconds.units,
-    shares: shares_of(network, held),
+    shares: shares_of(network.zone_list(), held),
     populations: network.cities.map(city => city.population else 1),
   }
 }
@@ -129,15 +127,54 @@ fn places_held(network: Network) -> List<List<Bool>> {
   network.zone_list().map(zone => zone.shape().places_held(network.grid))
 }
 
-fn shares_of(network: Network, held: [List<Bool>]) -> Shares {
-  zones = network.zone_list()
-  Shares.of(List.filled_by(zones.size, zone => Division {
+// Says that each zone's weight is shared equally among all of the places that it holds. Only the
+// ratios of the shares matter, so they're all multiplied by one scale.
+spec fn are_shares(given: Shares, zones: [Zone], held: [List<Bool>]) -> Bool {
+  held.size == zones.size and given.of_source(shares.whole_grid) == 1 and any scale: Scale {
+    scale.factor >= 1 and every source, zone in zones {
+      given.of_source(source) * held[source].count(is_held => is_held) == zone.weight * scale.factor
+    }
+  }
+}
+
+// A number that may be too large for an Int.
+spec data Scale { factor: Int }
+
+fn shares_of(zones: [Zone], held: [List<Bool>]) -> Shares {
+  require held.size == zones.size
+  claim are_shares(result, zones, held)
+
+  divisions = List.filled_by(zones.size, zone => Division {
     weight: zones[zone].weight,
     places: held[zone].count(is_held => is_held),
-  }))
+  })
+
+  given = Shares.of(divisions)
+  spec scale = Scale { factor: shares.common_denominator(divisions) }
+  prove scale.factor >= 1 and every source, zone in zones {
+    given.of_source(source) * held[source].count(is_held => is_held) == zone.weight * scale.factor
+  }
+
+  given
+}
+
+// Says that a place counts for a city in just the zones that hold it and reach that far.
+spec fn are_threats(threats: [Sources], network: Network, held: [List<Bool>], place: Size) -> Bool {
+  every city, site in network.cities {
+    every source in 0..source_count {
+      (threats.get(city) is some(zones) and zones.has(source))
+        == (network.zone_list().get(source) is some(zone)
+          and held.get(source) is some(places)
+          and places.get(place) == true
+          and earth.surface_km(network.grid.center_of(place), site.point()) <= zone.reach_km)
+    }
+  }
 }
 
 fn threats_of(network: Network, held: [List<Bool>], place: Size) -> List<Sources> {
+  require held.size == network.zone_list().size, held.all(places => place < places.size)
+  claim are_threats(result, network, held, place)
+
   if not held.any(places => places[place]) { return [] }
   epicenter = network.grid.center_of(place)
   network.cities.map(city => {

@@ -109,12 +109,32 @@ pub fn Board.of(atlas: Atlas, take delays: List<Delay>, focus: Focus) -> Board {
 }
 
 fn summary_for(atlas: Atlas, detections: [Size?], scope: Scope, city: Size) -> Summary? {
-  forecast.summarize(forecast.outlooks(atlas, detections, scope, city), atlas.shares)
+  claim result
+    == forecast.summarize(forecast.outlooks(atlas, detections, scope, city), atlas.shares)
+  claim weight_in(result) == atlas.places.sum(place => share_at(atlas, place, scope, city))
+
+  map = forecast.outlooks(atlas, detections, scope, city)
+  prove every at, place in atlas.places {
+    atlas.shares.of_all(map[at].sources) == share_at(atlas, place, scope, city)
+  }
+
+  proof shares_add_up(atlas, scope, city, map, map.size)
+  forecast.summarize(map, atlas.shares)
+}
+
+spec fn weight_in(summary: Summary?) -> Int {
+  if summary is some(figures) { figures.weight.value() } else { 0 }
 }
 
 fn weight_of(atlas: Atlas, summaries: [Summary?], cities: [Size]) -> Integer {
+  claim result.value()
+    == cities.sum(city => people_in(atlas, city) * weight_in(summaries.get(city) else none))
+
   var weight = Integer.from_int(0)
-  for city in cities {
+  for at, city in cities {
+    invariant weight.value()
+      == cities[..at].sum(done => people_in(atlas, done) * weight_in(summaries.get(done) else none))
+
     summary = summaries[city] else continue
     weight = weight.add(summary.weight.mul_int(atlas.populations[city]))
   }
@@ -150,7 +170,7 @@ pub proof fn repair_keeps_its_promise(
       and before.repairs.has(repair) {
     if Board.of(atlas, delays_after, Focus { scope, city }) returns after {
       rise = warning_in(after.summaries[city]) - warning_in(before.summaries[city])
-      before.average_gain(repair) <= rise <= before.average_gain(repair) + 1
+      if before.average_gain(repair) returns regains { regains <= rise <= regains + 1 }
     }
   }
 
@@ -161,7 +181,17 @@ pub proof fn repair_keeps_its_promise(
         atlas, scope, city, delays, repair.station, before.map, after.map, atlas.places.size,
       )
       total_before = forecast.total_warning(before.map, atlas.shares)
-      rounding_loses_one(total_before, repair.total_gain.value(), atlas.places.size)
+      total_after = forecast.total_warning(after.map, atlas.shares)
+      weight = forecast.total_share(before.map, atlas.shares)
+      people = people_in(atlas, city)
+      shares_add_up(atlas, scope, city, before.map, atlas.places.size)
+      shares_add_up(atlas, scope, city, after.map, atlas.places.size)
+      prove before.repair_weight.value() == people * weight
+      prove repair.total_gain.value() == people * (total_after - total_before)
+      prove warning_in(before.summaries[city]) == average_of(total_before, weight)
+      prove warning_in(after.summaries[city]) == average_of(total_after, weight)
+      population_cancels(people, total_after - total_before, weight)
+      rounding_loses_one(total_before, total_after - total_before, weight)
     }
   }
 }

@@ -1,4 +1,6 @@
 // What the stations' delays mean for every place and every city.
+part proofs/forecast
+
 import big { Integer }
 import ./atlas { Atlas, Place, Scope, all_on_time }
 import ./shares { Shares, Sources, Tally, average, average_of }
@@ -59,6 +61,8 @@ pub fn outlooks(atlas: Atlas, detections: [Size?], scope: Scope, city: Size) -> 
 }
 
 pub spec fn total_share(outlooks: [Outlook], shares: Shares) -> Int {
+  claim result >= 0
+
   outlooks.sum(seen => shares.of_all(seen.sources))
 }
 
@@ -74,6 +78,7 @@ pub spec fn total_lost(outlooks: [Outlook], shares: Shares) -> Int {
 // were left out, losing the stations around a place with little warning would raise it.
 pub fn summarize(outlooks: [Outlook], shares: Shares) -> Summary? {
   claim (result is none) == outlooks.all(seen => not seen.counts())
+  claim if result is none { total_share(outlooks, shares) == 0 }
   claim if result is some(summary) {
     (summary.average is :uncovered)
       == outlooks.all(seen => not seen.counts() or seen.warning is :uncovered)
@@ -93,7 +98,20 @@ pub fn summarize(outlooks: [Outlook], shares: Shares) -> Summary? {
 
   var share = Tally.new(), lead = Tally.new(), lost = Tally.new()
   var worst_lost: Int? = none, is_covered = false
-  for seen in outlooks {
+  for at, seen in outlooks {
+    invariant share.value(shares) == total_share(outlooks[..at], shares)
+    invariant lead.value(shares) == total_warning(outlooks[..at], shares)
+    invariant lost.value(shares) == total_lost(outlooks[..at], shares)
+    invariant is_covered
+      == outlooks[..at].any(done => done.counts() and done.warning is not :uncovered)
+    invariant is_covered or lead.value(shares) == 0
+    invariant if worst_lost is some(worst) {
+      outlooks[..at].all(done => not done.counts() or done.lost() <= worst)
+        and outlooks[..at].any(done => done.counts() and done.lost() == worst)
+    } else {
+      outlooks[..at].all(done => not done.counts()) and share.value(shares) == 0
+    }
+
     if not seen.counts() { continue }
     share.add(seen.sources, 1)
     lead.add(seen.sources, seen.warning.millis())
@@ -215,6 +233,11 @@ pub proof fn no_summary_improves(before: [Outlook], after: [Outlook], shares: Sh
           and worse.worst_lost >= better.worst_lost
       }
   }
+
+  no_total_improves(before, after, shares, before.size)
+  weight = total_share(before, shares)
+  average_rises(total_warning(after, shares), total_warning(before, shares), weight)
+  average_rises(total_lost(before, shares), total_lost(after, shares), weight)
 }
 
 // The warning at a place that doesn't count for a city affects none of its figures.
@@ -229,4 +252,6 @@ pub proof fn summary_ignores_other_places(one: [Outlook], other: [Outlook], shar
       and first?.average_lost == second?.average_lost
       and first?.worst_lost == second?.worst_lost
   }
+
+  totals_ignore_other_places(one, other, shares, one.size)
 }

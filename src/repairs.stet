@@ -7,7 +7,8 @@ import ./forecast { are_detections }
 import ./shares { Tally }
 import ./warning { Delay, Listener, Millis, Warning, delay_of, is_time_of, time_of, working }
 import ./worth {
-  are_possible, counted_gain, gain_at, mended, weighted_gain, would_cover, would_help,
+  are_possible, counted_gain, counts_for, gain_at, share_at, mended, weighted_gain, would_cover,
+  would_help,
 }
 
 pub data Repair {
@@ -133,6 +134,7 @@ pub fn rank(
     result[i - 1].total_gain.value() >= result[i].total_gain.value()
   }
 
+  claim every repair in result { repair.total_gain.value() >= 0 and repair.best_gain >= 0 }
   claim is_ranking(result, atlas, delays, scope, cities)
 
   var repairs = List.filled_by(delays.size, station => Draft { station, gain: Tally.new() })
@@ -152,9 +154,35 @@ pub fn rank(
   }
 
   repairs.retain(repair => delays[repair.station] != atlas.allowed_delays[repair.station])
-  var ranked = repairs.map(repair => repair.finished(atlas))
-  ranked.sort_with((first, second) => first.outranks(second))
-  ranked
+  prove every repair in repairs { repair.gain.value(atlas.shares) >= 0 } by {
+    no_gain_is_negative(repair.figures(atlas), atlas, delays, scope, cities)
+  }
+
+  in_order(repairs, atlas)
+}
+
+fn in_order(drafts: [Draft], atlas: Atlas) -> List<Repair> {
+  proved require every i, draft in drafts {
+    every j in 0..i { drafts[j].station < draft.station }
+  }
+
+  claim every draft in drafts {
+    any repair in result { repair.figures() == draft.figures(atlas) }
+  }
+
+  claim every repair in result {
+    any draft in drafts { repair.figures() == draft.figures(atlas) }
+  }
+
+  claim every i, repair in result {
+    every j in 0..i {
+      result[j].station != repair.station and comes_before(result[j].figures(), repair.figures())
+    }
+  }
+
+  var repairs = drafts.map(draft => draft.finished(atlas))
+  repairs.sort_with((first, second) => first.outranks(second))
+  repairs
 }
 
 fn add_gains(
@@ -257,6 +285,8 @@ fn Draft.credit(
     }
 
     sources = place.sources(scope, city)
+    prove atlas.shares.of_all(sources) == share_at(atlas, place, scope, city)
+    prove sources.is_empty() != counts_for(place, scope, city)
     if sources.is_empty() { continue }
     gain = Warning.of(repaired, atlas.processing, place.shaking[city]).millis()
       - Warning.of(detected, atlas.processing, place.shaking[city]).millis()
@@ -266,6 +296,28 @@ fn Draft.credit(
     @gain.add(sources, i128(atlas.populations[city]) * gain)
     @best_gain = max(@best_gain, gain)
   }
+}
+
+// The warnings at places that don't count for a city have no part in what a repair regains for it.
+pub proof fn repair_ignores_other_places(
+  atlas: Atlas,
+  scope: Scope,
+  city: Size,
+  one: Figures,
+  delays: [Delay],
+  other: Figures,
+  other_delays: [Delay],
+) {
+  require is_right(one, atlas, atlas.places, delays, scope, [city])
+  require is_right(other, atlas, atlas.places, other_delays, scope, [city])
+  require every place in atlas.places {
+    if counts_for(place, scope, city) {
+      gain_at(atlas, place, delays, one.station, city)
+        == gain_at(atlas, place, other_delays, other.station, city)
+    }
+  }
+
+  claim one.total_gain == other.total_gain and one.best_gain == other.best_gain
 }
 
 // Returns when the required reports would be in if one station's delay came down to `allowed`,

@@ -3,6 +3,8 @@
 // A zone's weight is shared among its places, so a share is a fraction. Shares are kept as whole
 // numbers over one common denominator, which cancels out of any average. With 20 zones on a large
 // grid they have over 100 digits, so a sum is kept for each zone, and they're weighted at the end.
+part proofs/shares
+
 import big { Integer }
 import ./network { max_zones }
 
@@ -49,6 +51,7 @@ pub spec fn Shares.of_source(self, source: Int) -> Int {
 // Where zones overlap, their shares add up.
 pub spec fn Shares.of_all(self, sources: Sources) -> Int {
   claim result >= 0
+  claim if sources.is_empty() { result == 0 }
 
   range_list(0, source_count)
     .sum(source => if sources.has(source) { @of_source(source) } else { 0 })
@@ -68,11 +71,18 @@ pub fn Shares.of(zones: [Division]) -> Shares {
   require zones.size <= max_zones
   claim result.of_source(whole_grid) == 1
   claim every source, zone in zones {
-    result.of_source(source) * zone.places == zone.weight * common_denominator(zones)
+    result.of_source(source) >= 1
+      and result.of_source(source) * zone.places == zone.weight * common_denominator(zones)
   }
 
   var each = List<Integer>(), denominator = Integer.from_int(1)
-  for zone in zones {
+  for at, zone in zones {
+    invariant each.size == at and denominator.value() == common_denominator(zones[..at])
+    invariant every source, share in each {
+      share.value() >= 1
+        and share.value() * zones[source].places == zones[source].weight * denominator.value()
+    }
+
     each = each.map(share => share.mul_int(zone.places))
     each.push(denominator.mul_int(zone.weight))
     denominator = denominator.mul_int(zone.places)
@@ -91,9 +101,12 @@ pub type Tally {
   run_sources: Sources = Sources { bits: 0 },
 }
 
+spec fn weighted(amounts: [i128; source_count], shares: Shares, count: Int) -> Int {
+  range_list(0, count).sum(source => shares.of_source(source) * (amounts.get(source) else 0))
+}
+
 pub spec fn Tally.value(self, shares: Shares) -> Int {
-  range_list(0, source_count).sum(source => shares.of_source(source) * @by_source[source])
-    + shares.of_all(@run_sources) * @run
+  weighted(@by_source, shares, source_count) + shares.of_all(@run_sources) * @run
 }
 
 pub fn Tally.new() -> Tally {
@@ -117,7 +130,19 @@ fn Tally.start_run(edit self, sources: Sources) {
   claim every shares: Shares { @value(shares) == (old self).value(shares) }
 
   for source in 0..source_count {
+    invariant every other in 0..source_count {
+      @by_source[other]
+        == (old @by_source)[other]
+          + if other < source and @run_sources.has(other) { @run } else { 0 }
+    }
+
     if @run_sources.has(source) { @by_source[source] += @run }
+  }
+
+  prove every shares: Shares {
+    weighted(@by_source, shares, source_count) == (old self).value(shares)
+  } by {
+    run_is_spread(old @by_source, @by_source, @run_sources, @run, shares, source_count)
   }
 
   @run = 0
@@ -130,6 +155,8 @@ pub fn Tally.total(self, shares: Shares) -> Integer {
   var ended = self, total = Integer.from_int(0)
   ended.start_run(Sources.empty())
   for source, amount in ended.by_source {
+    invariant total.value() == weighted(ended.by_source, shares, source)
+
     if amount != 0 {
       total = total.add(shares.each[source].mul(Integer.from_i128(amount)))
     }

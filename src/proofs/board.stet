@@ -26,7 +26,27 @@ proof fn gains_add_up(
   }
 }
 
-proof fn rounding_loses_one(total: Int, gain: Int, count: Int) {
-  require total >= 0, gain >= 0, count >= 1
-  claim gain / count <= (total + gain) / count - total / count <= gain / count + 1
+proof fn shares_add_up(atlas: Atlas, scope: Scope, city: Size, map: [Outlook], count: Int) {
+  require map.size == atlas.places.size, 0 <= count <= map.size
+  require every at, place in atlas.places {
+    atlas.shares.of_all(map[at].sources) == share_at(atlas, place, scope, city)
+  }
+
+  decreases count
+  claim forecast.total_share(map[..count], atlas.shares)
+    == atlas.places[..count].sum(place => share_at(atlas, place, scope, city))
+
+  if count > 0 { shares_add_up(atlas, scope, city, map, count - 1) }
+}
+
+proof fn population_cancels(people: Int, gain: Int, weight: Int) {
+  require people >= 1, weight >= 0
+  claim average_of(people * gain, people * weight) == average_of(gain, weight)
+}
+
+proof fn rounding_loses_one(total: Int, gain: Int, weight: Int) {
+  require weight >= 0
+  claim average_of(gain, weight)
+    <= average_of(total + gain, weight) - average_of(total, weight)
+    <= average_of(gain, weight) + 1
 }

@@ -42,6 +42,23 @@ proof fn one_more_place(
   claim is_right(after.figures(atlas), atlas, atlas.places[..at + 1], delays, scope, cities)
 }
 
+proof fn no_gain_is_negative(
+  repair: Figures,
+  atlas: Atlas,
+  delays: [Delay],
+  scope: Scope,
+  cities: [Size],
+) {
+  require is_right(repair, atlas, atlas.places, delays, scope, cities)
+  claim repair.total_gain >= 0
+
+  prove every place in atlas.places {
+    every city in cities {
+      weighted_gain(atlas, place, delays, repair.station, scope, city) >= 0
+    }
+  }
+}
+
 // Says that the repair would change nothing at this place.
 spec fn is_no_use(atlas: Atlas, place: Place, delays: [Delay], station: Int) -> Bool {
   time_of(atlas.required, place.listeners, mended(atlas, delays, station))
