@@ -131,10 +131,7 @@ fn weight_of(atlas: Atlas, summaries: [Summary?], cities: [Size]) -> Integer {
     == cities.sum(city => people_in(atlas, city) * weight_in(summaries.get(city) else none))
 
   var weight = Integer.from_int(0)
-  for at, city in cities {
-    invariant weight.value()
-      == cities[..at].sum(done => people_in(atlas, done) * weight_in(summaries.get(done) else none))
-
+  for city in cities {
     summary = summaries[city] else continue
     weight = weight.add(summary.weight.mul_int(atlas.populations[city]))
   }

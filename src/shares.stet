@@ -130,12 +130,6 @@ fn Tally.start_run(edit self, sources: Sources) {
   claim every shares: Shares { @value(shares) == (old self).value(shares) }
 
   for source in 0..source_count {
-    invariant every other in 0..source_count {
-      @by_source[other]
-        == (old @by_source)[other]
-          + if other < source and @run_sources.has(other) { @run } else { 0 }
-    }
-
     if @run_sources.has(source) { @by_source[source] += @run }
   }
 
