@@ -117,7 +117,7 @@ pub fn Network.from_json(bytes: [u8]) -> Network {
 // Returns the name of the item that a path such as "zones[1].weight" leads into, if it's in `list`.
 fn name_at(bytes: [u8], path: Str, list: Str) -> Text? {
   (digits, _) = (try path.strip_prefix("{list}[")).cut(']')
-  file = json.parse(bytes) catch _ { return none }
+  file = json.parse_with(bytes, json.Options { allow_duplicates: true }) catch _ { return none }
   try file.at(list).item(try digits.to_int()).at("name").as_text()
 }
 

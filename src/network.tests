@@ -47,7 +47,8 @@ test "a mistake in a zone's or a city's field is refused, by its name" {
     expect refusal(from, "{from.cut(':').0}: {value}", zoned_json).starts_with(start)
   }
 
-  expect refusal(`"weight": 1,`, each("", `"wieght": 1,`), zoned_json).contains("zone Offshore")
+  expect refusal(`"weight": 1,`, each("", `"wieght": 1,`, `"weight": 1, "weight": 2,`), zoned_json)
+    .contains("zone Offshore")
   expect refusal(": 200,", ": NaN,", zoned_json).starts_with("must be JSON")
 }
 
