@@ -1,40 +1,50 @@
 # Notes
 
 ## Open questions about the spec
-- Is an outline that only touches itself, or runs back along itself, one that "crosses itself"? For
-  now it is, and it's refused. A corner that's repeated straight away, or at the end, is accepted.
-- Which side is inside an outline that goes right round the globe? For now it's the side with the
-  pole that the outline is nearer to on average, or the north in a tie.
-- Which way does an edge go between corners exactly 180° apart? For now it goes as the numbers are
-  written, so it doesn't cross the 180th meridian.
+- What does a spare do while its station is late? The ticket doesn't say. For now the quicker of the
+  two counts, and the station still reads `late` and stays in the repair list. If the spare had to
+  wait for silence, losing a late station would improve the warning, against rule 2.
 
 ## Rules that must always hold
-1. A silent station never counts toward the required number of detections.
-2. Losing a station never improves a warning time on the screen, nor shrinks the seconds lost,
-   whichever zones are chosen.
+1. A silent station never counts toward the required number of detections. Only its spare can.
+2. Losing a station or a spare never improves a warning time on the screen, nor shrinks the seconds
+   lost, whichever zones are chosen.
 3. A place with too few working stations is shown as uncovered, with no number.
 4. A warning is the time from the alert, which waits for the last of the required reports, until
    the shaking reaches the city.
-5. A station that stops sending heartbeats goes silent on time, whatever else is in the log.
+5. A station or a spare that stops its heartbeats goes silent on time, whatever else is in the log.
 6. The repair list puts first the repair that regains most, and each repair regains what it says,
    whichever zones are chosen.
 7. Every number on the map is one tile's own figure, whole, and an uncovered place has none, whatever
    the stations and cities are called. That's so on both maps, at every size of terminal.
-8. A line with a negative delay never keeps a station working.
+8. A line with a negative delay never keeps a station or a spare working.
 9. The warning at a place that doesn't count for a city never affects that city's Warning, Lost or
    Worst, nor the seconds that a repair regains for it.
+10. A station and its spare never count as two detections.
+11. A silent spare never stands in.
+12. A network with no spares gives the same answers as it did before there were spares.
 
 ## Other rules
 - One detection range serves all stations, whatever the earthquake's magnitude.
 - A station that's on time counts at its allowed delay, even when its heartbeats are quicker. So the
   figures err on the safe side, and every second lost is the fault of a late or silent station.
-- A late station counts as working, at its measured delay, however late it is. So its places may
-  show 0 s of warning, and aren't uncovered.
+- A late station counts as working, at its measured delay, however late it is, unless its spare is
+  quicker. So its places may show 0 s of warning, and aren't uncovered.
+- The rules here for a station's lines and its silence hold for a spare too.
+- The selected station's line gives its spare's measured delay, even if that's on time. To fit a
+  spare into 80 columns, the line's phrases are shortened from the last to the first, and then the
+  middle of the code is left out. A shortened phrase gives a delay of 100 s or more in larger units.
 - A figure for a city or a repair is an average over the places that count, weighted by their
   shares. An uncovered place gives no warning, and stays in the average, so that losing a station
   can't raise it. Shares are exact fractions, and only the final time is rounded.
 - A zone's weight is shared among the grid's places that it holds, even those too far from a city
   to count for it. A place within 0.2 mm of an outline is on it.
+- An outline that touches itself, or runs back along itself, is refused. A corner that's repeated
+  straight away, or at the end, is accepted.
+- An outline that goes right round the globe holds the pole that it's nearer to on average, or the
+  north in a tie.
+- An edge between corners exactly 180° apart goes as the numbers are written, so it doesn't cross the
+  180th meridian.
 - Silence goes by this computer's clock. Setting that back by less than a heartbeat's age puts off
   its station's silence by as much.
 - A line that was dated in the future may count if it's read again once its date has come, as after
@@ -57,7 +67,8 @@
   read to its end. A log that's emptied in place loses the lines of up to the last half second.
 - The network file is read only at the start. A mistake in it, such as an unknown field or a
   repeated code, exits with 1. Its times have at most three decimal places. The message is about the
-  first mistake, and names its zone or city. `zones` and `population` may be left out, but not null.
+  first mistake, and names its zone, city or spare. `zones`, `population` and `spare` may be left
+  out, but not null.
 - Places are at the middles of the grid's cells. A grid whose `east` is less than its `west` crosses
   the 180th meridian. Stations and cities outside the grid count, but aren't drawn.
 - Each repair is judged as if it were the only one, so the seconds regained needn't add up to the
@@ -69,6 +80,7 @@
   or fewer is always whole, and the list's seconds are never cut.
 - Where a state such as `late 14.0s` or `silent 30s` doesn't fit beside the codes, it's written with
   the map's mark, as `!14.0s` or `×30s`. If even that doesn't fit, it's written without its time.
+  Where `on spare` doesn't fit, it reads `spare`.
 - A city reads `uncovered` when all of the places that count for it are. If none counts, it reads
   `too far`, with no figures, and no repair regains anything for it.
 - The cities' title says `all zones`, `whole grid`, or a zone's number and name. A network without
