@@ -79,6 +79,23 @@ pub fn zoned() -> Network {
   Network.from_json(zoned_json) catch e { panic("the zoned sample is invalid: {e}") }
 }
 
+// A network file in which these stations have these spares.
+pub fn with_spares(file: Str, spares: [(Str, Str)]) -> Text {
+  var changed = Text(file)
+  for (station, spare) in spares {
+    code = "\"code\": \"{station}\""
+    changed = changed.replace(code, "{code}, \"spare\": \"{spare}\"")
+  }
+
+  changed
+}
+
+// The zoned sample, with spares for DUNE and YEW.
+pub fn spared() -> Network {
+  file = with_spares(zoned_json, [("DUNE", "DUNE-B"), ("YEW", "YEW-B")])
+  Network.from_json(file) catch e { panic("the spares are invalid: {e}") }
+}
+
 // The program at 09:00:00, having just heard a delay of 0.5 from every station but these.
 pub fn hearing_all_but(network: Network, unheard: [Str]) -> App {
   var app = App.new(network, at("09:00:00"))

@@ -4,7 +4,7 @@ import system { FakeDisk, FakeEnv, FakeLog, FakeStdin, FakeStdout }
 import tasks
 import unix { FakeTerminal }
 import extra/tui
-import ./fixtures { equator_json, zoned_json }
+import ./fixtures { equator_json, with_spares, zoned_json }
 
 fn disk_with_files() -> FakeDisk {
   var disk = FakeDisk.new()
@@ -79,6 +79,19 @@ test "it names the zone or the city that's at fault" {
   ]
   (from, to, message) = mistakes[each(0..5)]
   Fs.write_file("network.json", zoned_json.replace(from, to))
+  expect main() == 1 and Log.lines.any(line => line.contains(message))
+}
+
+test "it gives the code of a spare that's at fault" {
+  run_as_written()
+  (of_dune, of_yew, message) = each(
+    ("MILL", "YEW-B", "the spare MILL has the code of a station or of another spare"),
+    ("ALDR", "YEW-B", "the spare ALDR has the code of"),
+    ("DUNE", "YEW-B", "the spare DUNE has the code of"),
+    ("DUNE-B", "DUNE-B", "the spare DUNE-B has the code of"),
+    ("DUNE B", "YEW-B", `in the spare "DUNE B", "stations[3].spare": must be one word`),
+  )
+  Fs.write_file("network.json", with_spares(zoned_json, [("DUNE", of_dune), ("YEW", of_yew)]))
   expect main() == 1 and Log.lines.any(line => line.contains(message))
 }
 

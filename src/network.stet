@@ -10,7 +10,7 @@ pub type Speed = F64 where 0.1 <= it <= 20.0, "must be 0.1 to 20"
 pub type Range = F64 where it > 0.0, "must be above 0"
 pub type Quorum = Int where it >= 1
 
-// A heartbeat names its station by this code, in a line of words.
+// A heartbeat names its station or spare by this code, in a line of words.
 pub type Code = Text
   where it.size > 0 and it.bytes.all(byte => '!' <= byte <= '~'), "must be one word in ASCII"
 
@@ -19,7 +19,10 @@ pub data Station {
   latitude: Latitude,
   longitude: Longitude,
   allowed_delay_seconds: Seconds,
+  spare: Code? = none,  // a second sensor in the same vault
 }
+
+Station is Json { null_is_none = false }
 
 pub type Population = Int where 1 <= it <= 50_000_000
 
@@ -69,10 +72,12 @@ RepeatedCode is Shown {
   fn text(self) -> LogLine { "two stations have the code {@code}" }
 }
 
-// A mistake in one zone or city, which is known by its name.
+// A mistake in one zone, city or spare, which is known by its name or its code.
 pub type Mistake =
   | in_zone(name: Text, json.Error)
   | in_city(name: Text, json.Error)
+  | in_spare(code: Text, json.Error)
+  | repeated_spare(code: Text)
   | repeated_zone(name: Text)
   | crossed_outline(name: Text)
   | empty_zone(name: Text)
@@ -83,6 +88,8 @@ Mistake is Shown {
     match self {
       :in_zone(name, error) => "in the zone {name}, {error}"
       :in_city(name, error) => "in the city {name}, {error}"
+      :in_spare(code, error) => "in the spare {code}, {error}"
+      :repeated_spare(code) => "the spare {code} has the code of a station or of another spare"
       :repeated_zone(name) => "two zones are called {name}"
       :crossed_outline(name) => "the outline of the zone {name} crosses or touches itself"
       :empty_zone(name) => "the zone {name} holds none of the grid's places"
@@ -98,9 +105,15 @@ pub fn Network.from_json(bytes: [u8]) -> Network {
     }
   }
 
+  claim if succeeds { have_distinct_spares(result.stations) }
+
   network = json.decode_strict<Network>(bytes) catch e {
     if name_at(bytes, e.path, "zones") is some(name) { fail Mistake.in_zone(name, e) }
     if name_at(bytes, e.path, "cities") is some(name) { fail Mistake.in_city(name, e) }
+    if e.path.ends_with(".spare") and name_at(bytes, e.path, "stations", "spare") is some(code) {
+      fail Mistake.in_spare(code, e)
+    }
+
     fail e
   }
 
@@ -109,16 +122,29 @@ pub fn Network.from_json(bytes: [u8]) -> Network {
     if not codes.add(station.code) { fail RepeatedCode { code: station.code } }
   }
 
+  for station in network.stations {
+    if station.spare is some(code) and not codes.add(code) { fail Mistake.repeated_spare(code) }
+  }
+
   check_populations(network.cities)
   check_zones(network)
   network
 }
 
+// A spare that was also a station, or another's spare, would count as two detections.
+spec fn have_distinct_spares(stations: [Station]) -> Bool {
+  every i, station in stations {
+    if station.spare is some(code) {
+      every j, other in stations { other.code != code and (j == i or other.spare != code) }
+    }
+  }
+}
+
 // Returns the name of the item that a path such as "zones[1].weight" leads into, if it's in `list`.
-fn name_at(bytes: [u8], path: Str, list: Str) -> Text? {
+fn name_at(bytes: [u8], path: Str, list: Str, field: Str = "name") -> Text? {
   (digits, _) = (try path.strip_prefix("{list}[")).cut(']')
   file = json.parse_with(bytes, json.Options { allow_duplicates: true }) catch _ { return none }
-  try file.at(list).item(try digits.to_int()).at("name").as_text()
+  try file.at(list).item(try digits.to_int()).at(field).as_text()
 }
 
 fn check_populations(cities: [City]) {

@@ -1,4 +1,4 @@
-import ./fixtures { equator, equator_json, zoned, zoned_json }
+import ./fixtures { equator, equator_json, spared, zoned, zoned_json }
 
 fn refusal(from: Str, to: Str, file: Str = equator_json) -> Text {
   _ = Network.from_json(file.replace(from, to)) catch e { return "{e}" }
@@ -83,4 +83,20 @@ test "there are 1 to 20 zones, of 3 to 100 corners" {
     == `in the zone Z1, "zones[1].outline": needs 3 to 100 corners`
   expect with_zones([]).contains("needs 1 to 20") and with_zones([3; 21]).contains("needs 1 to 20")
   expect refusal(`"cities"`, `"zones": null, "cities"`).contains("zones")
+}
+
+test "a station may have a spare" {
+  expect spared().stations.filter_map(station => "{station.code} {try station.spare}")
+    == ["DUNE DUNE-B", "YEW YEW-B"]
+}
+
+test "a spare follows the rules for a code" {
+  (spare, start) = each(
+    (`"B B"`, `in the spare "B B", "stations[1].spare": must be one word in ASCII`),
+    (`"BÖB"`, `in the spare "BÖB", "stations[1].spare": must be one word in ASCII`),
+    (`""`, `in the spare "", "stations[1].spare": must be one word in ASCII`),
+    ("null", `"stations[1].spare"`),
+    ("7", `"stations[1].spare"`),
+  )
+  expect refusal(`"BBB"`, "\"BBB\", \"spare\": {spare}").starts_with(start)
 }
