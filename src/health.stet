@@ -1,4 +1,4 @@
-// What the heartbeats say about each station.
+// What the heartbeats say about each station and its spare.
 import time
 import ./network { Network, Station }
 import ./warning { Delay, Millis }
@@ -72,7 +72,7 @@ pub type Problem =
   | malformed
   | bad_time
   | bad_delay
-  | negative_delay(station: Size)
+  | negative_delay(sensor: Size)
   | unknown_station
   | in_the_future
   | too_long
@@ -82,7 +82,10 @@ pub fn Problem.message(self, network: Network) -> Text {
     :malformed => "expected a time, a station and a delay"
     :bad_time => "the time isn't like 2027-01-07T09:30:00Z"
     :bad_delay => "the delay isn't a number of seconds"
-    :negative_delay(station) => "{network.stations[station].code}'s delay is negative"
+    :negative_delay(sensor) => {
+      code = network.sensor_code(sensor) else panic("the line had its code")
+      "{code}'s delay is negative"
+    }
     :unknown_station => "no such station"
     :in_the_future => "dated in the future"
     :too_long => "far too long for a heartbeat"
@@ -95,60 +98,71 @@ const max_shown_bytes = 500
 pub type SkippedLine { pub readonly text: Text, pub readonly problem: Problem }
   claim @text.size <= max_shown_bytes
 
-// The latest heartbeat of each station, in the order of the network file.
+// The latest heartbeat of each sensor, which is a station or a spare, by the network's numbers.
 pub type Heartbeats {
   positions: Map<Text, Size>,
   pub readonly latest: List<Heartbeat?>,
   pub readonly skipped_count: Size = 0,
   pub readonly last_skipped: SkippedLine? = none,
 }
-  claim every _, station in @positions { station < @latest.size }
+  claim every _, sensor in @positions { sensor < @latest.size }
   claim every method {
     identical(@positions, old @positions) and @latest.size == old @latest.size
   }
 
 pub fn Heartbeats.new(network: Network) -> Heartbeats {
-  // Every station's code is known, and leads to that station. Nothing has been heard yet.
-  claim every site in network.stations { result.positions.has(site.code) }
-  claim every code, station in result.positions { network.stations.get(station)?.code == code }
-  claim result.latest.size == network.stations.size and result.latest.all(beat => beat is none)
+  // Every sensor's code is known, and leads to that sensor. Nothing has been heard yet.
+  claim every site in network.stations {
+    result.positions.has(site.code) and if site.spare is some(code) { result.positions.has(code) }
+  }
+
+  claim every code, sensor in result.positions {
+    network.stations.get(sensor)?.code == code
+      or (network.stations.get(sensor - network.stations.size) is some(site) and site.spare == code)
+  }
+
+  claim result.latest.size == network.sensor_count() and result.latest.all(beat => beat is none)
 
   var positions = Map<Text, Size>()
-  for position, station in network.stations { positions[station.code] = position }
-  Heartbeats { positions, latest: network.stations.map(_ => none) }
+  for station, site in network.stations {
+    positions[site.code] = station
+    if site.spare is some(code) { positions[code] = network.spare_sensor(station) }
+  }
+
+  Heartbeats { positions, latest: List.filled(network.sensor_count(), none) }
 }
 
 // Takes in a line such as "2027-01-07T09:30:00Z ALDR 0.84". One that makes no sense is counted and
 // skipped, since the other stations still have to be followed.
 pub fn Heartbeats.read_line(edit self, line: [u8], now: Moment) {
-  // A line changes only its own station's heartbeat, and only to the one that it gives.
-  claim every station, held in @latest {
-    held == (old @latest)[station]
+  // A line changes only its own sensor's heartbeat, and only to the one that it gives.
+  claim every sensor, held in @latest {
+    held == (old @latest)[sensor]
       or ((old self).parse(line.trim(), now) returns (named, beat)
-        and named == station
+        and named == sensor
         and held == beat)
   }
 
-  // The station is left with the later of the two, unless the clock has been set back.
+  // The sensor is left with the later of the two, unless the clock has been set back.
   claim if not line.trim().starts_with("#") {
-    if (old self).parse(line.trim(), now) returns (station, beat) {
-      @latest[station] == later_of((old @latest)[station], beat, now)
+    if (old self).parse(line.trim(), now) returns (sensor, beat) {
+      @latest[sensor] == later_of((old @latest)[sensor], beat, now)
     }
   }
 
-  // A station whose clock is fast can't keep itself working.
+  // A sensor whose clock is fast can't keep itself working.
   claim if line.trim().word_list() is [_, _, delay] and is_negative(delay) {
     @latest == old @latest
   }
 
   text = line.trim()
   if text.is_empty() or text.starts_with("#") { return }
-  (station, beat) = @parse(text, now) catch problem {
+  (sensor, beat) = @parse(text, now) catch problem {
     @skip(text, problem)
     return
   }
 
-  if replaces(beat, @latest[station], now) { @latest[station] = beat }
+  if replaces(beat, @latest[sensor], now) { @latest[sensor] = beat }
 }
 
 pub fn Heartbeats.skip(edit self, line: [u8], problem: Problem) {
@@ -159,7 +173,7 @@ pub fn Heartbeats.skip(edit self, line: [u8], problem: Problem) {
 }
 
 fn Heartbeats.parse(self, line: [u8], now: Moment) -> (Size, Heartbeat) {
-  // A heartbeat has its line's date, which isn't in the future, and is for the station it names.
+  // A heartbeat has its line's date, which isn't in the future, and is for the sensor it names.
   claim if succeeds {
     line.word_list() is [stamp, code, _]
       and time.parse(stamp) == result.1.received
@@ -170,15 +184,15 @@ fn Heartbeats.parse(self, line: [u8], now: Moment) -> (Size, Heartbeat) {
 
   [stamp, code, seconds] = line.words().list() else fail Problem.malformed
   received = time.parse(stamp) else fail Problem.bad_time
-  station = @positions.get(code.utf8_lossy()) else fail Problem.unknown_station
-  beat = Heartbeat { received, delay: parse_delay(seconds, station) }
+  sensor = @positions.get(code.utf8_lossy()) else fail Problem.unknown_station
+  beat = Heartbeat { received, delay: parse_delay(seconds, sensor) }
   if beat.is_ahead_of(now) { fail Problem.in_the_future }
-  (station, beat)
+  (sensor, beat)
 }
 
-fn parse_delay(text: [u8], station: Size) -> Millis {
+fn parse_delay(text: [u8], sensor: Size) -> Millis {
   seconds = text.to_float() else fail Problem.bad_delay
-  if seconds < 0.0 { fail Problem.negative_delay(station) }
+  if seconds < 0.0 { fail Problem.negative_delay(sensor) }
   millis = (seconds * 1000.0).round().to_int() else fail Problem.bad_delay
   Millis.of(millis) else fail Problem.bad_delay
 }
@@ -201,14 +215,14 @@ fn replaces(beat: Heartbeat, held: Heartbeat?, now: Moment) -> Bool {
 // Without this, a station that had stopped would come back to life if the clock were set back, when
 // the time of its last heartbeat came round again.
 pub fn Heartbeats.mark_lapsed(edit self, network: Network, now: Moment) {
-  // Only the marks change, and only those of the stations that are silent now.
-  claim every station, held in old @latest {
+  // Only the marks change, and only those of the sensors that are silent now.
+  claim every sensor, held in old @latest {
     if held is some(beat) {
       has_lapsed = beat.has_lapsed
         or not -2s <= now - beat.received <= Duration.from_ms(network.silent_after_seconds.units)
-      @latest[station] == Heartbeat { ..beat, has_lapsed }
+      @latest[sensor] == Heartbeat { ..beat, has_lapsed }
     } else {
-      @latest[station] is none
+      @latest[sensor] is none
     }
   }
 
@@ -235,5 +249,24 @@ pub fn Heartbeats.statuses(self, network: Network, now: Moment) -> List<Status> 
   silent_after = Duration.from_ms(network.silent_after_seconds.units)
   List.filled_by(network.stations.size, station => {
     Status.of(@latest[station], allowed_delay(network.stations[station]), silent_after, now)
+  })
+}
+
+// Returns the status of each station's spare. To have none is the same as to have a silent one.
+pub fn Heartbeats.spare_statuses(self, network: Network, now: Moment) -> List<Status> {
+  claim result.size == network.stations.size
+  claim every station, site in network.stations {
+    if site.spare is none {
+      result[station] is :silent
+    } else {
+      is_status_of(result[station], @latest[network.spare_sensor(station)], site, network, now)
+    }
+  }
+
+  silent_after = Duration.from_ms(network.silent_after_seconds.units)
+  List.filled_by(network.stations.size, station => {
+    site = network.stations[station]
+    if site.spare is none { return Status.silent }
+    Status.of(@latest[network.spare_sensor(station)], allowed_delay(site), silent_after, now)
   })
 }

@@ -1,7 +1,7 @@
-import ./fixtures { at, equator }
+import ./fixtures { at, equator, spared }
 
-fn after_reading(lines: [Str]) -> Heartbeats {
-  var heartbeats = Heartbeats.new(equator())
+fn after_reading(lines: [Str], network: Network = equator()) -> Heartbeats {
+  var heartbeats = Heartbeats.new(network)
   for line in lines { heartbeats.read_line(line, at("09:00:05")) }
   heartbeats
 }
@@ -126,4 +126,29 @@ test "a delay is rounded to a millisecond" {
   (text, millis) =
     each(("0.84", 840), ("1.0004", 1000), ("1.0006", 1001), ("86400", 86_400_000), ("-0.00", 0))
   expect parse_delay(text, 0) == millis
+}
+
+test "a spare goes by its station's allowed delay, and its heartbeats aren't the station's" {
+  network = spared()
+  heartbeats =
+    after_reading(["2027-01-07T09:00:00Z DUNE-B 2", "2027-01-07T09:00:00Z YEW-B 2"], network)
+  expect heartbeats.skipped_count == 0
+  expect heartbeats.statuses(network, at("09:00:10")).all(status => status is :silent)
+
+  spares = heartbeats.spare_statuses(network, at("09:00:10"))
+  expect spares[3] == :late(2000) and spares[23] == :on_time
+  expect spares.count(status => status is :silent) == 23
+  expect heartbeats.spare_statuses(network, at("09:00:10.001")).all(status => status is :silent)
+}
+
+test "neither its station's heartbeat nor a bad line of its own keeps a spare working" {
+  (line, reason) = each(
+    ("2027-01-07T09:00:00Z DUNE-B -1", "DUNE-B's delay is negative"),
+    ("2027-01-07T09:00:08Z DUNE-B 1", "dated in the future"),
+    ("2027-01-07T09:00:00Z MILL-B 1", "no such station"),
+  )
+  network = spared()
+  heartbeats = after_reading(["2027-01-07T09:00:00Z DUNE 1", line], network)
+  expect heartbeats.last_skipped is some(skipped) and skipped.problem.message(network) == reason
+  expect heartbeats.spare_statuses(network, at("09:00:09")).all(status => status is :silent)
 }

@@ -166,6 +166,18 @@ pub fn Network.zone_list(self) -> [Zone] {
   if @zones is some(zones) { zones } else { [] }
 }
 
+// Sensors are numbered with the stations first, and then each one's spare, whether it has one or
+// not.
+pub fn Network.sensor_count(self) -> Size { 2 * @stations.size }
+
+pub fn Network.spare_sensor(self, station: Size) -> Size { @stations.size + station }
+
+// Returns none for the spare of a station that has none.
+pub fn Network.sensor_code(self, sensor: Size) -> Str? {
+  if sensor < @stations.size { return @stations[sensor].code }
+  try @stations[sensor - @stations.size].spare
+}
+
 pub fn Zone.shape(self) -> Outline {
   Outline.of(@outline.map(corner => Point {
     latitude: corner.latitude,
