@@ -40,6 +40,7 @@ pub type App {
   }
 
   claim @board.delays == board.delays_of(@atlas, @statuses) and are_possible(@board.delays, @atlas)
+  claim @board.faulty == board.faulty_of(@statuses)
 
   // The map is never left over from other delays, or from another city.
   claim @atlas.city_count == @network.cities.size and @board.focus.city < @atlas.city_count
@@ -51,11 +52,12 @@ pub type App {
   )
 
   // Nor are the cities' figures or the repair list.
-  claim @board == Board.of(@atlas, @board.delays, @board.focus)
+  claim @board == Board.of(@atlas, @board.delays, @board.faulty, @board.focus)
   claim is_ranking(
     @board.repairs,
     @atlas,
     @board.delays,
+    @board.faulty,
     @board.focus.scope,
     @board.focus.cities(@atlas),
   )
@@ -72,7 +74,8 @@ pub fn App.new(take network: Network, now: Moment) -> App {
   heartbeats = Heartbeats.new(network)
   statuses = heartbeats.statuses(network, now)
   scope = scopes_of(network)[0]
-  first_board = Board.of(atlas, board.delays_of(atlas, statuses), Focus { scope })
+  delays = board.delays_of(atlas, statuses)
+  first_board = Board.of(atlas, delays, board.faulty_of(statuses), Focus { scope })
   cursor: (Size, Size) = (network.grid.columns / 2, network.grid.rows / 2)
   App { network, atlas, heartbeats, now, statuses, board: first_board, cursor }
 }
@@ -108,7 +111,10 @@ pub fn App.refresh(edit self, now: Moment) {
   })
 
   delays = board.delays_of(@atlas, @statuses)
-  if delays != @board.delays { @board = Board.of(@atlas, delays, @board.focus) }
+  faulty = board.faulty_of(@statuses)
+  if delays != @board.delays or faulty != @board.faulty {
+    @board = Board.of(@atlas, delays, faulty, @board.focus)
+  }
 }
 
 // Switches the selected station off, or stops pretending that it is. There's no way to pretend that
@@ -149,7 +155,7 @@ pub fn App.toggle_layer(edit self) {
 fn App.set_focus(edit self, focus: Focus) {
   proved require focus.city < @network.cities.size
 
-  @board = Board.of(@atlas, @board.delays, focus)
+  @board = Board.of(@atlas, @board.delays, @board.faulty, focus)
 }
 
 // Returns every station: those that need repair, best first, and then those that are on time.
@@ -161,7 +167,7 @@ pub fn App.station_order(self) -> List<Size> {
 
   var order: List<Size> = @board.repairs.map(repair => repair.station)
 
-  // A late station's delay is over its allowed one, so it has a repair, as a silent one does.
+  // A late or silent station is faulty, so it has a repair.
   prove every station, status in @statuses { status is :on_time or order.has(station) }
 
   for station, status in @statuses {

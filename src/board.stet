@@ -21,6 +21,7 @@ pub spec fn Focus.cities(self, atlas: Atlas) -> [Size] {
 
 pub data Board {
   delays: List<Delay>,
+  faulty: List<Bool>,
   focus: Focus,
   map: List<Outlook>,
   summaries: List<Summary?>,  // none for a city that no place counts for
@@ -51,6 +52,14 @@ pub fn delays_of(atlas: Atlas, statuses: [Status]) -> List<Delay> {
   List.filled_by(statuses.size, station => statuses[station].delay(atlas.allowed_delays[station]))
 }
 
+// Says which stations need repair, whether or not that would regain anything.
+pub fn faulty_of(statuses: [Status]) -> List<Bool> {
+  claim result.size == statuses.size
+  claim every station, status in statuses { result[station] == (status is :late(_) | :silent) }
+
+  statuses.map(status => status is not :on_time)
+}
+
 // Stations that go silent are a change for the worse, so `forecast.no_place_improves` covers them.
 pub proof fn silence_is_no_better(atlas: Atlas, before: [Status], after: [Status]) {
   require after.size == before.size
@@ -61,9 +70,15 @@ pub proof fn silence_is_no_better(atlas: Atlas, before: [Status], after: [Status
   }
 }
 
-pub fn Board.of(atlas: Atlas, take delays: List<Delay>, focus: Focus) -> Board {
+pub fn Board.of(
+  atlas: Atlas,
+  take delays: List<Delay>,
+  take faulty: List<Bool>,
+  focus: Focus,
+) -> Board {
   proved require are_possible(delays, atlas), focus.city < atlas.city_count
-  claim result.delays == delays and result.focus == focus
+  proved require faulty.size == delays.size
+  claim result.delays == delays and result.faulty == faulty and result.focus == focus
   claim result.map
     == forecast.outlooks(atlas, forecast.detections(atlas, delays), focus.scope, focus.city)
   claim every city, summary in result.summaries {
@@ -72,7 +87,7 @@ pub fn Board.of(atlas: Atlas, take delays: List<Delay>, focus: Focus) -> Board {
 
   claim result.summaries.size == atlas.city_count
   claim is_map_of(result.map, atlas, delays, focus.scope, focus.city)
-  claim is_ranking(result.repairs, atlas, delays, focus.scope, focus.cities(atlas))
+  claim is_ranking(result.repairs, atlas, delays, faulty, focus.scope, focus.cities(atlas))
   claim result.repair_weight.value() == focus.cities(atlas).sum(city => {
     people_in(atlas, city) * atlas.places.sum(place => share_at(atlas, place, focus.scope, city))
   })
@@ -100,10 +115,11 @@ pub fn Board.of(atlas: Atlas, take delays: List<Delay>, focus: Focus) -> Board {
 
   Board {
     map: forecast.outlooks(atlas, detections, focus.scope, focus.city),
-    repairs: repairs.rank(atlas, delays, detections, focus.scope, ranked_for),
+    repairs: repairs.rank(atlas, delays, faulty, detections, focus.scope, ranked_for),
     repair_weight: weight_of(atlas, summaries, ranked_for),
     summaries,
     delays,
+    faulty,
     focus,
   }
 }
@@ -157,22 +173,26 @@ pub proof fn repair_keeps_its_promise(
   scope: Scope,
   city: Size,
   delays: List<Delay>,
+  faulty: List<Bool>,
   repair: Repair,
   delays_after: List<Delay>,
+  faulty_after: List<Bool>,
 ) {
   require city < atlas.city_count, are_possible(delays, atlas)
   require delays_after == mended(atlas, delays, repair.station), are_possible(delays_after, atlas)
+  require faulty.size == delays.size, faulty_after.size == delays.size
 
-  claim if Board.of(atlas, delays, Focus { scope, city }) returns before
+  claim if Board.of(atlas, delays, faulty, Focus { scope, city }) returns before
       and before.repairs.has(repair) {
-    if Board.of(atlas, delays_after, Focus { scope, city }) returns after {
+    if Board.of(atlas, delays_after, faulty_after, Focus { scope, city }) returns after {
       rise = warning_in(after.summaries[city]) - warning_in(before.summaries[city])
       if before.average_gain(repair) returns regains { regains <= rise <= regains + 1 }
     }
   }
 
-  if Board.of(atlas, delays, Focus { scope, city }) returns before and before.repairs.has(repair) {
-    if Board.of(atlas, delays_after, Focus { scope, city }) returns after {
+  if Board.of(atlas, delays, faulty, Focus { scope, city }) returns before
+      and before.repairs.has(repair) {
+    if Board.of(atlas, delays_after, faulty_after, Focus { scope, city }) returns after {
       prove repairs.is_right(repair.figures(), atlas, atlas.places, delays, scope, [city])
       gains_add_up(
         atlas, scope, city, delays, repair.station, before.map, after.map, atlas.places.size,

@@ -155,15 +155,20 @@ fn model_ranking(sensors: [Sensor], required: Int, pairs: [Pair]) -> List<Repair
   ranked
 }
 
+fn ranking_of(atlas: Atlas, sensors: [Sensor], cities: [Size]) -> List<Repair> {
+  delays = delays_of(sensors)
+  faulty = sensors.map(sensor => sensor.lateness != 0)
+  repairs.rank(atlas, delays, faulty, forecast.detections(atlas, delays), :whole_grid, cities)
+}
+
 test "the repairs and their order match the model, for each city and for both" (
   sensors: Sensors,
   required: Required,
 ) {
   atlas = atlas_of(sensors, required)
-  delays = delays_of(sensors)
   choices: List<List<Size>> = [[0], [1], [0, 1]]
   for cities in choices {
-    expect repairs.rank(atlas, delays, forecast.detections(atlas, delays), :whole_grid, cities)
+    expect ranking_of(atlas, sensors, cities)
       == model_ranking(sensors, required, equal_pairs(cities))
   }
 }
@@ -177,9 +182,7 @@ test "ties are settled as in the model, for every state of a small network" {
   })
 
   atlas = atlas_of(sensors, each(1..=3))
-  delays = delays_of(sensors)
-  expect repairs.rank(atlas, delays, forecast.detections(atlas, delays), :whole_grid, [1])
-    == model_ranking(sensors, atlas.required, equal_pairs([1]))
+  expect ranking_of(atlas, sensors, [1]) == model_ranking(sensors, atlas.required, equal_pairs([1]))
 }
 
 // A zone holds the places from one of its ends to the other. Its reach is in tenths of a degree.

@@ -101,16 +101,17 @@ pub spec fn comes_before(first: Figures, second: Figures) -> Bool {
   first.station < second.station
 }
 
-// Says that the list has each late or silent station once, with the right figures, and in order.
+// Says that the list has each faulty station once, with the right figures, and in order.
 pub spec fn is_ranking(
   list: [Repair],
   atlas: Atlas,
   delays: [Delay],
+  faulty: [Bool],
   scope: Scope,
   cities: [Size],
 ) -> Bool {
-  every station, allowed in atlas.allowed_delays {
-    (delay_of(delays, station) != allowed) == any repair in list { repair.station == station }
+  every station, is_faulty in faulty {
+    is_faulty == any repair in list { repair.station == station }
   }
     and every i, repair in list {
       repair.station < delays.size
@@ -121,21 +122,23 @@ pub spec fn is_ranking(
     }
 }
 
-// Returns a repair for each station that's late or silent, with the best for these cities first.
+// Returns a repair for each station that's faulty, with the best for these cities first.
 pub fn rank(
   atlas: Atlas,
   delays: [Delay],
+  faulty: [Bool],
   detections: [Size?],
   scope: Scope,
   cities: [Size],
 ) -> List<Repair> {
   proved require are_possible(delays, atlas), are_detections(detections, atlas, delays)
+  proved require faulty.size == delays.size
   claim every i in 1..result.size {
     result[i - 1].total_gain.value() >= result[i].total_gain.value()
   }
 
   claim every repair in result { repair.total_gain.value() >= 0 and repair.best_gain >= 0 }
-  claim is_ranking(result, atlas, delays, scope, cities)
+  claim is_ranking(result, atlas, delays, faulty, scope, cities)
 
   var repairs = List.filled_by(delays.size, station => Draft { station, gain: Tally.new() })
   for at, place in atlas.places {
@@ -153,7 +156,7 @@ pub fn rank(
     }
   }
 
-  repairs.retain(repair => delays[repair.station] != atlas.allowed_delays[repair.station])
+  repairs.retain(repair => faulty[repair.station])
   prove every repair in repairs { repair.gain.value(atlas.shares) >= 0 } by {
     no_gain_is_negative(repair.figures(atlas), atlas, delays, scope, cities)
   }

@@ -5,7 +5,8 @@ const far = 0
 const near = 1
 
 fn ranked(atlas: Atlas, delays: [Delay], cities: [Size]) -> List<Repair> {
-  rank(atlas, delays, forecast.detections(atlas, delays), :whole_grid, cities)
+  faulty = delays.map(delay => delay != 1000)
+  rank(atlas, delays, faulty, forecast.detections(atlas, delays), :whole_grid, cities)
 }
 
 test "a healthy network needs no repairs" {
