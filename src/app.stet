@@ -15,6 +15,7 @@ pub type App {
   pub feed_problem: Text? = none,
   pub readonly now: Moment,
   pub readonly statuses: List<Status>,
+  pub readonly spares: List<Status>,  // silent for a station that has no spare
   // Stations that the user is pretending are silent, to see what losing them would cost.
   pub readonly switched_off: Set<Size> = Set(),
   pub readonly board: Board,
@@ -34,12 +35,17 @@ pub type App {
   }
 
   // The figures are for the statuses that are shown beside them.
-  claim @statuses.size == @network.stations.size
+  claim @statuses.size == @network.stations.size and @spares.size == @statuses.size
   claim every station, status in @statuses {
     if status is :late(delay) { delay > @atlas.allowed_delays[station] }
   }
 
-  claim @board.delays == board.delays_of(@atlas, @statuses) and are_possible(@board.delays, @atlas)
+  claim every station, status in @spares {
+    if status is :late(delay) { delay > @atlas.allowed_delays[station] }
+  }
+
+  claim @board.delays == board.delays_of(@atlas, @statuses, @spares)
+  claim are_possible(@board.delays, @atlas)
   claim @board.faulty == board.faulty_of(@statuses)
 
   // The map is never left over from other delays, or from another city.
@@ -73,11 +79,12 @@ pub fn App.new(take network: Network, now: Moment) -> App {
   atlas = Atlas.of(network)
   heartbeats = Heartbeats.new(network)
   statuses = heartbeats.statuses(network, now)
+  spares = heartbeats.spare_statuses(network, now)
   scope = scopes_of(network)[0]
-  delays = board.delays_of(atlas, statuses)
+  delays = board.delays_of(atlas, statuses, spares)
   first_board = Board.of(atlas, delays, board.faulty_of(statuses), Focus { scope })
   cursor: (Size, Size) = (network.grid.columns / 2, network.grid.rows / 2)
-  App { network, atlas, heartbeats, now, statuses, board: first_board, cursor }
+  App { network, atlas, heartbeats, now, statuses, spares, board: first_board, cursor }
 }
 
 // Brings the statuses and the figures up to date with the heartbeats and the time.
@@ -86,7 +93,7 @@ pub fn App.refresh(edit self, now: Moment) {
     @statuses[station] == if @switched_off.has(station) { :silent } else { heard }
   }
 
-  claim @board.delays == board.delays_of(@atlas, @statuses)
+  claim @board.delays == board.delays_of(@atlas, @statuses, @spares)
 
   // Each station has the status that its latest heartbeat gives it, unless it's switched off.
   claim every station, site in @network.stations {
@@ -103,6 +110,22 @@ pub fn App.refresh(edit self, now: Moment) {
     }
   }
 
+  // Both hold for a spare too, which is never switched off.
+  claim every station, site in @network.stations {
+    sensor = @network.spare_sensor(station)
+    site.spare is none
+      or is_status_of(@spares[station], (old @heartbeats).latest[sensor], site, @network, now)
+  }
+
+  claim every station, site in @network.stations {
+    sensor = @network.spare_sensor(station)
+    if @spares[station] is :silent and site.spare is not none {
+      every any_time: Moment {
+        is_status_of(:silent, @heartbeats.latest[sensor], site, @network, any_time)
+      }
+    }
+  }
+
   @now = now
   @heartbeats.mark_lapsed(@network, now)
   heard = @heartbeats.statuses(@network, now)
@@ -110,7 +133,8 @@ pub fn App.refresh(edit self, now: Moment) {
     if @switched_off.has(station) { Status.silent } else { heard[station] }
   })
 
-  delays = board.delays_of(@atlas, @statuses)
+  @spares = @heartbeats.spare_statuses(@network, now)
+  delays = board.delays_of(@atlas, @statuses, @spares)
   faulty = board.faulty_of(@statuses)
   if delays != @board.delays or faulty != @board.faulty {
     @board = Board.of(@atlas, delays, faulty, @board.focus)
@@ -207,8 +231,9 @@ pub fn App.move_cursor(edit self, east: Int, south: Int) {
 
 pub fn App.cursor_place(self) -> Size { @network.grid.place_at(@cursor.0, @cursor.1) }
 
-// Returns how many of the stations in a place's range are working, and how many there are.
+// Returns how many of the stations in a place's range are working, themselves or by their spares,
+// and how many there are.
 pub fn App.stations_near(self, place: Size) -> (Size, Size) {
   listeners = @atlas.places[place].listeners
-  (listeners.count(listener => @statuses[listener.station] is not :silent), listeners.size)
+  (listeners.count(listener => @board.delays[listener.station] is not none), listeners.size)
 }

@@ -7,7 +7,7 @@ import ./forecast { Outlook, Summary, is_map_of }
 import ./health { Status }
 import ./repairs { Repair, is_ranking }
 import ./shares { average, average_of }
-import ./warning { Delay }
+import ./warning { Delay, Millis }
 import ./worth { are_possible, mended, people_in, share_at, weighted_gain }
 
 // What the user is looking at: a city's map, and the repairs for that city or for all of them,
@@ -40,16 +40,33 @@ pub spec fn Board.has_no_negative_figure(self) -> Bool {
     and @repair_weight.value() >= 0
 }
 
-// Returns the delay that each station counts at.
-pub fn delays_of(atlas: Atlas, statuses: [Status]) -> List<Delay> {
+// Returns the delay that each station counts at. It shares this one delay with its spare, so they
+// make one detection. The spare doesn't wait for a late station to go silent, or else losing that
+// station would improve the warning.
+pub fn delays_of(atlas: Atlas, statuses: [Status], spares: [Status]) -> List<Delay> {
+  require spares.size == statuses.size
   claim result.size == statuses.size
-  claim every station, status in statuses { (result[station] is none) == (status is :silent) }
   claim every station, status in statuses {
-    (if status is :on_time { result[station] == atlas.allowed_delays[station] })
-      and (if status is :late(measured) { result[station] == measured })
+    is_delay_of(result[station], status, spares[station], atlas.allowed_delays[station])
   }
 
-  List.filled_by(statuses.size, station => statuses[station].delay(atlas.allowed_delays[station]))
+  List.filled_by(statuses.size, station => {
+    allowed = atlas.allowed_delays[station]
+    spare = spares[station].delay(allowed)
+    own = statuses[station].delay(allowed) else return spare
+    min(own, spare else own)
+  })
+}
+
+// Says that this is the delay that a station and its spare count at together.
+pub spec fn is_delay_of(delay: Delay, status: Status, spare: Status, allowed: Millis) -> Bool {
+  match (status, spare) {
+    (:silent, :silent) => delay is none
+    (:silent | :on_time, :silent | :on_time) => delay == allowed
+    (:silent, :late(measured)) | (:late(measured), :silent) => delay == measured
+    (:on_time, :late(measured)) | (:late(measured), :on_time) => delay == min(measured, allowed)
+    (:late(one), :late(other)) => delay == min(one, other)
+  }
 }
 
 // Says which stations need repair, whether or not that would regain anything.
@@ -60,14 +77,26 @@ pub fn faulty_of(statuses: [Status]) -> List<Bool> {
   statuses.map(status => status is not :on_time)
 }
 
-// Stations that go silent are a change for the worse, so `forecast.no_place_improves` covers them.
-pub proof fn silence_is_no_better(atlas: Atlas, before: [Status], after: [Status]) {
-  require after.size == before.size
-  require every station, status in after { status is :silent or status == before[station] }
+// Stations and spares that go silent are a change for the worse, so `forecast.no_place_improves`
+// covers them.
+pub proof fn silence_is_no_better(
+  atlas: Atlas,
+  before: [Status],
+  spares_before: [Status],
+  after: [Status],
+  spares_after: [Status],
+) {
+  require spares_before.size == before.size
+  require are_same_or_silent(after, before), are_same_or_silent(spares_after, spares_before)
 
-  claim if delays_of(atlas, before) returns faster {
-    if delays_of(atlas, after) returns slower { warning.is_no_better(slower, faster) }
+  claim if delays_of(atlas, before, spares_before) returns faster {
+    if delays_of(atlas, after, spares_after) returns slower { warning.is_no_better(slower, faster) }
   }
+}
+
+pub spec fn are_same_or_silent(after: [Status], before: [Status]) -> Bool {
+  after.size == before.size
+    and every station, status in after { status is :silent or status == before[station] }
 }
 
 pub fn Board.of(

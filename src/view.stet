@@ -23,6 +23,8 @@ const repair_table_margins = 7
 // A panel's corners, and the blanks around its title.
 const title_margins = 4
 
+const on_spare = "on spare"
+
 const arrows: [(Key, Int, Int); 4] = [(:left, -1, 0), (:right, 1, 0), (:up, 0, -1), (:down, 0, 1)]
 
 // With any more lines, the dialog would hide the stations' counts on a screen of 24 rows.
@@ -231,6 +233,7 @@ fn state_label(state: Str, status: Status, is_selected: Bool) {
 // Part of a time would read as another. So where "late 14.0s" doesn't fit, the map's mark stands in
 // for the word, and if that's not enough, the time is left out.
 fn fitted_state(state: Str, status: Status, width: Size) -> Text {
+  if state == on_spare and state.size > width { return "spare" }
   if state.size <= width or not state.bytes.any(byte => byte.is_digit()) { return state }
   (word, some(time)) = state.cut(' ') else panic("a time comes after a word")
   if time.size < width { map_view.station_mark(status).text + time } else { word }
@@ -257,6 +260,7 @@ fn state_text(app: App, station: Size) -> Text {
     :on_time => "on time"
     :late(delay) if delay < 100_000 => "late {seconds(delay)}"
     :late(delay) => "late {roughly(Duration.from_ms(delay))}"
+    :silent if app.spares[station] is not :silent => on_spare
     :silent => if app.silence_of(station) is some(age) { "silent {roughly(age)}" } else { "silent" }
   }
 }

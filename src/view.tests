@@ -1,6 +1,6 @@
 // A Session runs the view with no terminal.
 import extra/tui { Frame }
-import ./fixtures { at, equator, equator_app, hear, hearing_all_but, sample, zoned }
+import ./fixtures { at, equator, equator_app, hear, hearing_all_but, sample, spared, zoned }
 import ./network { Network }
 
 const left = "\x1b[D"
@@ -562,4 +562,130 @@ test "the legend explains fading, and still leaves a row for each of the sample'
   expect map_after(three_silent(), keys).lines()[..13]
     == map_after(three_silent(sample()), keys).lines()[1..14]
   expect not screen_after(three_silent(sample())).contains("faded")
+}
+
+// Hears a delay of 0.5 from every station and spare but these, each of which is "CODE DELAY", or
+// just "CODE" if it sends nothing.
+fn hear_sensors(edit app: App, time_of_day: Str, unusual: [Str]) {
+  stations = app.network.stations
+  codes = stations.map(site => Text(site.code)) + stations.filter_map(site => Text(try site.spare))
+  lines =
+    codes.map(code => Text(unusual.first_where(it => it.cut(' ').0 == code) else "{code} 0.5"))
+  hear(edit app, time_of_day, lines.map(line => line[..]).filter(line => line.has(' ')))
+}
+
+fn spared_app(unusual: [Str], network: Network = spared()) -> App {
+  var app = App.new(network, at("09:00:00"))
+  hear_sensors(edit app, "09:00:00", unusual)
+  app
+}
+
+const dune = 3
+
+fn at_dune(take app: App) -> App {
+  app.select_row(app.station_order().find(dune) else panic("every station is listed"))
+  app
+}
+
+test "a spare isn't counted or listed, and changes nothing while its station is on time" {
+  app = spared_app([each("DUNE-B 0.5", "DUNE-B 9.0", "DUNE-B")])
+  expect lines_after(app)[0].contains("25 on time  0 late  0 silent") and lines_after(app)[22] == ""
+  expect figures_for("Port Alder", app) == "5.8s 0.00s 0.0s"
+  expect lines_after(app, size: (80, 50))
+    == lines_after(hearing_all_but(zoned(), []), size: (80, 50))
+}
+
+test "a late spare stands in at its own delay, and a repair regains only the rest" {
+  app = spared_app(["DUNE", "MILL", "DUNE-B 3.0"])
+  expect screen_after(app).contains("23 on time 0 late 2 silent")
+  expect figures_for("Port Alder", app) == "5.4s 0.35s 3.9s"
+  expect repair_rows(app)[..3]
+    == ["1 MILL silent 0.29s 3.9s", "2 DUNE on spare 0.060s 2.0s", "ALDR on time"]
+}
+
+test "a silent spare doesn't stand in" {
+  app = spared_app(["DUNE", "MILL", "DUNE-B"])
+  expect figures_for("Port Alder", app) == "5.2s 0.59s 4.7s"
+  expect repair_rows(app)[0] == "1 DUNE silent 0.29s 4.7s"
+}
+
+test "a station on its spare is still silent and in the list, though it regains nothing" {
+  app = spared_app(["DUNE"])
+  expect screen_after(app).contains("24 on time 0 late 1 silent")
+  expect map_after(app).contains("×DUNE") and map_after(app, "j").contains("×")
+  expect figures_for("Port Alder", app) == "5.8s 0.00s 0.0s"
+  expect repair_rows(app)[..2] == ["1 DUNE on spare 0.00s 0.0s", "ALDR on time"]
+}
+
+test "a station joins and leaves the list even when its spare keeps the figures the same" {
+  var app = spared_app([])
+  hear_sensors(edit app, "09:00:11", ["DUNE"])
+  expect repair_rows(app)[0] == "1 DUNE on spare 0.00s 0.0s"
+  hear_sensors(edit app, "09:00:12", [])
+  expect repair_rows(app)[0] == "ALDR on time"
+}
+
+test "a spare takes over when its station stops, until it goes silent itself" {
+  var app = spared_app(["DUNE-B 3.0"])
+  hear_sensors(edit app, "09:00:10", ["DUNE", "DUNE-B 3.0"])
+  expect repair_rows(app)[dune] == "DUNE on time"
+  app.refresh(at("09:00:10.001"))
+  expect repair_rows(app)[0].starts_with("1 DUNE on spare")
+  expect figures_for("Port Alder", app) == "5.7s 0.060s 2.0s"
+
+  hear_sensors(edit app, "09:00:20", ["DUNE", "DUNE-B -1"])
+  expect lines_after(app)[22].starts_with("Skipped 1 line. Last, DUNE-B's delay is negative")
+  expect repair_rows(app)[0].starts_with("1 DUNE on spare")
+  app.refresh(at("09:00:20.001"))
+  expect repair_rows(app)[0].starts_with("1 DUNE silent 20s")
+  expect figures_for("Port Alder", app) == "5.5s 0.29s 4.7s"
+
+  hear_sensors(edit app, "09:00:21", ["DUNE-B -1"])
+  expect repair_rows(app)[dune] == "DUNE on time"
+  expect figures_for("Port Alder", app) == "5.8s 0.00s 0.0s"
+}
+
+test "a spare that has stopped doesn't come back when the clock is set back" {
+  var app = spared_app(["DUNE"])
+  app.refresh(at(each("08:00:00", "09:00:15")))
+  hear_sensors(edit app, "09:00:05", ["DUNE", "DUNE-B"])
+  expect repair_rows(app)[0] == "1 DUNE silent 0.29s 4.7s"
+}
+
+test "x switches off the station, and not its spare" {
+  app = at_dune(spared_app(["DUNE-B 3.0"]))
+  expect repair_rows(app, "x")[0] == "1 DUNE what if off 0.060s 2.0s"
+  expect figures_for("Port Alder", app, "x") == "5.7s 0.060s 2.0s"
+  expect figures_for("Port Alder", app, "xu") == "5.8s 0.00s 0.0s"
+}
+
+test "the quicker of a late station and its spare counts, so losing the station gains nothing" {
+  app = spared_app(["DUNE 9.0", "DUNE-B 3.0"])
+  expect repair_rows(app)[0] == "1 DUNE late 9.0s 0.060s 2.0s"
+  expect figures_for("Port Alder", app, each("", "x")) == "5.7s 0.060s 2.0s"
+  expect figures_for("Port Alder", spared_app(["DUNE 3.0", "DUNE-B 9.0"])) == "5.7s 0.060s 2.0s"
+}
+
+// The whole grid, and the last place of its second row, which only REED, SAGE, WREN and YEW hear.
+const to_far_corner = "Z" + shift_right + up.repeat(5)
+
+test "a spare that stands in counts as working" {
+  app = spared_app(["YEW", "YEW-B 5.0"])
+  expect figures_for("Port Alder", app, "Z") == "26.5s 0.15s 3.0s"
+  expect repair_rows(app, "Z")[..2] == ["1 YEW on spare 0.15s 3.0s", "ALDR on time"]
+  expect lines_after(app, to_far_corner)[20]
+    .ends_with("53.5s of warning, 3.0s lost. 4 of 4 in range work.")
+}
+
+test "a station and its spare are one detection" {
+  expect lines_after(spared_app(["REED"]), to_far_corner)[20]
+    .ends_with("uncovered, needs 4 stations. 3 of 4 in range work.")
+}
+
+test "a long code doesn't cut the word spare" {
+  var network = spared()
+  network.stations[dune].code = "AC.COAST.DUN"
+  app = spared_app(["AC.COAST.DUN"], network)
+  expect repair_rows(app)[0] == "1 AC.COAST.DUN spare 0.00s 0.0s"
+  expect repair_rows(app, size: (200, 50))[0] == "1 AC.COAST.DUN on spare 0.00s 0.0s"
 }

@@ -4,7 +4,7 @@
 // The limit is some 30 years. No wave or delay comes near it, and sums of these can't overflow.
 pub type Millis = Int where 0 <= it <= 1_000_000_000_000
 
-// How long a station's report takes to arrive, or none if the station is silent.
+// How long a station's report takes to arrive, or none if it's silent and no spare stands in.
 pub type Delay = Millis?
 
 // A station that's within range of a place, and how long the P wave takes to reach it.
