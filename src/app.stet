@@ -6,6 +6,7 @@ import ./health { Heartbeats, Status, is_status_of }
 import ./network { City, Network }
 import ./repairs { is_ranking }
 import ./tiles { Layer }
+import ./warning { Millis }
 import ./worth { are_possible }
 
 pub type App {
@@ -219,6 +220,12 @@ pub fn App.city(self) -> read City { @network.cities[@board.focus.city] }
 pub fn App.silence_of(self, station: Size) -> Duration? {
   beat = try @heartbeats.latest[station]
   if beat.received <= @now { @now - beat.received } else { none }
+}
+
+// Returns the measured delay of a station's spare, or none if that's silent.
+pub fn App.spare_delay(self, station: Size) -> Millis? {
+  if @spares[station] is :silent { return none }
+  @heartbeats.latest[@network.spare_sensor(station)]?.delay
 }
 
 // The cursor stops at the edges of the grid.

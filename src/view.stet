@@ -5,7 +5,7 @@ import extra/tui { Key, Run, Style }
 import ./app { App }
 import ./health { Status }
 import ./map_view
-import ./wording { average_text, roughly, seconds, warning_text }
+import ./wording { average_text, brief_delay, roughly, seconds, warning_text }
 
 // The tables need this many columns, and the map gets most of what's left.
 const table_width = 39
@@ -22,6 +22,9 @@ const repair_table_margins = 7
 
 // A panel's corners, and the blanks around its title.
 const title_margins = 4
+
+// The line about a station that has a spare is kept within this many columns.
+const line_width = 80
 
 const on_spare = "on spare"
 
@@ -284,28 +287,66 @@ fn place_text(app: App) -> Text {
   }
 }
 
+// A part of the station's line, and what to say if there's no room for it.
+data Phrase { text: Text, brief: Text }
+
 fn station_line(app: App) {
   station = app.selected_station()
   site = app.network.stations[station]
-  var facts = "never heard."
-  if app.heartbeats.latest[station] is some(beat) {
-    age = if app.silence_of(station) is some(age) { "{roughly(age)} ago" } else { "just now" }
-    allowed = seconds(health.allowed_delay(site), 2)
-    facts = "heard {age}, delay {seconds(beat.delay, 2)} of {allowed}."
-  }
-
-  if app.board.repairs.get(app.selected_row()) is some(repair) {
-    if repair.covers > 0 {
-      facts.add(" A repair covers {repair.covers.with_noun("place", "places")}.")
-    } else if repair.helps > 0 {
-      facts.add(" Helps cover {repair.helps}, with other repairs.")
+  var code = Text(site.code), phrases: List<Phrase> = [heard_phrase(app, station)]
+  if repair_phrase(app) is some(phrase) { phrases.push(phrase) }
+  if site.spare is not none {
+    phrases.insert(1, spare_phrase(app, station))
+    for at in reverse 0..phrases.size {
+      if code.size + joined(phrases).size > line_width { phrases[at].text = phrases[at].brief }
     }
+
+    room = max(line_width - joined(phrases).size, wording.least_width(code))
+    code = wording.shortened_code(site.code, room)
   }
 
   ui.styled_text(
-    [Run { text: site.code, style: Style { bold: true } }, Run { text: " {facts}" }],
+    [Run { text: code, style: Style { bold: true } }, Run { text: joined(phrases) }],
     wraps: false,
   )
+}
+
+fn joined(phrases: [Phrase]) -> Text { phrases.map(phrase => " {phrase.text}").join("") }
+
+fn heard_phrase(app: App, station: Size) -> Phrase {
+  beat = app.heartbeats.latest[station]
+    else return Phrase { text: "never heard.", brief: "never heard." }
+
+  age = if app.silence_of(station) is some(age) { "{roughly(age)} ago" } else { "just now" }
+  allowed = health.allowed_delay(app.network.stations[station])
+  Phrase {
+    text: "heard {age}, delay {seconds(beat.delay, 2)} of {seconds(allowed, 2)}.",
+    brief: "heard {age}, {brief_delay(beat.delay)}/{brief_delay(allowed)}.",
+  }
+}
+
+fn spare_phrase(app: App, station: Size) -> Phrase {
+  delay = app.spare_delay(station)
+    else return Phrase { text: "Its spare is silent.", brief: "Spare silent." }
+
+  Phrase { text: "Its spare's delay is {seconds(delay, 2)}.", brief: "Spare {brief_delay(delay)}." }
+}
+
+// Says what repairing the selected station would do for uncovered places, if anything.
+fn repair_phrase(app: App) -> Phrase? {
+  repair = try app.board.repairs.get(app.selected_row())
+  if repair.covers > 0 {
+    return Phrase {
+      text: "A repair covers {repair.covers.with_noun("place", "places")}.",
+      brief: "Repair covers {repair.covers}.",
+    }
+  }
+
+  if repair.helps == 0 { return none }
+  Phrase {
+    text: "Helps cover {repair.helps}, with other repairs.",
+    brief: "Helps cover {repair.helps}.",
+  }
 }
 
 // This always takes one row. If the map changed its size when a notice came, its tiles would be

@@ -1,7 +1,7 @@
 // A Session runs the view with no terminal.
 import extra/tui { Frame }
 import ./fixtures { at, equator, equator_app, hear, hearing_all_but, sample, spared, zoned }
-import ./network { Network }
+import ./network { Network, Seconds, Station }
 
 const left = "\x1b[D"
 const right = "\x1b[C"
@@ -688,4 +688,47 @@ test "a long code doesn't cut the word spare" {
   app = spared_app(["AC.COAST.DUN"], network)
   expect repair_rows(app)[0] == "1 AC.COAST.DUN spare 0.00s 0.0s"
   expect repair_rows(app, size: (200, 50))[0] == "1 AC.COAST.DUN on spare 0.00s 0.0s"
+}
+
+test "the selected station's line gives its spare's delay, or says that it's silent" {
+  (spare, ending) = each(
+    ("DUNE-B 0.5", "'s delay is 0.50s."),
+    ("DUNE-B 9.0", "'s delay is 9.00s."),
+    ("DUNE-B", " is silent."),
+  )
+  app = spared_app([spare])
+  expect lines_after(at_dune(app))[21]
+    == "DUNE heard 0s ago, delay 0.50s of 1.00s. Its spare{ending}"
+  expect lines_after(app)[21] == "ALDR heard 0s ago, delay 0.50s of 1.00s."
+}
+
+test "that line is shortened to keep what a repair covers" {
+  var app = spared_app([])
+  hear_sensors(edit app, "09:00:30", ["YEW", "YEW-B"])
+  expect lines_after(app)[21]
+    == "YEW heard 30s ago, delay 0.50s of 2.00s. Its spare is silent. Repair covers 3."
+}
+
+test "that line fits 80 columns, whatever the code, the age and the delays" {
+  var network = equator()
+  code = "AC.COAST.00.".repeat(7)[..each(4, 12, 13, 30, 84)]
+  (delay, allowed) = each(("0.5", Seconds(1)), ("99.99", Seconds(99)), ("1e9", Seconds(1_000_000)))
+  network.stations[3] = Station {
+    ..network.stations[3],
+    code,
+    spare: "SPARE",
+    allowed_delay_seconds: allowed,
+  }
+
+  var app = App.new(network, at("09:00:00"))
+  app.heartbeats.read_line("{each("2027", "0001")}-01-07T09:00:01Z {code} {delay}", app.now)
+  is_spare_heard = each(true, false)
+  if is_spare_heard { app.heartbeats.read_line("{app.now} SPARE {delay}", app.now) }
+  app.refresh(app.now)
+  app.select_row(app.station_order().find(3) else panic("every station is listed"))
+
+  line = lines_after(app, size: (200, 24))[21]
+  expect app.heartbeats.skipped_count == 0 and tui.display_width(line) <= 80
+  expect line.starts_with(if code.size <= 12 { code } else { code[..4] })
+  expect line.lower_ascii().contains("spare") and line.contains("silent") != is_spare_heard
 }

@@ -1,7 +1,7 @@
 // How times, positions and codes are written on the screen.
 import ./earth { Point }
 import ./network { Code }
-import ./warning { Warning }
+import ./warning { Millis, Warning }
 
 // Rounds down, so that a warning is never overstated. A time that's too short for these decimal
 // places is still told apart from none at all.
@@ -35,6 +35,11 @@ pub fn roughly(time: Duration) -> Text {
   if time < 48h { "{whole / 3600}h" } else { "{whole / 86_400}d" }
 }
 
+// Writes a delay in at most six columns.
+pub fn brief_delay(delay: Millis) -> Text {
+  if delay < 100_000 { seconds(delay, 2) } else { roughly(Duration.from_ms(delay)) }
+}
+
 pub fn position(point: Point) -> Text {
   north = if point.latitude < 0.0 { "S" } else { "N" }
   east = if point.longitude < 0.0 { "W" } else { "E" }
@@ -65,6 +70,7 @@ expect seconds(12_399) == "12.3s" and seconds(1050, 2) == "1.05s" and seconds(0)
 expect seconds(99) == "<0.1s" and seconds(9, 2) == "<0.01s"
 expect average_text(7) == "0.007s" and average_text(1239) == "1.23s"
 expect [99s, 100s, 3h, 100h].map(time => roughly(time)) == ["99s", "1m", "3h", "4d"]
+expect [99_999, 100_000, 10.pow(12)].map(delay => brief_delay(delay)) == ["99.99s", "1m", "11574d"]
 expect position(Point { latitude: -41.29, longitude: 174.776 }) == "41.29°S 174.78°E"
 
 expect [10, 15, 16].map(width => shortened_code("AC.COAST.00.ALDR", width))
