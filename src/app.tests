@@ -1,4 +1,4 @@
-import ./fixtures { equator_app, hear, hearing_all_but, zoned }
+import ./fixtures { equator, equator_app, hear, hearing_all_but, zoned }
 
 fn App.gains(self) -> List<(Size, Int)> {
   @board.repairs.map(repair => (repair.station, @board.average_gain(repair)))
@@ -43,16 +43,27 @@ type Tenths = Int where 0 <= it <= 200
 type Row = Int where 0 <= it <= 3
 type Loss = switch_off(Row) | wait(Tenths)
 
-test "no figure improves as stations drop out" (
+test "no figure improves as stations and spares drop out" (
   heard: [(Tenths, Tenths); 4],
+  spares: [(Tenths, Tenths)?; 4],
   losses: List<Loss>,
   city: Bool,
 ) {
-  var app = equator_app([])
+  var network = equator()
+  for station, edit site in network.stations {
+    if spares[station] is not none { site.spare = "SPARE{station}" }
+  }
+
+  var app = App.new(network, fixtures.at("09:00:00"))
   app.change_city(Int(city))
   for station, (age, delay) in heard {
     line = "{app.now - 50ms * age} {app.network.stations[station].code} {F64(delay) / 10.0}"
     app.heartbeats.read_line(line, app.now)
+  }
+
+  for station, spare in spares {
+    (age, delay) = spare else continue
+    app.heartbeats.read_line("{app.now - 50ms * age} SPARE{station} {F64(delay) / 10.0}", app.now)
   }
 
   app.refresh(app.now)

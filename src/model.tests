@@ -15,8 +15,9 @@ type Tenths = Int where 0 <= it <= 24
 type Lateness = Int where 0 <= it <= 12
 type Required = Int where 1 <= it <= 4
 
-// A station with no lateness is silent.
-data Sensor { position: Tenths, allowed: Lateness, lateness: Lateness? }
+// A station with no lateness is silent. `spare` is the lateness of its spare, if it has one
+// working.
+data Sensor { position: Tenths, allowed: Lateness, lateness: Lateness?, spare: Lateness? = none }
 
 type Sensors = List<Sensor> where 1 <= it.size <= 12
 
@@ -25,13 +26,15 @@ const city_positions = [40, 0]
 
 fn Sensor.hears(self, epicenter: Int) -> Bool { (@position - epicenter).abs() <= 15 }
 
+fn Sensor.works(self) -> Bool { @lateness is not none or @spare is not none }
+
 fn model_warning(sensors: [Sensor], required: Int, epicenter: Int, city: Size) -> Int? {
   for second in 0..100 {
     reported = sensors.count(sensor => {
       distance = (sensor.position - epicenter).abs()
-      sensor.hears(epicenter)
-        and sensor.lateness is some(lateness)
-        and distance + sensor.allowed + lateness <= second
+      sensor.hears(epicenter) and [sensor.lateness, sensor.spare].any(either => {
+        either is some(lateness) and distance + sensor.allowed + lateness <= second
+      })
     })
 
     if reported >= required {
@@ -54,6 +57,7 @@ fn network_of(sensors: Sensors, required: Required) -> Network {
     latitude: 0.0,
     longitude: F64(sensors[station].position) / 10.0,
     allowed_delay_seconds: network.processing_seconds * sensors[station].allowed,
+    spare: if sensors[station].spare is none { none } else { "B{station}" },
   })
 
   network
@@ -64,10 +68,9 @@ fn atlas_of(sensors: Sensors, required: Required) -> Atlas {
 }
 
 fn delays_of(sensors: [Sensor]) -> List<Delay> {
-  sensors.map(sensor => if sensor.lateness is some(late) {
-    (sensor.allowed + late) * 1000
-  } else {
-    none
+  sensors.map(sensor => {
+    least = [sensor.lateness, sensor.spare].filter_map(lateness => lateness).min()
+    if least is some(late) { (sensor.allowed + late) * 1000 } else { none }
   })
 }
 
@@ -123,8 +126,8 @@ fn model_repairs(sensors: [Sensor], required: Int, pairs: [Pair]) -> List<Repair
 
     for epicenter in epicenters {
       in_range = sensors.filter(other => other.hears(epicenter))
-      missing = required - in_range.count(other => other.lateness is not none)
-      if sensor.lateness is none and sensor.hears(epicenter) {
+      missing = required - in_range.count(other => other.works())
+      if not sensor.works() and sensor.hears(epicenter) {
         if missing == 1 { repair.covers += 1 }
         if missing > 1 and in_range.size >= required { repair.helps += 1 }
       }
@@ -240,6 +243,7 @@ type Wait = Int where 1 <= it <= 11
 type Event =
   | hear_all
   | hear(Number, delay: Lateness)
+  | hear_spare(Number, delay: Lateness)
   | wait(Wait)
   | toggle(Number)
   | stop_pretending
@@ -249,8 +253,12 @@ type Event =
 
 type Events = List<Event> where it.size <= 12
 
-// What the model keeps about a station: its last heartbeat's age and delay, in seconds.
+// What the model keeps about a station or a spare: its last heartbeat's age and delay, in seconds.
 data Heard { age: Int = 99, delay: Int = 0, is_off: Bool = false }
+
+fn Heard.lateness(self, allowed: Int) -> Lateness? {
+  if @is_off or @age > 10 { none } else { max(@delay - allowed, 0) }
+}
 
 test "the whole program's figures match the model after each event" (
   sensors: Sensors,
@@ -260,13 +268,19 @@ test "the whole program's figures match the model after each event" (
 ) {
   var app = App.new(with_hazard(network_of(sensors, required), hazard), at("09:00:00"))
   var heard = sensors.map(_ => Heard {}), city: Size = 0, is_for_all = false, choice = 0
+  var spares = sensors.map(_ => Heard {})
   for event in [Event.hear_all] + events {
     match event {
-      :hear_all => for station in 0..sensors.size { send(edit app, edit heard, station, 2) }
-      :hear(number, delay) => send(edit app, edit heard, number % sensors.size, delay)
+      :hear_all => for station, sensor in sensors {
+        send(edit app, edit heard, "S", station, 2)
+        if sensor.spare is some(delay) { send(edit app, edit spares, "B", station, delay) }
+      }
+      :hear(number, delay) => send(edit app, edit heard, "S", number % sensors.size, delay)
+      :hear_spare(number, delay) => send(edit app, edit spares, "B", number % sensors.size, delay)
       :wait(seconds) => {
         app.refresh(app.now + 1s * seconds)
         for edit last in heard { last.age += seconds }
+        for edit last in spares { last.age += seconds }
       }
       :toggle(number) => {
         station = number % sensors.size
@@ -294,10 +308,9 @@ test "the whole program's figures match the model after each event" (
     }
 
     var current = copy sensors
-    for station, last in heard {
-      is_silent = last.is_off or last.age > 10
-      lateness = max(last.delay - sensors[station].allowed, 0)
-      current[station].lateness = if is_silent { none } else { lateness }
+    for station, edit sensor in current {
+      sensor.lateness = heard[station].lateness(sensor.allowed)
+      if sensor.spare is not none { sensor.spare = spares[station].lateness(sensor.allowed) }
     }
 
     expect_map(app, current, required, city, hazard.pairs(choice, [city]))
@@ -310,8 +323,8 @@ test "the whole program's figures match the model after each event" (
   }
 }
 
-fn send(edit app: App, edit heard: [Heard], station: Size, delay: Int) {
-  app.heartbeats.read_line("{app.now} S{station} {delay}", app.now)
+fn send(edit app: App, edit heard: [Heard], prefix: Str, station: Size, delay: Int) {
+  app.heartbeats.read_line("{app.now} {prefix}{station} {delay}", app.now)
   app.refresh(app.now)
   edit last = heard[station]
   last.delay = if last.age == 0 { max(last.delay, delay) } else { delay }
@@ -323,8 +336,7 @@ fn expect_map(app: App, sensors: [Sensor], required: Int, city: Size, pairs: [Pa
     expect app.board.map[place].warning == if lead is some(ms) { :lead(ms) } else { :uncovered }
     expect app.board.map[place].counts() == pairs.any(pair => pair.epicenter == epicenters[place])
     in_range = sensors.filter(sensor => sensor.hears(epicenters[place]))
-    expect app.stations_near(place)
-      == (in_range.count(sensor => sensor.lateness is not none), in_range.size)
+    expect app.stations_near(place) == (in_range.count(sensor => sensor.works()), in_range.size)
   }
 }
 
