@@ -49,6 +49,18 @@ pub type App {
   claim are_possible(@board.delays, @atlas)
   claim @board.faulty == board.faulty_of(@statuses)
 
+  // A spare changes no figure while its station is on time.
+  claim every station, status in @statuses {
+    if status is :on_time { @board.delays[station] == @atlas.allowed_delays[station] }
+  }
+
+  // A station that has no spare, or a silent one, counts just as it would by itself.
+  claim every station, site in @network.stations {
+    if site.spare is none or @spares[station] is :silent {
+      @board.delays[station] == @statuses[station].delay(@atlas.allowed_delays[station])
+    }
+  }
+
   // The map is never left over from other delays, or from another city.
   claim @atlas.city_count == @network.cities.size and @board.focus.city < @atlas.city_count
   claim @board.map == forecast.outlooks(
@@ -241,6 +253,10 @@ pub fn App.cursor_place(self) -> Size { @network.grid.place_at(@cursor.0, @curso
 // Returns how many of the stations in a place's range are working, themselves or by their spares,
 // and how many there are.
 pub fn App.stations_near(self, place: Size) -> (Size, Size) {
+  claim result.0 == @atlas.places[place].listeners.count(listener => {
+    @statuses[listener.station] is not :silent or @spares[listener.station] is not :silent
+  })
+
   listeners = @atlas.places[place].listeners
   (listeners.count(listener => @board.delays[listener.station] is not none), listeners.size)
 }

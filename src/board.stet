@@ -99,6 +99,25 @@ pub spec fn are_same_or_silent(after: [Status], before: [Status]) -> Bool {
     and every station, status in after { status is :silent or status == before[station] }
 }
 
+// A station and its spare are never two detections: a place is covered only if enough different
+// stations in its range have either of them working.
+pub proof fn a_vault_counts_once(atlas: Atlas, statuses: [Status], spares: [Status]) {
+  require statuses.size == atlas.allowed_delays.size, spares.size == statuses.size
+
+  claim if delays_of(atlas, statuses, spares) returns delays {
+    if forecast.detections(atlas, delays) returns times {
+      every at, place in atlas.places {
+        vaults = place.listeners.count(listener => {
+          statuses[listener.station] is not :silent or spares[listener.station] is not :silent
+        })
+
+        warning.working(place.listeners, delays) == vaults
+          and (times[at] is none) == (vaults < atlas.required)
+      }
+    }
+  }
+}
+
 pub fn Board.of(
   atlas: Atlas,
   take delays: List<Delay>,

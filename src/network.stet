@@ -122,7 +122,16 @@ pub fn Network.from_json(bytes: [u8]) -> Network {
     if not codes.add(station.code) { fail RepeatedCode { code: station.code } }
   }
 
-  for station in network.stations {
+  for at, station in network.stations {
+    invariant every site in network.stations { codes.has(site.code) }
+    invariant every i in 0..at {
+      if network.stations[i].spare is some(code) {
+        codes.has(code)
+          and every site in network.stations { site.code != code }
+          and every j in 0..i { network.stations[j].spare != code }
+      }
+    }
+
     if station.spare is some(code) and not codes.add(code) { fail Mistake.repeated_spare(code) }
   }
 
