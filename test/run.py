@@ -1,7 +1,8 @@
 #!/usr/bin/env python3
 """Runs the built program on a pseudo-terminal, with the largest grid and 1,700 stations.
 
-It's run without zones, and then with the most zones, corners and people that a file may have.
+It's run without zones, and then with the most zones, corners and people that a file may have,
+and then with a spare for every station as well.
 """
 import datetime
 import fcntl
@@ -31,7 +32,7 @@ def star_zone(n):
     return {"name": f"Star{n}", "weight": 1000 - n, "reach_km": 2000 - 80 * n, "outline": outline}
 
 
-def write_network(has_zones):
+def write_network(has_zones, has_spares):
     random.seed(1)
 
     def point():
@@ -58,14 +59,17 @@ def write_network(has_zones):
         network["zones"] = [star_zone(n) for n in range(20)]
         for n, city in enumerate(network["cities"]):
             city["population"] = 50_000_000 - n
+    if has_spares:
+        for n, station in enumerate(network["stations"]):
+            station["spare"] = f"B{n}"
     with open("network.json", "w") as file:
         json.dump(network, file)
 
 
-def send_heartbeats(stations, delay):
+def send_heartbeats(stations, delay, prefix="S"):
     now = datetime.datetime.now(datetime.timezone.utc).isoformat()
     with open("beats.log", "a") as log:
-        log.writelines(f"{now} S{n} {delay}\n" for n in stations)
+        log.writelines(f"{now} {prefix}{n} {delay}\n" for n in stations)
 
 
 def wait_for(terminal, text, seconds=120):
@@ -80,10 +84,12 @@ def wait_for(terminal, text, seconds=120):
             os.write(terminal, b"\x0c")
 
 
-def run(has_zones):
-    write_network(has_zones)
+def run(has_zones, has_spares=False):
+    write_network(has_zones, has_spares)
     open("beats.log", "w").close()
     send_heartbeats(range(2, STATIONS), 0.5)
+    if has_spares:
+        send_heartbeats(range(STATIONS), 3, prefix="B")
     terminal, other_end = pty.openpty()
     fcntl.ioctl(terminal, termios.TIOCSWINSZ, struct.pack("HHHH", 40, 130, 0, 0))
     program = subprocess.Popen(
@@ -93,6 +99,9 @@ def run(has_zones):
     )
     try:
         wait_for(terminal, "2 silent")
+        if has_spares:
+            os.write(terminal, b"\x0c")
+            wait_for(terminal, "on spare")
         send_heartbeats([0], 7.5)
         wait_for(terminal, "late 7.5s")
 
@@ -126,3 +135,4 @@ def run(has_zones):
 
 run(has_zones=False)
 run(has_zones=True)
+run(has_zones=True, has_spares=True)
