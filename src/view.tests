@@ -8,6 +8,8 @@ const right = "\x1b[C"
 const up = "\x1b[A"
 const down = "\x1b[B"
 const shift_right = "\x1b[1;2C"
+const page_down = "\x1b[6~"
+const escape = "\x1b"
 
 fn render(edit session: ui.Session, edit app: App) -> Frame {
   session.render((edit provider) => with ui.View = edit provider { show(edit app) })
@@ -88,7 +90,7 @@ test "a notice doesn't resize the map" {
 }
 
 test "Page Down moves through the stations" {
-  expect screen_after(two_late(), "\x1b[6~") == screen_after(two_late(), "jjj")
+  expect screen_after(two_late(), page_down) == screen_after(two_late(), "jjj")
 }
 
 test "a line that was skipped is shown" {
@@ -209,9 +211,13 @@ test "a name that ends in < doesn't turn a second into less than one" {
   expect map_after(app).contains("▲ALDER<") and not map_after(app).contains("ALDER<1")
 }
 
-// The words of each row of the repair table that's on the screen, without the scroll bar.
 fn repair_rows(take app: App, keys: Str = "", size: (Int, Int) = (80, 24)) -> List<Text> {
-  cells = lines_after(app, keys, size).filter_map(line => line.split_text("│").get(3))
+  repair_rows_in(lines_after(app, keys, size))
+}
+
+// The words of each row of the repair table that's on the screen, without the scroll bar.
+fn repair_rows_in(lines: [Text]) -> List<Text> {
+  cells = lines.filter_map(line => line.split_text("│").get(3))
   heading = cells.find_where(cell => cell.contains("Regains")) else panic("there's no table")
   cells[heading + 1..].map(cell => cell.replace("┃", "").words().list().join(" "))
 }
@@ -731,4 +737,69 @@ test "that line fits 80 columns, whatever the code, the age and the delays" {
   expect app.heartbeats.skipped_count == 0 and tui.display_width(line) <= 80
   expect line.starts_with(if code.size <= 12 { code } else { code[..4] })
   expect line.lower_ascii().contains("spare") and line.contains("silent") != is_spare_heard
+}
+
+// A screen that stays open, so that its list keeps its scroll position from one step to the next.
+type Watch { app: App, session: ui.Session }
+
+fn Watch.new(take app: App) -> Watch { Watch { app, session: ui.Session.new((80, 24)) } }
+
+fn Watch.frame(edit self) -> Frame { render(edit @session, edit @app) }
+
+fn Watch.press(edit self, keys: Str) {
+  @session.send_keys(keys)
+  _ = @frame()
+}
+
+fn Watch.rows(edit self) -> List<Text> {
+  repair_rows_in(@frame().text().lines().map(line => Text(line)))
+}
+
+// The code that the selected station's line begins with.
+fn Watch.selected(edit self) -> Text { @frame().text().lines()[21].cut(' ').0 }
+
+test "when the selected station is repaired, the list goes back to its first row" {
+  var watch = Watch.new(hearing_all_but(zoned(), ["DUNE", "ZINC"]))
+  watch.press("j")
+  expect watch.selected() == "ZINC"
+
+  hear(edit watch.app, "09:00:01", ["ZINC 0.5"])
+  expect watch.rows()[0] == "1 DUNE silent 0.29s 4.7s" and watch.selected() == "DUNE"
+
+  hear(edit watch.app, "09:00:02", ["MILL 9.0", "IRON 9.0"])
+  expect watch.rows()[..3]
+    == ["1 DUNE silent 0.27s 4.7s", "2 IRON late 9.0s 0.25s 2.9s", "3 MILL late 9.0s 0.17s 1.9s"]
+
+  hear(edit watch.app, "09:00:03", ["DUNE 0.5"])
+  expect watch.rows()[0] == "1 IRON late 9.0s 0.27s 2.9s" and watch.selected() == "IRON"
+}
+
+test "a station that was on time already stays selected until Escape" {
+  var watch = Watch.new(hearing_all_but(zoned(), []))
+  watch.press(page_down.repeat(3))
+  for second, keys in ["", "x", "u"] {
+    watch.press(keys)
+    hear_sensors(edit watch.app, "09:00:0{second + 1}", [])
+    expect watch.selected() == "ZINC"
+  }
+
+  hear_sensors(edit watch.app, "09:00:20", ["MILL"])
+  watch.press("?" + escape)
+  expect watch.selected() == "ZINC" and not watch.app.shows_help
+
+  watch.press(escape)
+  expect watch.rows()[0] == "1 MILL silent 17s 0.29s 3.9s" and watch.selected() == "MILL"
+}
+
+test "a silent station that comes back late stays selected" {
+  var watch = Watch.new(hearing_all_but(zoned(), ["DUNE", "ZINC"]))
+  watch.press("j")
+  hear(edit watch.app, "09:00:01", ["ZINC 9.0"])
+  expect watch.rows()[1].starts_with("2 ZINC late 9.0s") and watch.selected() == "ZINC"
+}
+
+test "the help explains Escape, and leaves the counts in sight" {
+  shown = lines_after(three_silent(), "?")
+  expect shown.any(row => row.contains("Escape") and row.contains("first row"))
+  expect shown[0].contains("22 on time  0 late  3 silent")
 }
