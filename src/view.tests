@@ -803,3 +803,63 @@ test "the help explains Escape, and leaves the counts in sight" {
   expect shown.any(row => row.contains("Escape") and row.contains("first row"))
   expect shown[0].contains("22 on time  0 late  3 silent")
 }
+
+table Beat | delay: Str {
+  on_time  | " 0.5"
+  late     | " 9.0"
+  missed   | ""
+}
+
+table Press | keys: Str               | rows: Int {
+  next      | "j"                     | 1
+  previous  | "k"                     | -1
+  to_end    | "\x1b[6~\x1b[6~\x1b[6~" | 30
+  toggle    | "x"                     | 0
+  undo      | "u"                     | 0
+  let_go    | "\x1b"                  | 0
+}
+
+// Rounds are far enough apart that to miss one is to be silent. Only these sensors ever do.
+const unsteady = ["DUNE", "YEW", "ZINC"]
+type Step = round([Beat; 3]) | press(Press)
+type Steps = List<Step> where it.size <= 16
+
+fn beat_of(code: Str, beats: [Beat]) -> Beat {
+  if unsteady.find(code) is some(sensor) { beats[sensor] } else { :on_time }
+}
+
+test "the list shows its first row, unless the user is holding on to a station" (steps: Steps) {
+  var watch = Watch.new(hearing_all_but(zoned(), unsteady)), beats = [Beat.missed; 3]
+  var held: Text? = none, switched_off = Set<Text>()
+  var codes = whole_rows(watch.app).map(cells => cells[1])
+  for minute, step in steps {
+    selected = Text(held else codes[0])
+    match step {
+      :round(next) => {
+        lines = List.filled_by(next.size, sensor => unsteady[sensor] + next[sensor].delay)
+        hear_sensors(edit watch.app, "10:{minute.zero_pad(2)}:00", lines.map(line => line[..]))
+        is_repaired =
+          beat_of(selected, beats) is not :on_time and beat_of(selected, next) is :on_time
+        if is_repaired and not switched_off.has(selected) { held = none }
+        beats = next
+      }
+      :press(press) => {
+        watch.press(press.keys)
+        row = codes.find(selected) else panic("every station is listed")
+        match press {
+          :next | :previous | :to_end => held = codes[(row + press.rows).clamp(0, 24)]
+          :toggle => {
+            held = selected
+            if not switched_off.add(selected) { switched_off.swap_remove(selected) }
+          }
+          :undo => switched_off = Set()
+          :let_go => held = none
+        }
+      }
+    }
+
+    codes = whole_rows(watch.app).map(cells => cells[1])
+    expect watch.selected() == (held else codes[0])
+    if held is none { expect watch.rows()[0].contains(codes[0]) }
+  }
+}
