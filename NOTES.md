@@ -75,6 +75,9 @@
   seconds lost. The order goes by the gain before rounding. Ties go to the repair that covers more
   places, then to the one that more uncovered places need along with others, and then by the order
   of the network file. Those places are counted over the whole grid, whichever zones are chosen.
+- The selection follows the list's first row until the user selects a station or switches one off.
+  It then stays with that station, also through `x` and `u`, until Escape, or until a heartbeat puts
+  the station back on time. A heartbeat doesn't move it while the station is switched off.
 - The repair list shows a code whole if it fits beside the list's longest state. If not, `…` stands
   for its middle, and at least its first four and last five characters show. A code of 12 characters
   or fewer is always whole, and the list's seconds are never cut.

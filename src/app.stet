@@ -24,7 +24,7 @@ pub type App {
   pub readonly cursor: (Size, Size),  // a column and a row of the grid
   pub shows_pins: Bool = true,
   pub shows_help: Bool = false,
-  // The selection stays with its station as the list is reordered. Until the user chooses one, it's
+  // The selection stays with its station as the list is reordered. While none is chosen, it's
   // whichever is first.
   chosen_station: Size? = none,
 }
@@ -139,6 +139,7 @@ pub fn App.refresh(edit self, now: Moment) {
     }
   }
 
+  awaited = @chosen_fault()
   @now = now
   @heartbeats.mark_lapsed(@network, now)
   heard = @heartbeats.statuses(@network, now)
@@ -152,20 +153,32 @@ pub fn App.refresh(edit self, now: Moment) {
   if delays != @board.delays or faulty != @board.faulty {
     @board = Board.of(@atlas, delays, faulty, @board.focus)
   }
+
+  // Following a repaired station down the list would scroll the other faults out of sight.
+  if awaited is some(station) and @statuses[station] is :on_time { @follow_first_row() }
+}
+
+// Returns the chosen station, if it needs repair.
+fn App.chosen_fault(self) -> Size? {
+  station = try @chosen_station
+  if @statuses[station] is :on_time { none } else { station }
 }
 
 // Switches the selected station off, or stops pretending that it is. There's no way to pretend that
 // a silent station works.
 pub fn App.toggle_selected(edit self) {
   station = @selected_station()
-  @chosen_station = station
   if not @switched_off.add(station) { @switched_off.swap_remove(station) }
   @refresh(@now)
+  @chosen_station = station
 }
 
+// This repairs nothing, so the selection stays where it is.
 pub fn App.stop_pretending(edit self) {
+  chosen = @chosen_station
   @switched_off = Set()
   @refresh(@now)
+  @chosen_station = chosen
 }
 
 // Moves this many cities down the list, or up if it's negative, going round at the ends.
@@ -225,6 +238,8 @@ pub fn App.select_row(edit self, row: Int) {
   order = @station_order()
   @chosen_station = order[row.clamp(0, order.size - 1)]
 }
+
+pub fn App.follow_first_row(edit self) { @chosen_station = none }
 
 pub fn App.city(self) -> read City { @network.cities[@board.focus.city] }
 

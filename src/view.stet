@@ -35,7 +35,6 @@ const help = """
   Each tile is a place where an earthquake might start. A hatched one is
   uncovered: too few working stations are in range to raise an alert.
   A faded one doesn't count: no chosen zone's quake there harms the city.
-
   Warning   the city's average by likelihood, with uncovered as nothing
   Lost      how much less that is than with every station on time
   Worst     the most that the city has lost at any place that counts
@@ -45,6 +44,7 @@ const help = """
   arrows    move over the map, ten places at a time with Shift
   c C       next or previous city
   j k       next or previous station, or ten with Page Down and Page Up
+  Escape    close this, or else go back to following the first row
   m         map the warning, or the seconds lost
   s         hide or show the stations and cities on the map
   a         rank repairs for all cities by population, or the chosen one
@@ -92,6 +92,7 @@ fn handle_keys(edit app: App) {
   if ui.is_pressed(:char('k')) { app.select_row(app.selected_row() - 1) }
   if ui.is_pressed(:page_down) { app.select_row(app.selected_row() + 10) }
   if ui.is_pressed(:page_up) { app.select_row(app.selected_row() - 10) }
+  if ui.is_pressed(:escape) { app.follow_first_row() }
   if ui.is_pressed(:char('m'), help: "map") { app.toggle_layer() }
   if ui.is_pressed(:char('s')) { app.shows_pins = not app.shows_pins }
   if ui.is_pressed(:char('a'), help: "all cities") { app.toggle_ranking() }
