@@ -8,6 +8,7 @@ import screen_io { ScreenIo }
 import terminal
 import extra/term_ui as ui
 import ./app { App }
+import ./board { Board }
 import ./demo
 import ./feed { Feed }
 import ./network { Network }
@@ -57,6 +58,9 @@ fn read_heartbeats(edit app: App, edit source: Source) {
 
 // If the log can't be read, time still passes, and its stations go silent.
 fn catch_up(edit app: App, edit source: Source) {
+  // However many keys have been pressed, the screen waits for the figures just once.
+  claim Board.of.calls.size <= 1
+
   app.feed_problem = none
   read_heartbeats(edit app, edit source) catch e { app.feed_problem = "{e}" }
   app.refresh(Clock.now())

@@ -3,6 +3,7 @@ import time
 import extra/term_ui as ui
 import extra/tui { Key, Run, Style }
 import ./app { App }
+import ./board { Board }
 import ./health { Status }
 import ./map_view
 import ./wording { average_text, brief_delay, roughly, seconds, warning_text }
@@ -61,6 +62,10 @@ table status_style(status: Status) -> Style {
 
 // This runs again after every key or timer, so the state may only change inside a handler.
 pub fn show(edit app: App) {
+  // The figures can take seconds, and any number of keys can come between two frames. So no key or
+  // click works them out.
+  claim Board.of never called
+
   handle_keys(edit app)
   header(app)
   ui.with_size((columns, _) => ui.row(() => {
