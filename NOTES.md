@@ -12,7 +12,8 @@
 3. A place with too few working stations is shown as uncovered, with no number.
 4. A warning is the time from the alert, which waits for the last of the required reports, until
    the shaking reaches the city.
-5. A station or a spare that stops its heartbeats goes silent on time, whatever else is in the log.
+5. A station or a spare that stops its heartbeats goes silent on time, whatever else is in the log,
+   and whatever keys are pressed.
 6. The repair list puts first the repair that regains most, and each repair regains what it says,
    whichever zones are chosen.
 7. Every number on the map is one tile's own figure, whole, and an uncovered place has none, whatever
@@ -61,8 +62,9 @@
 - A station that has gone silent stays so until it's heard again, even if this computer's clock is
   set back, unless the log is then read again from its start. Setting it back by over 2 s silences
   any station whose heartbeat is then in the future.
-- The log is read twice a second, and has to be an ordinary file. If it can't be read at the start,
-  the program exits with 1. Later, the screen says so, and stations go silent as time passes.
+- The log is read twice a second, and after a key that changes the figures. It has to be an ordinary
+  file. If it can't be read at the start, the program exits with 1. Later, the screen says so, and
+  stations go silent as time passes.
 - A log that's renamed or removed is followed until the new log has something in it, and is then
   read to its end. A log that's emptied in place loses the lines of up to the last half second.
 - The network file is read only at the start. A mistake in it, such as an unknown field or a
@@ -78,6 +80,11 @@
 - The selection follows the list's first row until the user selects a station or switches one off.
   It then stays with that station, also through `x` and `u`, until Escape, or until a heartbeat puts
   the station back on time. A heartbeat doesn't move it while the station is switched off.
+- No key is dropped, not even a repeat. Those that come while the figures are being worked out take
+  effect together, in order. One that goes by the repair list, such as `j`, waits for the list that
+  the keys before it leave, and the screen is refreshed in between. While keys are waiting, the mouse
+  in the repair list goes by the row that's highlighted, so a click on that row does nothing.
+- Alt and a key is read as Escape and then that key.
 - The repair list shows a code whole if it fits beside the list's longest state. If not, `…` stands
   for its middle, and at least its first four and last five characters show. A code of 12 characters
   or fewer is always whole, and the list's seconds are never cut.

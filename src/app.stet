@@ -9,6 +9,11 @@ import ./tiles { Layer }
 import ./warning { Millis }
 import ./worth { are_possible }
 
+// A row past either end of the list selects that end.
+pub type Selection = row(Int) | rows_down(Int) | follow_first_row
+
+type Request = focus(Focus) | toggle_selected | stop_pretending | select(Selection)
+
 pub type App {
   pub readonly network: Network,
   atlas: Atlas,
@@ -27,6 +32,9 @@ pub type App {
   // The selection stays with its station as the list is reordered. While none is chosen, it's
   // whichever is first.
   chosen_station: Size? = none,
+  // The figures can take seconds to work out, so whatever would change them waits here for a
+  // refresh, which deals with many requests at once.
+  requests: List<Request> = [],
 }
   // The travel times are this network's.
   claim @atlas == Atlas.of(@network)
@@ -82,6 +90,10 @@ pub type App {
   )
   claim @board.has_no_negative_figure()
 
+  claim every request in @requests {
+    if request is :focus(focus) { focus.city < @atlas.city_count }
+  }
+
 // The scopes that the user can choose, in order.
 fn scopes_of(network: Network) -> List<Scope> {
   zones = network.zones else return [:whole_grid]
@@ -100,7 +112,7 @@ pub fn App.new(take network: Network, now: Moment) -> App {
   App { network, atlas, heartbeats, now, statuses, spares, board: first_board, cursor }
 }
 
-// Brings the statuses and the figures up to date with the heartbeats and the time.
+// Brings the statuses and the figures up to date with the heartbeats, the time and the requests.
 pub fn App.refresh(edit self, now: Moment) {
   claim every station, heard in @heartbeats.statuses(@network, now) {
     @statuses[station] == if @switched_off.has(station) { :silent } else { heard }
@@ -139,6 +151,8 @@ pub fn App.refresh(edit self, now: Moment) {
     }
   }
 
+  was_off = copy @switched_off
+  focus = @take_requests()
   awaited = @chosen_fault()
   @now = now
   @heartbeats.mark_lapsed(@network, now)
@@ -150,12 +164,14 @@ pub fn App.refresh(edit self, now: Moment) {
   @spares = @heartbeats.spare_statuses(@network, now)
   delays = board.delays_of(@atlas, @statuses, @spares)
   faulty = board.faulty_of(@statuses)
-  if delays != @board.delays or faulty != @board.faulty {
-    @board = Board.of(@atlas, delays, faulty, @board.focus)
+  if delays != @board.delays or faulty != @board.faulty or focus != @board.focus {
+    @board = Board.of(@atlas, delays, faulty, focus)
   }
 
   // Following a repaired station down the list would scroll the other faults out of sight.
-  if awaited is some(station) and @statuses[station] is :on_time { @follow_first_row() }
+  if awaited is some(station) and @statuses[station] is :on_time and not was_off.has(station) {
+    @chosen_station = none
+  }
 }
 
 // Returns the chosen station, if it needs repair.
@@ -164,48 +180,81 @@ fn App.chosen_fault(self) -> Size? {
   if @statuses[station] is :on_time { none } else { station }
 }
 
-// Switches the selected station off, or stops pretending that it is. There's no way to pretend that
-// a silent station works.
-pub fn App.toggle_selected(edit self) {
-  station = @selected_station()
-  if not @switched_off.add(station) { @switched_off.swap_remove(station) }
-  @refresh(@now)
-  @chosen_station = station
+// Says that there are requests, so the next refresh should come at once.
+pub fn App.is_behind(self) -> Bool { not @requests.is_empty() }
+
+// Carries out the requests in order, and returns the focus that they leave. It stops at one that
+// goes by the repair list, if those before it may have reordered that list.
+fn App.take_requests(edit self) -> Focus {
+  claim result.city < @atlas.city_count
+
+  var focus = @board.focus
+  was_off = copy @switched_off
+  while @requests.first() is some(request) {
+    is_list_stale = focus != @board.focus or @switched_off != was_off
+    if is_list_stale and @goes_by_list(request) { break }
+    match @requests.remove(0) {
+      :focus(wanted) => focus = wanted
+      :toggle_selected => {
+        station = @selected_station()
+        @chosen_station = station
+        if not @switched_off.add(station) { @switched_off.swap_remove(station) }
+      }
+      :stop_pretending => @switched_off = Set()
+      :select(selection) => @chosen_station = @station_of(selection)
+    }
+  }
+
+  focus
 }
 
-// This repairs nothing, so the selection stays where it is.
-pub fn App.stop_pretending(edit self) {
-  chosen = @chosen_station
-  @switched_off = Set()
-  @refresh(@now)
-  @chosen_station = chosen
+fn App.goes_by_list(self, request: Request) -> Bool {
+  match request {
+    :focus(_) | :stop_pretending => false
+    :toggle_selected => @chosen_station is none
+    :select(selection) => selection is not :follow_first_row
+  }
+}
+
+// Switches the selected station off, or stops pretending that it is. There's no way to pretend that
+// a silent station works.
+pub fn App.toggle_selected(edit self) { @requests.push(:toggle_selected) }
+
+pub fn App.stop_pretending(edit self) { @requests.push(:stop_pretending) }
+
+// The focus that the board will have, once the requests have been carried out.
+pub fn App.wanted_focus(self) -> Focus {
+  claim result.city < @atlas.city_count
+
+  for request in reverse @requests {
+    if request is :focus(focus) { return focus }
+  }
+
+  @board.focus
 }
 
 // Moves this many cities down the list, or up if it's negative, going round at the ends.
 pub fn App.change_city(edit self, step: Int) {
-  city = (@board.focus.city + step).floor_mod(@network.cities.size)
-  @set_focus(Focus { ..@board.focus, city })
+  focus = @wanted_focus()
+  city = (focus.city + step).floor_mod(@network.cities.size)
+  @requests.push(:focus(Focus { ..focus, city }))
 }
 
 // Moves this many scopes on, or back if it's negative, going round at the ends.
 pub fn App.change_scope(edit self, step: Int) {
+  focus = @wanted_focus()
   scopes = scopes_of(@network)
-  current = scopes.find(@board.focus.scope) else panic("the scope is one of the network's")
-  @set_focus(Focus { ..@board.focus, scope: scopes[(current + step).floor_mod(scopes.size)] })
+  current = scopes.find(focus.scope) else panic("the scope is one of the network's")
+  @requests.push(:focus(Focus { ..focus, scope: scopes[(current + step).floor_mod(scopes.size)] }))
 }
 
 pub fn App.toggle_ranking(edit self) {
-  @set_focus(Focus { ..@board.focus, ranks_for_all: not @board.focus.ranks_for_all })
+  focus = @wanted_focus()
+  @requests.push(:focus(Focus { ..focus, ranks_for_all: not focus.ranks_for_all }))
 }
 
 pub fn App.toggle_layer(edit self) {
   @layer = if @layer is :warning { :loss } else { :warning }
-}
-
-fn App.set_focus(edit self, focus: Focus) {
-  proved require focus.city < @network.cities.size
-
-  @board = Board.of(@atlas, @board.delays, @board.faulty, focus)
 }
 
 // Returns every station: those that need repair, best first, and then those that are on time.
@@ -233,13 +282,25 @@ pub fn App.selected_row(self) -> Size {
   @station_order().find(@selected_station()) else panic("every station is in the list")
 }
 
-// A row past either end of the list selects that end.
-pub fn App.select_row(edit self, row: Int) {
-  order = @station_order()
-  @chosen_station = order[row.clamp(0, order.size - 1)]
+// This changes no figure, so it waits only if there are requests ahead of it.
+pub fn App.select(edit self, selection: Selection) {
+  if @is_behind() {
+    @requests.push(:select(selection))
+  } else {
+    @chosen_station = @station_of(selection)
+  }
 }
 
-pub fn App.follow_first_row(edit self) { @chosen_station = none }
+fn App.station_of(self, selection: Selection) -> Size? {
+  wanted = match selection {
+    :row(row) => row
+    :rows_down(rows) => @selected_row() + rows
+    :follow_first_row => return none
+  }
+
+  order = @station_order()
+  order[wanted.clamp(0, order.size - 1)]
+}
 
 pub fn App.city(self) -> read City { @network.cities[@board.focus.city] }
 

@@ -1,4 +1,4 @@
-import ./fixtures { equator, equator_app, hear, hearing_all_but, zoned }
+import ./fixtures { equator, equator_app, hear, hearing_all_but, settle, zoned }
 
 fn App.gains(self) -> List<(Size, Int)> {
   @board.repairs.map(repair => (repair.station, @board.average_gain(repair)))
@@ -19,23 +19,28 @@ test "repairs are ranked for the chosen city, or for all of them" {
   var app = equator_app(["AAA 1", "BBB 9", "CCC 1", "DDD 14"])
   expect app.gains() == [(1, 3333), (3, 1000)]
   app.change_city(each(1, -1))
+  settle(edit app)
   expect app.gains() == [(3, 1000), (1, 666)]
   app.toggle_ranking()
+  settle(edit app)
   expect app.gains() == [(1, 2000), (3, 1000)]
 }
 
 test "the selection stays with its station when the list is reordered" {
   var app = equator_app(["AAA 1", "BBB 9", "CCC 1", "DDD 14"])
   expect app.selected_station() == 1
-  app.select_row(1)
+  app.select(:row(1))
   app.change_city(1)
+  settle(edit app)
   expect app.selected_station() == 3 and app.selected_row() == 0
 }
 
 test "switching a silent station off and on doesn't revive it" {
   var app = equator_app(["AAA 1", "BBB 1", "CCC 1"])
   app.toggle_selected()
+  settle(edit app)
   app.toggle_selected()
+  settle(edit app)
   expect app.statuses[3] == :silent and app.board.map[2].warning == :uncovered
 }
 
@@ -56,6 +61,7 @@ test "no figure improves as stations and spares drop out" (
 
   var app = App.new(network, fixtures.at("09:00:00"))
   app.change_city(Int(city))
+  settle(edit app)
   for station, (age, delay) in heard {
     line = "{app.now - 50ms * age} {app.network.stations[station].code} {F64(delay) / 10.0}"
     app.heartbeats.read_line(line, app.now)
@@ -72,8 +78,9 @@ test "no figure improves as stations and spares drop out" (
     match loss {
       :wait(tenths) => app.refresh(app.now + 10ms * tenths)
       :switch_off(row) => {
-        app.select_row(row)
+        app.select(:row(row))
         if not app.switched_off.has(app.selected_station()) { app.toggle_selected() }
+        settle(edit app)
       }
     }
 
@@ -118,12 +125,14 @@ test "in any zone, losing a station improves nothing, and its repair regains wha
   var app = hearing_all_but(zoned(), [])
   app.change_scope(scope)
   app.change_city(city)
+  settle(edit app)
   for row in rows {
-    app.select_row(row)
+    app.select(:row(row))
     station = app.selected_station()
     if app.switched_off.has(station) { continue }
     before = copy app.board.summaries[city]
     app.toggle_selected()
+    settle(edit app)
     repair = app.board.repairs.first_where(it => it.station == station) else panic("it's off")
     regains = app.board.average_gain(repair)
     if before is some(better) and app.board.summaries[city] is some(worse) {
@@ -133,4 +142,38 @@ test "in any zone, losing a station improves nothing, and its repair regains wha
       expect before is none and app.board.summaries[city] is none and regains == 0
     }
   }
+}
+
+test "one refresh deals with all the repeats of a held key, and with silence" {
+  var app = hearing_all_but(zoned(), [])
+  key = each("c", "z", "a", "x")
+  for _ in 0..51 {
+    match key {
+      "c" => app.change_city(1)
+      "z" => app.change_scope(1)
+      "a" => app.toggle_ranking()
+      else => app.toggle_selected()
+    }
+  }
+
+  app.refresh(app.now + 11s)
+  expect not app.is_behind() and app.board.map.all(place => place.warning is :uncovered)
+  expect app.switched_off.size == Int(key == "x")
+  expect app.board.focus == Focus {
+    city: if key == "c" { 3 } else { 0 },
+    scope: if key == "z" { :whole_grid } else { :all_zones },
+    ranks_for_all: key == "a",
+  }
+}
+
+test "silence doesn't wait for requests that each need a new list" {
+  var app = hearing_all_but(zoned(), [])
+  for _ in 0..20 {
+    app.select(:rows_down(10))
+    app.toggle_selected()
+  }
+
+  app.refresh(app.now + 11s)
+  expect app.is_behind() and app.switched_off.size == 1
+  expect app.board.map.all(place => place.warning is :uncovered)
 }

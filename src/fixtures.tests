@@ -54,6 +54,15 @@ pub fn hear(edit app: App, time_of_day: Str, heard: [Str]) {
   app.refresh(now)
 }
 
+// Carries out what the user has asked for, as main does, though no time passes.
+pub fn settle(edit app: App) {
+  while app.is_behind() { app.refresh(app.now) }
+}
+
+pub fn select_station(edit app: App, station: Size) {
+  app.select(:row(app.station_order().find(station) else panic("every station is listed")))
+}
+
 const sample_json: Str = embed "../sample/network.json"
 
 // The sample network, with some of its stations and cities renamed.

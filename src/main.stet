@@ -68,9 +68,13 @@ fn catch_up(edit app: App, edit source: Source) {
 
 // A panic ends the program. Undoing it, as `ui.run` does, would leave old figures on the screen.
 fn run_on_screen(edit app: App, edit source: Source) -> ui.Ending {
+  // Keys that are pressed during a slow refresh arrive together. Escape and the key after it would
+  // then be read as Alt and that key, and both would be lost.
+  options = ui.Options { uses_alt: false }
   (ending, received) = terminal.full_screen(time_to_stop, screen => with ScreenIo = screen.io() {
-    ui.run_without_undo((edit provider) => with ui.View = edit provider {
-      if ui.every("poll", poll_interval) { catch_up(edit app, edit source) }
+    ui.run_without_undo(options, (edit provider) => with ui.View = edit provider {
+      period = if app.is_behind() { 1ms } else { poll_interval }
+      if ui.every("poll", period) { catch_up(edit app, edit source) }
       view.show(edit app)
     })
   })

@@ -170,6 +170,21 @@ test "stations go silent on time while the help is open, or a key is held down" 
   expect exit_code == 0
 }
 
+test "keys don't wait for the next poll, and none is lost behind an Escape" {
+  run_as_written()
+  send(["AAA 1", "BBB 9", "CCC 1", "DDD 14"])
+  Stdin.after(1100ms, "jj\x1bcjx")
+  Stdin.after(2s, "q")
+  (exit_code, _) = tasks.all(
+    () => main(),
+    () => {
+      screen = screen_in(1120ms)
+      expect screen.contains("Repairs for Near") and screen.contains("BBB  what if off")
+    },
+  )
+  expect exit_code == 0
+}
+
 test "a busy log doesn't keep a station alive with lines that aren't its heartbeats" {
   run_as_written()
   send(["AAA 1", "BBB 1", "CCC 1", "DDD 1"])

@@ -1,5 +1,7 @@
 import ./demo
-import ./fixtures { at, equator, equator_app, hear, hearing_all_but, sample, zoned }
+import ./fixtures {
+  at, equator, equator_app, hear, hearing_all_but, sample, select_station, settle, zoned,
+}
 import ./network { Network }
 
 const healthy: List<Str> = ["AAA 1", "BBB 1", "CCC 1", "DDD 1"]
@@ -190,6 +192,7 @@ test "where two broken stations share a cell, the one to repair first is shown" 
 test "a tile whose number is under a pin doesn't pass for the best, without color" {
   var app = equator_app(healthy)
   app.change_city(1)
+  settle(edit app)
   expect app.board.map[1].warning == :lead(10_000)
   expect drawn(app, 21, 1).text() == "###▲AAAr::▲:::...▲..."
 }
@@ -282,7 +285,7 @@ test "every number on the map is its tile's own figure, whatever the names" (
   network.stations[station % 25].code = name.map(piece => piece.in_code).join("")
   var app = coast(delays, shows_loss, network)
   app.shows_pins = true
-  app.select_row(app.station_order().find(station % 25) else panic("every station is listed"))
+  select_station(edit app, station % 25)
   (across, down) = (Axis.fit(6, columns), Axis.fit(4, rows))
   for row, line in drawn(app, columns, rows).text().lines() {
     for (column, number) in numbers_along(line) {
@@ -309,12 +312,14 @@ test "the tiles that don't count for the chosen city are faded" {
   (scope_step, city, counted) = each((0, 0, 44), (2, 3, 0), (-1, 0, 169))
   app.change_scope(scope_step)
   app.change_city(city)
+  settle(edit app)
   expect fading(app, 13, 13).count(is_faded => is_faded) == 169 - counted
 }
 
 test "a tile is faded only if none of its places counts" {
   var app = coast([0; 25], each(false, true), zoned())
   app.change_city(each(0..4))
+  settle(edit app)
   for (width, height) in [(1, 1), (2, 1), (3, 2), (6, 4)] {
     var expected = List.filled(24 / (width * height), true)
     for place, outlook in app.board.map {

@@ -3,7 +3,7 @@
 import big { Integer }
 import ./app { App }
 import ./atlas { Atlas }
-import ./fixtures { at, equator }
+import ./fixtures { at, equator, select_station, settle }
 import ./forecast
 import ./network { Corner, Network, Population, Station, Weight, Zone }
 import ./repairs { Repair }
@@ -284,7 +284,7 @@ test "the whole program's figures match the model after each event" (
       }
       :toggle(number) => {
         station = number % sensors.size
-        app.select_row(app.station_order().find(station) else panic("it's missing"))
+        select_station(edit app, station)
         app.toggle_selected()
         heard[station].is_off = not heard[station].is_off
       }
@@ -307,6 +307,7 @@ test "the whole program's figures match the model after each event" (
       }
     }
 
+    settle(edit app)
     var current = copy sensors
     for station, edit sensor in current {
       sensor.lateness = heard[station].lateness(sensor.allowed)

@@ -93,11 +93,11 @@ fn handle_keys(edit app: App) {
 
   if ui.is_pressed(:char('c'), help: "city") { app.change_city(1) }
   if ui.is_pressed(:char('C')) { app.change_city(-1) }
-  if ui.is_pressed(:char('j'), help: "station") { app.select_row(app.selected_row() + 1) }
-  if ui.is_pressed(:char('k')) { app.select_row(app.selected_row() - 1) }
-  if ui.is_pressed(:page_down) { app.select_row(app.selected_row() + 10) }
-  if ui.is_pressed(:page_up) { app.select_row(app.selected_row() - 10) }
-  if ui.is_pressed(:escape) { app.follow_first_row() }
+  if ui.is_pressed(:char('j'), help: "station") { app.select(:rows_down(1)) }
+  if ui.is_pressed(:char('k')) { app.select(:rows_down(-1)) }
+  if ui.is_pressed(:page_down) { app.select(:rows_down(10)) }
+  if ui.is_pressed(:page_up) { app.select(:rows_down(-10)) }
+  if ui.is_pressed(:escape) { app.select(:follow_first_row) }
   if ui.is_pressed(:char('m'), help: "map") { app.toggle_layer() }
   if ui.is_pressed(:char('s')) { app.shows_pins = not app.shows_pins }
   if ui.is_pressed(:char('a'), help: "all cities") { app.toggle_ranking() }
@@ -134,7 +134,7 @@ fn header(app: App) {
 
 fn city_table(edit app: App, width: Size) {
   count = app.network.cities.size
-  city = app.board.focus.city
+  city = app.wanted_focus().city
   frame_rows = 3  // the border and the heading
   ui.panel(cities_title(app, width), height: :fixed(min(count, 6) + frame_rows), () => {
     clicked = ui.table_list("cities", city_columns, count, city, takes_focus: false, (row, at) => {
@@ -228,7 +228,7 @@ fn repair_table(edit app: App, width: Size) {
         }
       },
     )
-    if clicked != selected { app.select_row(clicked) }
+    if clicked != selected { app.select(:row(clicked)) }
   })
 }
 

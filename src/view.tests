@@ -1,6 +1,8 @@
 // A Session runs the view with no terminal.
 import extra/tui { Frame }
-import ./fixtures { at, equator, equator_app, hear, hearing_all_but, sample, spared, zoned }
+import ./fixtures {
+  at, equator, equator_app, hear, hearing_all_but, sample, select_station, settle, spared, zoned,
+}
 import ./network { Network, Seconds, Station }
 
 const left = "\x1b[D"
@@ -11,8 +13,13 @@ const shift_right = "\x1b[1;2C"
 const page_down = "\x1b[6~"
 const escape = "\x1b"
 
+// Returns the first frame that isn't behind the keys.
 fn render(edit session: ui.Session, edit app: App) -> Frame {
-  session.render((edit provider) => with ui.View = edit provider { show(edit app) })
+  loop {
+    frame = session.render((edit provider) => with ui.View = edit provider { show(edit app) })
+    if not app.is_behind() { return frame }
+    app.refresh(app.now)
+  }
 }
 
 // Returns the screen after these keys, with each run of blanks as one space.
@@ -279,11 +286,12 @@ fn troubled(sites: [Site], has_slow_waves: Bool) -> App {
   app.refresh(app.now)
   for station, site in sites {
     if site.trouble is not :switched_off { continue }
-    app.select_row(app.station_order().find(station) else panic("every station is listed"))
+    select_station(edit app, station)
     app.toggle_selected()
+    settle(edit app)
   }
 
-  app.select_row(0)
+  app.select(:row(0))
   app
 }
 
@@ -589,7 +597,7 @@ fn spared_app(unusual: [Str], network: Network = spared()) -> App {
 const dune = 3
 
 fn at_dune(take app: App) -> App {
-  app.select_row(app.station_order().find(dune) else panic("every station is listed"))
+  select_station(edit app, dune)
   app
 }
 
@@ -731,7 +739,7 @@ test "that line fits 80 columns, whatever the code, the age and the delays" {
   is_spare_heard = each(true, false)
   if is_spare_heard { app.heartbeats.read_line("{app.now} SPARE {delay}", app.now) }
   app.refresh(app.now)
-  app.select_row(app.station_order().find(3) else panic("every station is listed"))
+  select_station(edit app, 3)
 
   line = lines_after(app, size: (200, 24))[21]
   expect app.heartbeats.skipped_count == 0 and tui.display_width(line) <= 80
@@ -862,4 +870,24 @@ test "the list shows its first row, unless the user is holding on to a station" 
     expect watch.selected() == (held else codes[0])
     if held is none { expect watch.rows()[0].contains(codes[0]) }
   }
+}
+
+const home = "\x1b[H"
+const end_key = "\x1b[F"
+
+const every_key =
+  "c C a z Z x u j k m ? {escape} {page_down} {home} {end_key} {left}".words().map(key => Text(key))
+
+type KeyNumber = Int where 0 <= it < 16
+type KeyNumbers = List<KeyNumber> where it.size <= 16
+
+test "keys that arrive together do just what they'd do one at a time" (numbers: KeyNumbers) {
+  var slow = Watch.new(three_silent()), quick = Watch.new(three_silent())
+  for number in numbers {
+    slow.press(every_key[number])
+    quick.session.send_keys(every_key[number])
+  }
+
+  _ = quick.frame()
+  expect lines_after(quick.app, size: (80, 50)) == lines_after(slow.app, size: (80, 50))
 }
