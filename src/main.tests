@@ -1,10 +1,11 @@
 // These tests run the real main on a fake terminal. Time is simulated, so waiting takes no time.
+import clock { FakeClock }
 import sockets { FakeSignals }
 import system { FakeDisk, FakeEnv, FakeLog, FakeStdin, FakeStdout }
 import tasks
 import unix { FakeTerminal }
 import extra/tui
-import ./fixtures { equator_json, with_spares, zoned_json }
+import ./fixtures { equator_json, with_spares, zoned, zoned_json }
 
 fn disk_with_files() -> FakeDisk {
   var disk = FakeDisk.new()
@@ -204,6 +205,50 @@ test "a busy log doesn't keep a station alive with lines that aren't its heartbe
     },
   )
   expect exit_code == 0
+}
+
+// Watches the zoned sample, with silence after 90 s and a spare for DUNE. The sensors are heard at
+// the start, and maybe again at 30 s. Returns the screens at 20 s, 32 s and 45 s.
+fn screens_when_hearing(codes: [Text], is_heard_again: Bool) -> List<Text> {
+  file = zoned_json.replace(`"silent_after_seconds": 10`, `"silent_after_seconds": 90`)
+  Fs.write_file("network.json", with_spares(file, [("DUNE", "DUNE-B")]))
+  for code in codes { send(["{code} 0.5"]) }
+  Stdin.after(46s, "q")
+  (_, screens) = tasks.all(
+    () => main(),
+    () => {
+      var seen: List<Text> = [screen_in(20s)]
+      _ = tasks.sleep(10s)
+      if is_heard_again {
+        for code in codes { send(["{code} 0.5"]) }
+      }
+
+      seen + [screen_in(2s), screen_in(13s)]
+    },
+  )
+  screens
+}
+
+fn station_codes() -> List<Text> { zoned().stations.map(station => Text(station.code)) }
+
+test "stations that the clock silenced work once they're heard again" with Clock = FakeClock.new() {
+  run_as_written()
+  Clock.jump_after(1s, each(-20s, -30s, -31s, -32s, -40s))
+  is_heard_again = each(true, false)
+  screens = screens_when_hearing(station_codes(), is_heard_again)
+  expect screens[0].contains("25 silent")
+  for screen in screens[1..] {
+    expect screen.contains(if is_heard_again { "25 on time" } else { "25 silent" })
+    expect not screen.contains("Skipped")
+  }
+}
+
+test "so does a spare" with Clock = FakeClock.new() {
+  run_as_written()
+  Clock.jump_after(1s, -31s)
+  codes = station_codes().map(code => code.replace("DUNE", "DUNE-B"))
+  screens = screens_when_hearing(codes, is_heard_again: true)
+  expect not screens[0].contains("on spare") and screens[2].contains("DUNE on spare")
 }
 
 test "the demo needs no files, and its stations drop out as time passes" {
