@@ -64,12 +64,16 @@ test "no figure improves as stations and spares drop out" (
   settle(edit app)
   for station, (age, delay) in heard {
     line = "{app.now - 50ms * age} {app.network.stations[station].code} {F64(delay) / 10.0}"
-    app.heartbeats.read_line(line, app.now)
+    app.heartbeats.read_line(line, app.network, app.now)
   }
 
   for station, spare in spares {
     (age, delay) = spare else continue
-    app.heartbeats.read_line("{app.now - 50ms * age} SPARE{station} {F64(delay) / 10.0}", app.now)
+    app.heartbeats.read_line(
+      "{app.now - 50ms * age} SPARE{station} {F64(delay) / 10.0}",
+      app.network,
+      app.now,
+    )
   }
 
   app.refresh(app.now)
@@ -106,7 +110,7 @@ test "a station that has stopped doesn't come back when the clock is set back" {
   expect app.statuses == [:on_time, :on_time, :on_time, :silent]
 
   // Nor does reading its last heartbeat again bring it back, though a new one does.
-  app.heartbeats.read_line("2027-01-07T09:00:00Z DDD 1", app.now)
+  app.heartbeats.read_line("2027-01-07T09:00:00Z DDD 1", app.network, app.now)
   app.refresh(app.now)
   expect app.board.map[2].warning == :uncovered
   hear(edit app, "09:00:06", ["DDD 1"])

@@ -50,7 +50,10 @@ pub fn equator_app(heard: [Str]) -> App {
 
 pub fn hear(edit app: App, time_of_day: Str, heard: [Str]) {
   now = at(time_of_day)
-  for station in heard { app.heartbeats.read_line("{now} {station}", now) }
+  for station in heard {
+    app.heartbeats.read_line("{now} {station}", app.network, now)
+  }
+
   app.refresh(now)
 }
 
@@ -110,7 +113,7 @@ pub fn hearing_all_but(network: Network, unheard: [Str]) -> App {
   var app = App.new(network, at("09:00:00"))
   for station in network.stations {
     if unheard.has(station.code) { continue }
-    app.heartbeats.read_line("{app.now} {station.code} 0.5", app.now)
+    app.heartbeats.read_line("{app.now} {station.code} 0.5", app.network, app.now)
   }
 
   app.refresh(app.now)

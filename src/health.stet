@@ -49,6 +49,11 @@ pub fn Status.delay(self, allowed: Millis) -> Delay {
 
 pub fn allowed_delay(station: Station) -> Millis { station.allowed_delay_seconds.units }
 
+spec fn is_recent(beat: Heartbeat, network: Network, now: Moment) -> Bool {
+  not beat.has_lapsed
+    and -2s <= now - beat.received <= Duration.from_ms(network.silent_after_seconds.units)
+}
+
 // Says that this is the status that a station's latest heartbeat gives it.
 pub spec fn is_status_of(
   status: Status,
@@ -58,13 +63,12 @@ pub spec fn is_status_of(
   now: Moment,
 ) -> Bool {
   beat = latest else return status is :silent
-  is_recent = not beat.has_lapsed
-    and -2s <= now - beat.received <= Duration.from_ms(network.silent_after_seconds.units)
+  works = is_recent(beat, network, now)
   allowed = station.allowed_delay_seconds.units
   match status {
-    :silent => not is_recent
-    :on_time => is_recent and beat.delay <= allowed
-    :late(delay) => is_recent and beat.delay > allowed and delay == beat.delay
+    :silent => not works
+    :on_time => works and beat.delay <= allowed
+    :late(delay) => works and beat.delay > allowed and delay == beat.delay
   }
 }
 
@@ -134,7 +138,7 @@ pub fn Heartbeats.new(network: Network) -> Heartbeats {
 
 // Takes in a line such as "2027-01-07T09:30:00Z ALDR 0.84". One that makes no sense is counted and
 // skipped, since the other stations still have to be followed.
-pub fn Heartbeats.read_line(edit self, line: [u8], now: Moment) {
+pub fn Heartbeats.read_line(edit self, line: [u8], network: Network, now: Moment) {
   // A line changes only its own sensor's heartbeat, and only to the one that it gives.
   claim every sensor, held in @latest {
     held == (old @latest)[sensor]
@@ -147,6 +151,15 @@ pub fn Heartbeats.read_line(edit self, line: [u8], now: Moment) {
   claim if not line.trim().starts_with("#") {
     if (old self).parse(line.trim(), now) returns (sensor, beat) {
       @latest[sensor] == later_of((old @latest)[sensor], beat, now)
+    }
+  }
+
+  // A good line that isn't too old leaves its sensor working, whatever came before it.
+  claim if not line.trim().starts_with("#") {
+    if (old self).parse(line.trim(), now) returns (sensor, beat) {
+      if is_recent(beat, network, now) {
+        @latest[sensor] is some(kept) and is_recent(kept, network, now)
+      }
     }
   }
 

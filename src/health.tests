@@ -2,7 +2,7 @@ import ./fixtures { at, equator, spared }
 
 fn after_reading(lines: [Str], network: Network = equator()) -> Heartbeats {
   var heartbeats = Heartbeats.new(network)
-  for line in lines { heartbeats.read_line(line, at("09:00:05")) }
+  for line in lines { heartbeats.read_line(line, network, at("09:00:05")) }
   heartbeats
 }
 
@@ -46,7 +46,7 @@ test "a heartbeat from the future doesn't keep a station alive" {
 test "after the clock is set back, a station is silent until it's heard again" {
   var heartbeats = after_reading(["2027-01-07T09:00:00Z AAA 0.2"])
   expect heartbeats.statuses(equator(), at("08:00:00"))[0] == :silent
-  heartbeats.read_line("2027-01-07T08:00:00Z AAA 3", at("08:00:00"))
+  heartbeats.read_line("2027-01-07T08:00:00Z AAA 3", equator(), at("08:00:00"))
   expect heartbeats.statuses(equator(), at("08:00:00"))[0] == :late(3000)
 }
 
@@ -77,8 +77,8 @@ test "a bad line is skipped, with its reason" {
 test "whatever else is in the log, a station that stops goes silent" (noise: List<List<u8>>) {
   var heartbeats = after_reading(["2027-01-07T09:00:00Z AAA 0.2"])
   for line in noise {
-    heartbeats.read_line(line, at("09:00:05"))
-    heartbeats.read_line(concat(["2027-01-07T09:00:05Z BBB ", line]), at("09:00:05"))
+    heartbeats.read_line(line, equator(), at("09:00:05"))
+    heartbeats.read_line(concat(["2027-01-07T09:00:05Z BBB ", line]), equator(), at("09:00:05"))
   }
 
   // The noise may have a true heartbeat of this station's, which can be dated up to 09:00:07.

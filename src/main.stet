@@ -44,13 +44,13 @@ fn source_of(log: cli.File?) -> Source {
 fn read_heartbeats(edit app: App, edit source: Source) {
   match edit source {
     :log(feed) => feed.poll(line => match line {
-      :whole(text) => app.heartbeats.read_line(text, Clock.now())
+      :whole(text) => app.heartbeats.read_line(text, app.network, Clock.now())
       :too_long => app.heartbeats.skip("…", :too_long)
     })
     :demo(started) => {
       now = Clock.now()
       for line in demo.heartbeat_lines(app.network, Clock.monotonic() - started, now) {
-        app.heartbeats.read_line(line, now)
+        app.heartbeats.read_line(line, app.network, now)
       }
     }
   }

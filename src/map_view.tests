@@ -71,7 +71,7 @@ test "hiding the pins shows the tiles under them" {
 test "on a crowded map, only the broken stations are marked" {
   var app = App.new(demo.network(), at("09:00:00"))
   for line in demo.heartbeat_lines(app.network, 0s, app.now) {
-    app.heartbeats.read_line(line, app.now)
+    app.heartbeats.read_line(line, app.network, app.now)
   }
 
   app.refresh(app.now)
@@ -91,7 +91,11 @@ fn coast(delays: Delays, shows_loss: Bool, take network: Network = sample()) -> 
   var app = App.new(network, at("09:00:00"))
   for station, delay in delays {
     seconds = delay else continue
-    app.heartbeats.read_line("{app.now} {app.network.stations[station].code} {seconds}", app.now)
+    app.heartbeats.read_line(
+      "{app.now} {app.network.stations[station].code} {seconds}",
+      app.network,
+      app.now,
+    )
   }
 
   app.refresh(app.now)

@@ -325,7 +325,7 @@ test "the whole program's figures match the model after each event" (
 }
 
 fn send(edit app: App, edit heard: [Heard], prefix: Str, station: Size, delay: Int) {
-  app.heartbeats.read_line("{app.now} {prefix}{station} {delay}", app.now)
+  app.heartbeats.read_line("{app.now} {prefix}{station} {delay}", app.network, app.now)
   app.refresh(app.now)
   edit last = heard[station]
   last.delay = if last.age == 0 { max(last.delay, delay) } else { delay }

@@ -278,7 +278,7 @@ fn troubled(sites: [Site], has_slow_waves: Bool) -> App {
     match sites.get(station)?.trouble else :on_time {
       :on_time | :switched_off => hear(edit app, "09:00:00", ["{site.code} 0.5"])
       :late(millis) => hear(edit app, "09:00:00", ["{site.code} {F64(millis) / 1000.0 + 3.0}"])
-      :stopped => app.heartbeats.read_line("{at("08:59:30")} {site.code} 0.5", app.now)
+      :stopped => app.heartbeats.read_line("{at("08:59:30")} {site.code} 0.5", app.network, app.now)
       :never_heard => {}
     }
   }
@@ -425,7 +425,7 @@ test "a skipped line's notice gives what's really wrong with it" (
   }
 
   line = "{stamp_text} {code} {delay_text}"
-  app.heartbeats.read_line(line, app.now)
+  app.heartbeats.read_line(line, app.network, app.now)
   app.refresh(app.now)
   notice = lines_after(app, size: (120, 24))[22]
   expect notice
@@ -735,9 +735,16 @@ test "that line fits 80 columns, whatever the code, the age and the delays" {
   }
 
   var app = App.new(network, at("09:00:00"))
-  app.heartbeats.read_line("{each("2027", "0001")}-01-07T09:00:01Z {code} {delay}", app.now)
+  app.heartbeats.read_line(
+    "{each("2027", "0001")}-01-07T09:00:01Z {code} {delay}",
+    app.network,
+    app.now,
+  )
   is_spare_heard = each(true, false)
-  if is_spare_heard { app.heartbeats.read_line("{app.now} SPARE {delay}", app.now) }
+  if is_spare_heard {
+    app.heartbeats.read_line("{app.now} SPARE {delay}", app.network, app.now)
+  }
+
   app.refresh(app.now)
   select_station(edit app, 3)
 
