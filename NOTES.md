@@ -24,6 +24,8 @@
 10. A station and its spare never count as two detections.
 11. A silent spare never stands in.
 12. A network with no spares gives the same answers as it did before there were spares.
+13. Setting the clock back never revives a silent station or spare by itself, nor keeps it silent
+    once it's heard again.
 
 ## Other rules
 - One detection range serves all stations, whatever the earthquake's magnitude.
@@ -57,11 +59,11 @@
 - A line with a negative delay is skipped and counted too, so its station goes silent. The reason
   names the station, as in `ALDR's delay is negative`. A delay of `-0.00` is zero, and is accepted.
 - Blank lines and lines that start with `#` are ignored. A line isn't read until its newline is there.
-- A station's latest heartbeat goes by its date, and not by the order of the lines. In a tie, the
-  longer delay wins. Delays are rounded to a millisecond.
-- A station that has gone silent stays so until it's heard again, even if this computer's clock is
-  set back, unless the log is then read again from its start. Setting it back by over 2 s silences
-  any station whose heartbeat is then in the future.
+- A working station's latest heartbeat goes by its date, and not by the order of the lines. In a tie,
+  the longer delay wins. Delays are rounded to a millisecond.
+- A station that has gone silent works again at any good line that's neither too old nor over 2 s
+  ahead, even one that's dated before its last heartbeat, or repeats it. Setting the clock back
+  silences any station whose heartbeat is then over 2 s ahead.
 - The log is read twice a second, and after a key that changes the figures. It has to be an ordinary
   file. If it can't be read at the start, the program exits with 1. Later, the screen says so, and
   stations go silent as time passes.

@@ -109,12 +109,24 @@ test "a station that has stopped doesn't come back when the clock is set back" {
   hear(edit app, "09:00:05", ["AAA 1", "BBB 1", "CCC 1"])
   expect app.statuses == [:on_time, :on_time, :on_time, :silent]
 
-  // Nor does reading its last heartbeat again bring it back, though a new one does.
-  app.heartbeats.read_line("2027-01-07T09:00:00Z DDD 1", app.network, app.now)
+  // Nor does a line that's too old bring it back, or make its silence look longer.
+  app.heartbeats.read_line("2027-01-07T08:59:54.999Z DDD 1", app.network, app.now)
   app.refresh(app.now)
-  expect app.board.map[2].warning == :uncovered
-  hear(edit app, "09:00:06", ["DDD 1"])
+  expect app.board.map[2].warning == :uncovered and app.silence_of(3) == 5s
+
+  // A recent one does, whether it's dated before its last heartbeat or not.
+  time_of_day = each("08:59:55", "09:00:00", "09:00:07")
+  app.heartbeats.read_line("2027-01-07T{time_of_day}Z DDD 1", app.network, app.now)
+  app.refresh(app.now)
   expect app.board.map[2].warning == :lead(28_000)
+}
+
+test "a working station still goes by the dates when the clock is set back" {
+  var app = equator_app(["AAA 1"])
+  hear(edit app, "08:59:59", ["AAA 9"])
+  expect app.statuses[0] == :on_time
+  hear(edit app, "09:00:01", ["AAA 9"])
+  expect app.statuses[0] == :late(9000)
 }
 
 type Choice = Int where 0 <= it <= 3

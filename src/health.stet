@@ -150,7 +150,7 @@ pub fn Heartbeats.read_line(edit self, line: [u8], network: Network, now: Moment
   // The sensor is left with the later of the two, unless the clock has been set back.
   claim if not line.trim().starts_with("#") {
     if (old self).parse(line.trim(), now) returns (sensor, beat) {
-      @latest[sensor] == later_of((old @latest)[sensor], beat, now)
+      @latest[sensor] == later_of((old @latest)[sensor], beat, network, now)
     }
   }
 
@@ -175,7 +175,8 @@ pub fn Heartbeats.read_line(edit self, line: [u8], network: Network, now: Moment
     return
   }
 
-  if replaces(beat, @latest[sensor], now) { @latest[sensor] = beat }
+  silent_after = Duration.from_ms(network.silent_after_seconds.units)
+  if replaces(beat, @latest[sensor], silent_after, now) { @latest[sensor] = beat }
 }
 
 pub fn Heartbeats.skip(edit self, line: [u8], problem: Problem) {
@@ -212,16 +213,19 @@ fn parse_delay(text: [u8], sensor: Size) -> Millis {
 
 spec fn is_negative(word: [u8]) -> Bool { word.to_float() is some(number) and number < 0.0 }
 
-spec fn later_of(held: Heartbeat?, beat: Heartbeat, now: Moment) -> Heartbeat {
+spec fn later_of(held: Heartbeat?, beat: Heartbeat, network: Network, now: Moment) -> Heartbeat {
   other = held else return beat
+  if other.has_lapsed and is_recent(beat, network, now) { return beat }
   if other.received - now > 2s or other.received < beat.received { return beat }
   if other.received == beat.received and other.delay < beat.delay { beat } else { other }
 }
 
-// Lines may be out of order, so the later time wins, and in a tie the longer delay. The heartbeat
-// that's held can be in the future only if this computer's clock has been set back.
-fn replaces(beat: Heartbeat, held: Heartbeat?, now: Moment) -> Bool {
+// Lines may be out of order, so the later time wins, and in a tie the longer delay. But once this
+// computer's clock has been set back, the one that's held may be in the future, or have lapsed in
+// spite of a later date than the new one's.
+fn replaces(beat: Heartbeat, held: Heartbeat?, silent_after: Duration, now: Moment) -> Bool {
   other = held else return true
+  if other.has_lapsed and beat.counts_at(now, silent_after) { return true }
   other.is_ahead_of(now) or (beat.received, beat.delay) > (other.received, other.delay)
 }
 
