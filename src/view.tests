@@ -898,3 +898,29 @@ test "keys that arrive together do just what they'd do one at a time" (numbers: 
   _ = quick.frame()
   expect lines_after(quick.app, size: (80, 50)) == lines_after(slow.app, size: (80, 50))
 }
+
+test "stations whose spares are down come after the repairs, until those spares are heard" {
+  var watch = Watch.new(spared_app(["MILL", "DUNE-B", "YEW-B"]))
+  expect screen_after(watch.app).contains("24 on time 0 late 1 silent")
+  expect figures_for("Port Alder", watch.app) == "5.5s 0.29s 3.9s"
+  expect map_after(watch.app) == map_after(spared_app(["MILL"]))
+  expect watch.rows()[..4]
+    == ["1 MILL silent 0.29s 3.9s", "DUNE spare down", "YEW spare down", "ALDR on time"]
+
+  watch.press("jj")
+  hear(edit watch.app, "09:00:01", ["YEW 0.5"])
+  expect watch.selected() == "YEW"
+  hear(edit watch.app, "09:00:02", ["YEW-B 9.0"])
+  expect watch.rows()[..3] == ["1 MILL silent 0.29s 3.9s", "DUNE spare down", "ALDR on time"]
+  expect watch.selected() == "MILL"
+}
+
+test "spare down has the color for late, and is shortened beside a long code" {
+  (code, state) = each(("DUNE", "spare down"), ("AC.COAST.DUN", "×spare"))
+  var network = spared()
+  network.stations[dune].code = code
+  var watch = Watch.new(spared_app(["MILL", "DUNE-B"], network))
+  expect watch.rows()[1] == "{code} {state}"
+  runs = watch.frame().runs().flat_map(row => row)
+  expect runs.first_where(run => run.text.contains(state))?.style == status_style(:late(0))
+}
