@@ -835,26 +835,43 @@ table Press | keys: Str               | rows: Int {
 }
 
 // Rounds are far enough apart that to miss one is to be silent. Only these sensors ever do.
-const unsteady = ["DUNE", "YEW", "ZINC"]
-type Step = round([Beat; 3]) | press(Press)
+const unsteady = ["DUNE", "DUNE-B", "YEW", "YEW-B", "ZINC"]
+type Step = round([Beat; 5]) | press(Press)
 type Steps = List<Step> where it.size <= 16
 
 fn beat_of(code: Str, beats: [Beat]) -> Beat {
   if unsteady.find(code) is some(sensor) { beats[sensor] } else { :on_time }
 }
 
+fn has_dead_spare(code: Str, beats: [Beat]) -> Bool { beat_of("{code}-B", beats) is :missed }
+
+fn hear_round(edit app: App, minute: Int, beats: [Beat]) {
+  lines = List.filled_by(beats.size, sensor => unsteady[sensor] + beats[sensor].delay)
+  hear_sensors(edit app, "10:{minute.zero_pad(2)}:00", lines.map(line => line[..]))
+}
+
+test "no dead sensor is behind a row that reads on time, or below one" (beats: [Beat; 5]) {
+  var app = App.new(spared(), at("09:00:00"))
+  hear_round(edit app, 0, beats)
+  codes = app.network.stations.map(site => Text(site.code))
+  on_time = codes.filter(code => beat_of(code, beats) is :on_time)
+  expect repair_rows(app, size: (80, 50))[codes.size - on_time.size..codes.size]
+    == on_time.filter(code => has_dead_spare(code, beats)).map(code => "{code} spare down")
+      + on_time.filter(code => not has_dead_spare(code, beats)).map(code => "{code} on time")
+}
+
 test "the list shows its first row, unless the user is holding on to a station" (steps: Steps) {
-  var watch = Watch.new(hearing_all_but(zoned(), unsteady)), beats = [Beat.missed; 3]
+  var watch = Watch.new(hearing_all_but(spared(), unsteady)), beats = [Beat.missed; 5]
   var held: Text? = none, switched_off = Set<Text>()
   var codes = whole_rows(watch.app).map(cells => cells[1])
   for minute, step in steps {
     selected = Text(held else codes[0])
     match step {
       :round(next) => {
-        lines = List.filled_by(next.size, sensor => unsteady[sensor] + next[sensor].delay)
-        hear_sensors(edit watch.app, "10:{minute.zero_pad(2)}:00", lines.map(line => line[..]))
-        is_repaired =
-          beat_of(selected, beats) is not :on_time and beat_of(selected, next) is :on_time
+        hear_round(edit watch.app, minute, next)
+        is_spare_back = has_dead_spare(selected, beats) and not has_dead_spare(selected, next)
+        is_repaired = beat_of(selected, next) is :on_time
+          and (beat_of(selected, beats) is not :on_time or is_spare_back)
         if is_repaired and not switched_off.has(selected) { held = none }
         beats = next
       }
