@@ -4,6 +4,8 @@
 - What does a spare do while its station is late? The ticket doesn't say. For now the quicker of the
   two counts, and the station still reads `late` and stays in the repair list. If the spare had to
   wait for silence, losing a late station would improve the warning, against rule 2.
+- If the selected station goes from `spare down` to `late`, has a heartbeat "ended" its `spare down`?
+  For now it stays selected, since nothing has been repaired.
 
 ## Rules that must always hold
 1. A silent station never counts toward the required number of detections. Only its spare can.
@@ -81,7 +83,8 @@
   of the network file. Those places are counted over the whole grid, whichever zones are chosen.
 - The selection follows the list's first row until the user selects a station or switches one off.
   It then stays with that station, also through `x` and `u`, until Escape, or until a heartbeat puts
-  the station back on time. A heartbeat doesn't move it while the station is switched off.
+  the station back on time, or its spare's ends its `spare down`. No heartbeat moves it while the
+  station is switched off.
 - No key is dropped, not even a repeat. Those that come while the figures are being worked out take
   effect together, in order. One that goes by the repair list, such as `j`, waits for the list that
   the keys before it leave, and the screen is refreshed in between. While keys are waiting, the mouse
@@ -92,7 +95,8 @@
   or fewer is always whole, and the list's seconds are never cut.
 - Where a state such as `late 14.0s` or `silent 30s` doesn't fit beside the codes, it's written with
   the map's mark, as `!14.0s` or `×30s`. If even that doesn't fit, it's written without its time.
-  Where `on spare` doesn't fit, it reads `spare`.
+  Where `on spare` doesn't fit, it reads `spare`, and `spare down` reads `×spare`.
+- `spare down` has the color for late. Its stations are in the network file's order.
 - A city reads `uncovered` when all of the places that count for it are. If none counts, it reads
   `too far`, with no figures, and no repair regains anything for it.
 - The cities' title says `all zones`, `whole grid`, or a zone's number and name. A network without

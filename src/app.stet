@@ -12,6 +12,9 @@ import ./worth { are_possible }
 // A row past either end of the list selects that end.
 pub type Selection = row(Int) | rows_down(Int) | follow_first_row
 
+// The parts of the stations' list, from the top down.
+pub type Section = repairs | spare_down | sound
+
 type Request = focus(Focus) | toggle_selected | stop_pretending | select(Selection)
 
 pub type App {
@@ -153,7 +156,7 @@ pub fn App.refresh(edit self, now: Moment) {
 
   was_off = copy @switched_off
   focus = @take_requests()
-  awaited = @chosen_fault()
+  old_section = @chosen_station.map(station => @section_of(station))
   @now = now
   @heartbeats.mark_lapsed(@network, now)
   heard = @heartbeats.statuses(@network, now)
@@ -169,15 +172,10 @@ pub fn App.refresh(edit self, now: Moment) {
   }
 
   // Following a repaired station down the list would scroll the other faults out of sight.
-  if awaited is some(station) and @statuses[station] is :on_time and not was_off.has(station) {
-    @chosen_station = none
+  if @chosen_station is some(station) and old_section is some(section) {
+    has_moved_down = Int(@section_of(station)) > Int(section)
+    if has_moved_down and not was_off.has(station) { @chosen_station = none }
   }
-}
-
-// Returns the chosen station, if it needs repair.
-fn App.chosen_fault(self) -> Size? {
-  station = try @chosen_station
-  if @statuses[station] is :on_time { none } else { station }
 }
 
 // Says that there are requests, so the next refresh should come at once.
@@ -257,23 +255,60 @@ pub fn App.toggle_layer(edit self) {
   @layer = if @layer is :warning { :loss } else { :warning }
 }
 
-// Returns every station: those that need repair, best first, and then those that are on time.
+pub fn App.section_of(self, station: Size) -> Section {
+  if @statuses[station] is not :on_time { return :repairs }
+  has_spare = @network.stations[station].spare is not none
+  if has_spare and @spares[station] is :silent { :spare_down } else { :sound }
+}
+
+// Returns every station: those that need repair, best first, then those whose spares are down, and
+// then the rest.
 pub fn App.station_order(self) -> List<Size> {
   claim every station in 0..@statuses.size { result.has(station) }
   claim result.size >= @board.repairs.size
   claim every row, repair in @board.repairs { result[row] == repair.station }
   claim every station in result[@board.repairs.size..] { @statuses.get(station) is some(:on_time) }
 
-  var order: List<Size> = @board.repairs.map(repair => repair.station)
-
-  // A late or silent station is faulty, so it has a repair.
-  prove every station, status in @statuses { status is :on_time or order.has(station) }
-
-  for station, status in @statuses {
-    if status is :on_time { order.push(station) }
+  // A dead spare is never listed below a station that has nothing wrong with it.
+  claim every row in @board.repairs.size..result.size {
+    if @has_dead_spare(result[row]) {
+      every above in @board.repairs.size..row { @has_dead_spare(result[above]) }
+    }
   }
 
-  order
+  ranked: List<Size> = @board.repairs.map(repair => repair.station)
+
+  // A late or silent station is faulty, so it has a repair.
+  prove every station, status in @statuses { status is :on_time or ranked.has(station) }
+
+  var spare_down = List<Size>(), sound = List<Size>()
+  for station in 0..@statuses.size {
+    invariant every done in 0..station {
+      ranked.has(done) or spare_down.has(done) or sound.has(done)
+    }
+
+    invariant every done in spare_down {
+      @statuses.get(done) is some(:on_time) and @has_dead_spare(done)
+    }
+
+    invariant every done in sound {
+      @statuses.get(done) is some(:on_time) and not @has_dead_spare(done)
+    }
+
+    match @section_of(station) {
+      :repairs => {}
+      :spare_down => spare_down.push(station)
+      :sound => sound.push(station)
+    }
+  }
+
+  ranked + spare_down + sound
+}
+
+spec fn App.has_dead_spare(self, station: Size) -> Bool {
+  @network.stations.get(station) is some(site)
+    and site.spare is not none
+    and @spares.get(station) is some(:silent)
 }
 
 pub fn App.selected_station(self) -> Size { @chosen_station else @station_order()[0] }

@@ -28,6 +28,7 @@ const title_margins = 4
 const line_width = 80
 
 const on_spare = "on spare"
+const spare_down = "spare down"
 
 const arrows: [(Key, Int, Int); 4] = [(:left, -1, 0), (:right, 1, 0), (:up, 0, -1), (:down, 0, 1)]
 
@@ -233,7 +234,8 @@ fn repair_table(edit app: App, width: Size) {
 }
 
 fn state_label(state: Str, status: Status, is_selected: Bool) {
-  style = if is_selected { Style {} } else { status_style(status) }
+  colored = status_style(if state == spare_down { :late(0) } else { status })
+  style = if is_selected { Style {} } else { colored }
   ui.with_size(height: :fixed(1), (width, _) => {
     ui.label(fitted_state(state, status, width), style: style)
   })
@@ -243,6 +245,7 @@ fn state_label(state: Str, status: Status, is_selected: Bool) {
 // for the word, and if that's not enough, the time is left out.
 fn fitted_state(state: Str, status: Status, width: Size) -> Text {
   if state == on_spare and state.size > width { return "spare" }
+  if state == spare_down and state.size > width { return "×spare" }
   if state.size <= width or not state.bytes.any(byte => byte.is_digit()) { return state }
   (word, some(time)) = state.cut(' ') else panic("a time comes after a word")
   if time.size < width { map_view.station_mark(status).text + time } else { word }
@@ -266,6 +269,7 @@ fn station_cell(app: App, row: Size, station: Size, column: Size) -> Text {
 fn state_text(app: App, station: Size) -> Text {
   if app.switched_off.has(station) { return "what if off" }
   match app.statuses[station] {
+    :on_time if app.section_of(station) is :spare_down => spare_down
     :on_time => "on time"
     :late(delay) if delay < 100_000 => "late {seconds(delay)}"
     :late(delay) => "late {roughly(Duration.from_ms(delay))}"

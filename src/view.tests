@@ -601,10 +601,15 @@ fn at_dune(take app: App) -> App {
   app
 }
 
-test "a spare isn't counted or listed, and changes nothing while its station is on time" {
+test "a spare isn't counted or listed, and changes no figure while its station is on time" {
   app = spared_app([each("DUNE-B 0.5", "DUNE-B 9.0", "DUNE-B")])
   expect lines_after(app)[0].contains("25 on time  0 late  0 silent") and lines_after(app)[22] == ""
   expect figures_for("Port Alder", app) == "5.8s 0.00s 0.0s"
+  expect app.board == hearing_all_but(zoned(), []).board
+}
+
+test "a spare that works, even late, then changes nothing on the screen" {
+  app = spared_app([each("DUNE-B 0.5", "DUNE-B 9.0")])
   expect lines_after(app, size: (80, 50))
     == lines_after(hearing_all_but(zoned(), []), size: (80, 50))
 }
@@ -655,7 +660,7 @@ test "a spare takes over when its station stops, until it goes silent itself" {
   expect figures_for("Port Alder", app) == "5.5s 0.29s 4.7s"
 
   hear_sensors(edit app, "09:00:21", ["DUNE-B -1"])
-  expect repair_rows(app)[dune] == "DUNE on time"
+  expect repair_rows(app)[0] == "DUNE spare down"
   expect figures_for("Port Alder", app) == "5.8s 0.00s 0.0s"
 }
 
@@ -710,9 +715,10 @@ test "the selected station's line gives its spare's delay, or says that it's sil
     ("DUNE-B 9.0", "'s delay is 9.00s."),
     ("DUNE-B", " is silent."),
   )
-  app = spared_app([spare])
+  var app = spared_app([spare])
   expect lines_after(at_dune(app))[21]
     == "DUNE heard 0s ago, delay 0.50s of 1.00s. Its spare{ending}"
+  select_station(edit app, 0)
   expect lines_after(app)[21] == "ALDR heard 0s ago, delay 0.50s of 1.00s."
 }
 
