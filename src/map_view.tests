@@ -1,3 +1,4 @@
+import unicode
 import ./demo
 import ./fixtures {
   at, equator, equator_app, hear, hearing_all_but, sample, select_station, settle, zoned,
@@ -238,6 +239,9 @@ table Piece | in_code: Str | in_city: Str {
   letter    | "A"          | "A"
   zero      | "0"          | "0"
   nine      | "9"          | "9"
+  wide_two  | "2"          | "２"
+  arabic    | "3"          | "\u{663}"
+  math_bold | "7"          | "\u{1d7d5}"
   less_than | "<"          | "<"
   gap       | "."          | " "
   wide      | "W"          | "港"
@@ -253,7 +257,7 @@ type Rows = Int where 1 <= it <= 9
 fn numbers_along(line: Str) -> List<(Int, Text)> {
   var numbers = List<(Int, Text)>(), before = ""
   for char in line.chars {
-    if char.is_digit() {
+    if unicode.is_digit(char) {
       column = tui.display_width(before)
       if before.bytes.last() is some('0'..='9') {
         numbers[numbers.size - 1].1.push_char(char)

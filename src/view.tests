@@ -1,4 +1,5 @@
 // A Session runs the view with no terminal.
+import unicode
 import extra/tui { Frame }
 import ./fixtures {
   at, equator, equator_app, hear, hearing_all_but, sample, select_station, settle, spared, zoned,
@@ -210,6 +211,18 @@ test "a city's name doesn't run into the tiles' numbers" {
   expect map_after(app).contains("■city") and map_after(app).contains("▲ALDR")
   expect screen_after(app).contains("Seconds of warning for District 9")
   expect map_after(app, "c").contains("■Cedar Falls")
+}
+
+test "a digit of another script doesn't put a number on an uncovered place" {
+  (name, pin) =
+    each(("２３", "■city"), ("東京２３区", "■city"), ("Area ٣", "■city"), ("東京", "■東京"))
+  var network = zoned()
+  network.cities[0].name = name
+  app = App.new(network, at("09:00:00"))
+  keys = each("", "m")
+  map = map_after(app, keys)
+  expect map.contains(pin) and not map.chars.any(char => unicode.is_digit(char))
+  expect lines_after(app, keys)[1].contains(name)
 }
 
 test "a name that ends in < doesn't turn a second into less than one" {
