@@ -6,6 +6,8 @@
   wait for silence, losing a late station would improve the warning, against rule 2.
 - If the selected station goes from `spare down` to `late`, has a heartbeat "ended" its `spare down`?
   For now it stays selected, since nothing has been repaired.
+- Should numerals that aren't decimal digits, such as `三`, `Ⅻ`, `²` or `㉓`, keep a name off the map?
+  For now they don't. The ticket names decimal digits, and `三` is in ordinary names such as `三沢`.
 
 ## Rules that must always hold
 1. A silent station never counts toward the required number of detections. Only its spare can.
@@ -19,7 +21,8 @@
 6. The repair list puts first the repair that regains most, and each repair regains what it says,
    whichever zones are chosen.
 7. Every number on the map is one tile's own figure, whole, and an uncovered place has none, whatever
-   the stations and cities are called. That's so on both maps, at every size of terminal.
+   the stations and cities are called, in any script. That's so on both maps, at every size of
+   terminal.
 8. A line with a negative delay never keeps a station or a spare working.
 9. The warning at a place that doesn't count for a city never affects that city's Warning, Lost or
    Worst, nor the seconds that a repair regains for it.
@@ -104,8 +107,8 @@
 - A tile is faded if none of its places counts for the chosen city. Its figure is still the worst of
   all of its places. The legend has a row about fading whenever the network has zones.
 - Times on the screen are rounded down.
-- The map names the selected station and the chosen city. In place of a name with a digit (0 to 9)
-  in it, it writes `station` or `city`. The rest of the screen has the real names.
+- The map names the selected station and the chosen city. In place of a name with a decimal digit of
+  any script, it writes `station` or `city`. The rest of the screen has the real names.
 - A tile that's too narrow for its number has the legend's mark. So does one whose number would be
   under a pin or its name, or straight after a name that has a `<`.
 - On a crowded map, stations that are on time aren't marked.

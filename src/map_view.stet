@@ -1,4 +1,5 @@
 // Draws the map and its legend.
+import unicode
 import extra/term_ui as ui
 import extra/tui { Frame, Run, Style }
 import ./app { App }
@@ -210,7 +211,7 @@ pub table station_mark(status: Status) -> Run {
 // Something that's marked on the map, with the name to write beside it.
 type Pin { point: Point, mark: Run, name: Text = "" }
   // The only digits on the map are the tiles' own figures.
-  claim not @name.bytes.any(byte => '0' <= byte <= '9')
+  claim not @name.char_list().any(char => unicode.is_digit(char))
 
 fn station_pin(app: App, station: Size) -> Pin {
   Pin { point: app.network.stations[station].point(), mark: station_mark(app.statuses[station]) }
@@ -218,7 +219,7 @@ fn station_pin(app: App, station: Size) -> Pin {
 
 // A digit in a name would pass for a tile's figure, so the pin just says what kind of thing it is.
 fn label(name: Str, kind: Str) -> Text {
-  if name.bytes.any(byte => byte.is_digit()) { kind } else { name }
+  if name.char_list().any(char => unicode.is_digit(char)) { kind } else { name }
 }
 
 // Later pins cover earlier ones, so nothing hides a broken station but one that matters more.

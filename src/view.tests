@@ -172,7 +172,8 @@ fn lines_after(take app: App, keys: Str = "", size: (Int, Int) = (80, 24)) -> Li
 
 // The rows of the map's panel at 80 by 24, without its border, title or legend.
 fn map_after(take app: App, keys: Str = "") -> Text {
-  lines_after(app, keys)[2..17].map(line => line.split_text("│").list()[1]).join("\n")
+  legend_row = if app.network.zones is none { 17 } else { 16 }
+  lines_after(app, keys)[2..legend_row].map(line => line.split_text("│").list()[1]).join("\n")
 }
 
 fn numbers_in(text: Str) -> List<Text> {
