@@ -1,9 +1,6 @@
 # Notes
 
 ## Open questions about the spec
-- What does a spare do while its station is late? The ticket doesn't say. For now the quicker of the
-  two counts, and the station still reads `late` and stays in the repair list. If the spare had to
-  wait for silence, losing a late station would improve the warning, against rule 2.
 - If the selected station goes from `spare down` to `late`, has a heartbeat "ended" its `spare down`?
   For now it stays selected, since nothing has been repaired.
 - Should numerals that aren't decimal digits, such as `三`, `Ⅻ`, `²` or `㉓`, keep a name off the map?
