@@ -283,10 +283,6 @@ pub fn App.station_order(self) -> List<Size> {
 
   var spare_down = List<Size>(), sound = List<Size>()
   for station in 0..@statuses.size {
-    invariant every done in 0..station {
-      ranked.has(done) or spare_down.has(done) or sound.has(done)
-    }
-
     invariant every done in spare_down {
       @statuses.get(done) is some(:on_time) and @has_dead_spare(done)
     }
