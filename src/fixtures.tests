@@ -108,14 +108,19 @@ pub fn spared() -> Network {
   Network.from_json(file) catch e { panic("the spares are invalid: {e}") }
 }
 
-// The program at 09:00:00, having just heard a delay of 0.5 from every station but these.
-pub fn hearing_all_but(network: Network, unheard: [Str]) -> App {
-  var app = App.new(network, at("09:00:00"))
-  for station in network.stations {
-    if unheard.has(station.code) { continue }
-    app.heartbeats.read_line("{app.now} {station.code} 0.5", app.network, app.now)
-  }
+// Hears a delay of 0.5 from every station and spare but these, each of which is "CODE DELAY", or
+// just "CODE" if it sends nothing.
+pub fn hear_all_but(edit app: App, time_of_day: Str, unusual: [Str]) {
+  stations = app.network.stations
+  codes = stations.map(site => Text(site.code)) + stations.filter_map(site => Text(try site.spare))
+  lines =
+    codes.map(code => Text(unusual.first_where(it => it.cut(' ').0 == code) else "{code} 0.5"))
+  hear(edit app, time_of_day, lines.map(line => line[..]).filter(line => line.has(' ')))
+}
 
-  app.refresh(app.now)
+// The program at 09:00:00, after one round of `hear_all_but`.
+pub fn hearing_all_but(network: Network, unusual: [Str]) -> App {
+  var app = App.new(network, at("09:00:00"))
+  hear_all_but(edit app, "09:00:00", unusual)
   app
 }

@@ -2,7 +2,8 @@
 import unicode
 import extra/tui { Frame }
 import ./fixtures {
-  at, equator, equator_app, hear, hearing_all_but, sample, select_station, settle, spared, zoned,
+  at, equator, equator_app, hear, hear_all_but, hearing_all_but, sample, select_station, settle,
+  spared, zoned,
 }
 import ./network { Network, Seconds, Station }
 
@@ -592,22 +593,6 @@ test "the legend explains fading, and still leaves a row for each of the sample'
   expect not screen_after(three_silent(sample())).contains("faded")
 }
 
-// Hears a delay of 0.5 from every station and spare but these, each of which is "CODE DELAY", or
-// just "CODE" if it sends nothing.
-fn hear_sensors(edit app: App, time_of_day: Str, unusual: [Str]) {
-  stations = app.network.stations
-  codes = stations.map(site => Text(site.code)) + stations.filter_map(site => Text(try site.spare))
-  lines =
-    codes.map(code => Text(unusual.first_where(it => it.cut(' ').0 == code) else "{code} 0.5"))
-  hear(edit app, time_of_day, lines.map(line => line[..]).filter(line => line.has(' ')))
-}
-
-fn spared_app(unusual: [Str], network: Network = spared()) -> App {
-  var app = App.new(network, at("09:00:00"))
-  hear_sensors(edit app, "09:00:00", unusual)
-  app
-}
-
 const dune = 3
 
 fn at_dune(take app: App) -> App {
@@ -616,20 +601,20 @@ fn at_dune(take app: App) -> App {
 }
 
 test "a spare isn't counted or listed, and changes no figure while its station is on time" {
-  app = spared_app([each("DUNE-B 0.5", "DUNE-B 9.0", "DUNE-B")])
+  app = hearing_all_but(spared(), [each("DUNE-B 0.5", "DUNE-B 9.0", "DUNE-B")])
   expect lines_after(app)[0].contains("25 on time  0 late  0 silent") and lines_after(app)[22] == ""
   expect figures_for("Port Alder", app) == "5.8s 0.00s 0.0s"
   expect app.board == hearing_all_but(zoned(), []).board
 }
 
 test "a spare that works, even late, then changes nothing on the screen" {
-  app = spared_app([each("DUNE-B 0.5", "DUNE-B 9.0")])
+  app = hearing_all_but(spared(), [each("DUNE-B 0.5", "DUNE-B 9.0")])
   expect lines_after(app, size: (80, 50))
     == lines_after(hearing_all_but(zoned(), []), size: (80, 50))
 }
 
 test "a late spare stands in at its own delay, and a repair regains only the rest" {
-  app = spared_app(["DUNE", "MILL", "DUNE-B 3.0"])
+  app = hearing_all_but(spared(), ["DUNE", "MILL", "DUNE-B 3.0"])
   expect screen_after(app).contains("23 on time 0 late 2 silent")
   expect figures_for("Port Alder", app) == "5.4s 0.35s 3.9s"
   expect repair_rows(app)[..3]
@@ -637,13 +622,13 @@ test "a late spare stands in at its own delay, and a repair regains only the res
 }
 
 test "a silent spare doesn't stand in" {
-  app = spared_app(["DUNE", "MILL", "DUNE-B"])
+  app = hearing_all_but(spared(), ["DUNE", "MILL", "DUNE-B"])
   expect figures_for("Port Alder", app) == "5.2s 0.59s 4.7s"
   expect repair_rows(app)[0] == "1 DUNE silent 0.29s 4.7s"
 }
 
 test "a station on its spare is still silent and in the list, though it regains nothing" {
-  app = spared_app(["DUNE"])
+  app = hearing_all_but(spared(), ["DUNE"])
   expect screen_after(app).contains("24 on time 0 late 1 silent")
   expect map_after(app).contains("×DUNE") and map_after(app, "j").contains("×")
   expect figures_for("Port Alder", app) == "5.8s 0.00s 0.0s"
@@ -651,59 +636,60 @@ test "a station on its spare is still silent and in the list, though it regains 
 }
 
 test "a station joins and leaves the list even when its spare keeps the figures the same" {
-  var app = spared_app([])
-  hear_sensors(edit app, "09:00:11", ["DUNE"])
+  var app = hearing_all_but(spared(), [])
+  hear_all_but(edit app, "09:00:11", ["DUNE"])
   expect repair_rows(app)[0] == "1 DUNE on spare 0.00s 0.0s"
-  hear_sensors(edit app, "09:00:12", [])
+  hear_all_but(edit app, "09:00:12", [])
   expect repair_rows(app)[0] == "ALDR on time"
 }
 
 test "a spare takes over when its station stops, until it goes silent itself" {
-  var app = spared_app(["DUNE-B 3.0"])
-  hear_sensors(edit app, "09:00:10", ["DUNE", "DUNE-B 3.0"])
+  var app = hearing_all_but(spared(), ["DUNE-B 3.0"])
+  hear_all_but(edit app, "09:00:10", ["DUNE", "DUNE-B 3.0"])
   expect repair_rows(app)[dune] == "DUNE on time"
   app.refresh(at("09:00:10.001"))
   expect repair_rows(app)[0].starts_with("1 DUNE on spare")
   expect figures_for("Port Alder", app) == "5.7s 0.060s 2.0s"
 
-  hear_sensors(edit app, "09:00:20", ["DUNE", "DUNE-B -1"])
+  hear_all_but(edit app, "09:00:20", ["DUNE", "DUNE-B -1"])
   expect lines_after(app)[22].starts_with("Skipped 1 line. Last, DUNE-B's delay is negative")
   expect repair_rows(app)[0].starts_with("1 DUNE on spare")
   app.refresh(at("09:00:20.001"))
   expect repair_rows(app)[0].starts_with("1 DUNE silent 20s")
   expect figures_for("Port Alder", app) == "5.5s 0.29s 4.7s"
 
-  hear_sensors(edit app, "09:00:21", ["DUNE-B -1"])
+  hear_all_but(edit app, "09:00:21", ["DUNE-B -1"])
   expect repair_rows(app)[0] == "DUNE spare down"
   expect figures_for("Port Alder", app) == "5.8s 0.00s 0.0s"
 }
 
 test "a spare that has stopped doesn't come back when the clock is set back" {
-  var app = spared_app(["DUNE"])
+  var app = hearing_all_but(spared(), ["DUNE"])
   app.refresh(at(each("08:00:00", "09:00:15")))
-  hear_sensors(edit app, "09:00:05", ["DUNE", "DUNE-B"])
+  hear_all_but(edit app, "09:00:05", ["DUNE", "DUNE-B"])
   expect repair_rows(app)[0] == "1 DUNE silent 0.29s 4.7s"
 }
 
 test "x switches off the station, and not its spare" {
-  app = at_dune(spared_app(["DUNE-B 3.0"]))
+  app = at_dune(hearing_all_but(spared(), ["DUNE-B 3.0"]))
   expect repair_rows(app, "x")[0] == "1 DUNE what if off 0.060s 2.0s"
   expect figures_for("Port Alder", app, "x") == "5.7s 0.060s 2.0s"
   expect figures_for("Port Alder", app, "xu") == "5.8s 0.00s 0.0s"
 }
 
 test "the quicker of a late station and its spare counts, so losing the station gains nothing" {
-  app = spared_app(["DUNE 9.0", "DUNE-B 3.0"])
+  app = hearing_all_but(spared(), ["DUNE 9.0", "DUNE-B 3.0"])
   expect repair_rows(app)[0] == "1 DUNE late 9.0s 0.060s 2.0s"
   expect figures_for("Port Alder", app, each("", "x")) == "5.7s 0.060s 2.0s"
-  expect figures_for("Port Alder", spared_app(["DUNE 3.0", "DUNE-B 9.0"])) == "5.7s 0.060s 2.0s"
+  expect figures_for("Port Alder", hearing_all_but(spared(), ["DUNE 3.0", "DUNE-B 9.0"]))
+    == "5.7s 0.060s 2.0s"
 }
 
 // The whole grid, and the last place of its second row, which only REED, SAGE, WREN and YEW hear.
 const to_far_corner = "Z" + shift_right + up.repeat(5)
 
 test "a spare that stands in counts as working" {
-  app = spared_app(["YEW", "YEW-B 5.0"])
+  app = hearing_all_but(spared(), ["YEW", "YEW-B 5.0"])
   expect figures_for("Port Alder", app, "Z") == "26.5s 0.15s 3.0s"
   expect repair_rows(app, "Z")[..2] == ["1 YEW on spare 0.15s 3.0s", "ALDR on time"]
   expect lines_after(app, to_far_corner)[20]
@@ -711,14 +697,14 @@ test "a spare that stands in counts as working" {
 }
 
 test "a station and its spare are one detection" {
-  expect lines_after(spared_app(["REED"]), to_far_corner)[20]
+  expect lines_after(hearing_all_but(spared(), ["REED"]), to_far_corner)[20]
     .ends_with("uncovered, needs 4 stations. 3 of 4 in range work.")
 }
 
 test "a long code doesn't cut the word spare" {
   var network = spared()
   network.stations[dune].code = "AC.COAST.DUN"
-  app = spared_app(["AC.COAST.DUN"], network)
+  app = hearing_all_but(network, ["AC.COAST.DUN"])
   expect repair_rows(app)[0] == "1 AC.COAST.DUN spare 0.00s 0.0s"
   expect repair_rows(app, size: (200, 50))[0] == "1 AC.COAST.DUN on spare 0.00s 0.0s"
 }
@@ -729,7 +715,7 @@ test "the selected station's line gives its spare's delay, or says that it's sil
     ("DUNE-B 9.0", "'s delay is 9.00s."),
     ("DUNE-B", " is silent."),
   )
-  var app = spared_app([spare])
+  var app = hearing_all_but(spared(), [spare])
   expect lines_after(at_dune(app))[21]
     == "DUNE heard 0s ago, delay 0.50s of 1.00s. Its spare{ending}"
   select_station(edit app, 0)
@@ -737,8 +723,8 @@ test "the selected station's line gives its spare's delay, or says that it's sil
 }
 
 test "that line is shortened to keep what a repair covers" {
-  var app = spared_app([])
-  hear_sensors(edit app, "09:00:30", ["YEW", "YEW-B"])
+  var app = hearing_all_but(spared(), [])
+  hear_all_but(edit app, "09:00:30", ["YEW", "YEW-B"])
   expect lines_after(app)[21]
     == "YEW heard 30s ago, delay 0.50s of 2.00s. Its spare is silent. Repair covers 3."
 }
@@ -814,11 +800,11 @@ test "a station that was on time already stays selected until Escape" {
   watch.press(page_down.repeat(3))
   for second, keys in ["", "x", "u"] {
     watch.press(keys)
-    hear_sensors(edit watch.app, "09:00:0{second + 1}", [])
+    hear_all_but(edit watch.app, "09:00:0{second + 1}", [])
     expect watch.selected() == "ZINC"
   }
 
-  hear_sensors(edit watch.app, "09:00:20", ["MILL"])
+  hear_all_but(edit watch.app, "09:00:20", ["MILL"])
   watch.press("?" + escape)
   expect watch.selected() == "ZINC" and not watch.app.shows_help
 
@@ -867,7 +853,7 @@ fn has_dead_spare(code: Str, beats: [Beat]) -> Bool { beat_of("{code}-B", beats)
 
 fn hear_round(edit app: App, minute: Int, beats: [Beat]) {
   lines = List.filled_by(beats.size, sensor => unsteady[sensor] + beats[sensor].delay)
-  hear_sensors(edit app, "10:{minute.zero_pad(2)}:00", lines.map(line => line[..]))
+  hear_all_but(edit app, "10:{minute.zero_pad(2)}:00", lines.map(line => line[..]))
 }
 
 test "no dead sensor is behind a row that reads on time, or below one" (beats: [Beat; 5]) {
@@ -937,10 +923,10 @@ test "keys that arrive together do just what they'd do one at a time" (numbers: 
 }
 
 test "stations whose spares are down come after the repairs, until those spares are heard" {
-  var watch = Watch.new(spared_app(["MILL", "DUNE-B", "YEW-B"]))
+  var watch = Watch.new(hearing_all_but(spared(), ["MILL", "DUNE-B", "YEW-B"]))
   expect screen_after(watch.app).contains("24 on time 0 late 1 silent")
   expect figures_for("Port Alder", watch.app) == "5.5s 0.29s 3.9s"
-  expect map_after(watch.app) == map_after(spared_app(["MILL"]))
+  expect map_after(watch.app) == map_after(hearing_all_but(spared(), ["MILL"]))
   expect watch.rows()[..4]
     == ["1 MILL silent 0.29s 3.9s", "DUNE spare down", "YEW spare down", "ALDR on time"]
 
@@ -956,7 +942,7 @@ test "spare down has the color for late, and is shortened beside a long code" {
   (code, state) = each(("DUNE", "spare down"), ("AC.COAST.DUN", "×spare"))
   var network = spared()
   network.stations[dune].code = code
-  var watch = Watch.new(spared_app(["MILL", "DUNE-B"], network))
+  var watch = Watch.new(hearing_all_but(network, ["MILL", "DUNE-B"]))
   expect watch.rows()[1] == "{code} {state}"
   runs = watch.frame().runs().flat_map(row => row)
   expect runs.first_where(run => run.text.contains(state))?.style == status_style(:late(0))
