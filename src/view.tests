@@ -1,129 +1,107 @@
-// A Session runs the view with no terminal.
 import unicode
-import extra/tui { Frame }
 import ./fixtures {
   at, equator, equator_app, hear, hear_all_but, hearing_all_but, sample, select_station, settle,
   spared, zoned,
 }
 import ./network { Network, Seconds, Station }
-
-const left = "\x1b[D"
-const right = "\x1b[C"
-const up = "\x1b[A"
-const down = "\x1b[B"
-const shift_right = "\x1b[1;2C"
-const page_down = "\x1b[6~"
-const escape = "\x1b"
-
-// Returns the first frame that isn't behind the keys.
-fn render(edit session: ui.Session, edit app: App) -> Frame {
-  loop {
-    frame = session.render((edit provider) => with ui.View = edit provider { show(edit app) })
-    if not app.is_behind() { return frame }
-    app.refresh(app.now)
-  }
-}
-
-// Returns the screen after these keys, with each run of blanks as one space.
-fn screen_after(take app: App, keys: Str = "") -> Text {
-  var session = ui.Session.new((80, 24))
-  session.send_keys(keys)
-  render(edit session, edit app).text().words().list().join(" ")
+import ./screen {
+  Screen, down, end_key, escape, home, left, page_down, page_up, right, shift_right, up,
 }
 
 fn two_late() -> App { equator_app(["AAA 1", "BBB 9", "CCC 1", "DDD 14"]) }
 
 test "each city shows its warning and what it has lost" {
-  screen = screen_after(two_late())
-  expect screen.contains("Equator 2 on time 2 late 0 silent 09:00:00 UTC")
-  expect screen.contains("Far 47.0s 4.33s 8.0s") and screen.contains("Near 11.0s 1.66s 3.0s")
+  shown = Screen(two_late()).text()
+  expect shown.contains("Equator 2 on time 2 late 0 silent 09:00:00 UTC")
+  expect shown.contains("Far 47.0s 4.33s 8.0s") and shown.contains("Near 11.0s 1.66s 3.0s")
 }
 
 test "a city with no covered place has no warning time" {
-  expect screen_after(equator_app(["CCC 1"])).contains("Far uncovered")
+  expect Screen(equator_app(["CCC 1"])).text().contains("Far uncovered")
 }
 
 test "the repair list follows the city" {
-  expect screen_after(two_late()).contains("1 BBB late 9.0s 3.33s 8.0s")
-  expect screen_after(two_late(), each("c", "C")).contains("1 DDD late 14.0s 1.00s 3.0s")
-  expect screen_after(two_late(), "ca").contains("1 BBB late 9.0s 2.00s 8.0s")
+  expect Screen(two_late()).text().contains("1 BBB late 9.0s 3.33s 8.0s")
+  expect Screen(two_late(), each("c", "C")).text().contains("1 DDD late 14.0s 1.00s 3.0s")
+  expect Screen(two_late(), "ca").text().contains("1 BBB late 9.0s 2.00s 8.0s")
 }
 
 test "the selected station is described" {
-  expect screen_after(two_late(), "k").contains("BBB heard 0s ago, delay 9.00s of 1.00s.")
-  expect screen_after(two_late(), "jjjjjk").contains("AAA heard 0s ago")
-  expect screen_after(equator_app([]))
+  expect Screen(two_late(), "k").text().contains("BBB heard 0s ago, delay 9.00s of 1.00s.")
+  expect Screen(two_late(), "jjjjjk").text().contains("AAA heard 0s ago")
+  expect Screen(equator_app([]))
+    .text()
     .contains("CCC never heard. Helps cover 3, with other repairs.")
 
   var app = two_late()
   hear(edit app, "09:05:00", ["AAA 1", "BBB 1", "CCC 1"])
-  screen = screen_after(app)
-  expect screen.contains("1 DDD silent 5m 9.33s 28.0s") and screen.contains("covers 1 place.")
+  shown = Screen(app).text()
+  expect shown.contains("1 DDD silent 5m 9.33s 28.0s") and shown.contains("covers 1 place.")
 }
 
 test "the arrows choose a place, whose figures are spelled out" {
-  expect screen_after(two_late(), each("", down))
+  expect Screen(two_late(), each("", down))
+    .text()
     .contains("At 0.00°N 1.00°E: 48.0s of warning, 2.0s lost. 4 of 4 in range work.")
-  expect screen_after(two_late(), "c{left}{left}").contains("0.00°E: too late to warn, 0.0s lost.")
-  expect screen_after(equator_app(["CCC 1"]), each(right, shift_right))
+  expect Screen(two_late(), "c{left}{left}").text().contains("0.00°E: too late to warn, 0.0s lost.")
+  expect Screen(equator_app(["CCC 1"]), each(right, shift_right))
+    .text()
     .contains("At 0.00°N 2.00°E: uncovered, needs 2 stations. 1 of 2 in range work.")
 }
 
 test "Down moves the cursor, and not a table's selection" {
-  expect screen_after(two_late(), down) == screen_after(two_late())
+  expect Screen(two_late(), down).text() == Screen(two_late()).text()
 }
 
 test "x shows what losing a station would cost, and says that it's pretending" {
-  screen = screen_after(two_late(), "jx")
-  expect screen.contains("1 DDD what if off 9.33s 28.0s") and screen.contains("Far 38.6s")
-  expect screen.contains("WHAT IF: 1 off. Press u to undo.")
-  expect screen_after(two_late(), each("jxx", "jxu")) == screen_after(two_late(), "j")
+  shown = Screen(two_late(), "jx").text()
+  expect shown.contains("1 DDD what if off 9.33s 28.0s") and shown.contains("Far 38.6s")
+  expect shown.contains("WHAT IF: 1 off. Press u to undo.")
+  expect Screen(two_late(), each("jxx", "jxu")).text() == Screen(two_late(), "j").text()
 }
 
 test "? opens the help, which fits a small terminal, and closes it" {
-  screen = screen_after(two_late(), "?")
-  expect screen.contains("Each tile is a place") and screen.contains("stop pretending for every")
-  expect screen_after(two_late(), each("??", "?\x1b")) == screen_after(two_late())
+  shown = Screen(two_late(), "?").text()
+  expect shown.contains("Each tile is a place") and shown.contains("stop pretending for every")
+  expect Screen(two_late(), each("??", "?{escape}")).text() == Screen(two_late()).text()
 }
 
-fn last_row_of_panels(take app: App) -> Size? {
-  var session = ui.Session.new((80, 24))
-  render(edit session, edit app).text().lines().find_last_where(line => line.contains("╰"))
-}
+fn Screen.last_row_of_panels(self) -> Size? { @lines().find_last_where(line => line.contains("╰")) }
 
 test "a notice doesn't resize the map" {
   var troubled = equator_app(["ZZZ 1"])
   troubled.toggle_selected()
   troubled.feed_problem = each(none, "it's gone")
-  expect last_row_of_panels(troubled) == 19 and last_row_of_panels(two_late()) == 19
+  expect Screen(troubled).last_row_of_panels() == 19
+    and Screen(two_late()).last_row_of_panels() == 19
 }
 
 test "Page Down moves through the stations" {
-  expect screen_after(two_late(), page_down) == screen_after(two_late(), "jjj")
+  expect Screen(two_late(), page_down).text() == Screen(two_late(), "jjj").text()
 }
 
 test "a line that was skipped is shown" {
-  expect screen_after(equator_app(["ZZZ 1"]))
+  expect Screen(equator_app(["ZZZ 1"]))
+    .text()
     .contains("Skipped 1 line. Last, no such station: 2027-01-07T09:00:00")
 }
 
 test "any keys and clicks work on a screen of any size" (columns: u8, rows: u8, choices: List<u8>) {
-  var app = two_late(), session = ui.Session.new((Int(columns), Int(rows) / 4))
-  _ = render(edit session, edit app)
+  var screen = Screen(two_late(), size: (Int(columns), Int(rows) / 4))
   for choice in choices.first_items(20) {
-    events = session.active_events()
-    session.send_event(events[choice % events.size])
-    _ = render(edit session, edit app)
-    expect app.station_order().sorted() == [0, 1, 2, 3]
+    events = screen.session.active_events()
+    screen.session.send_event(events[choice % events.size])
+    screen.redraw()
+    expect screen.app.station_order().sorted() == [0, 1, 2, 3]
   }
 }
 
 test "a very long delay is written in larger units" {
-  expect screen_after(equator_app(["AAA 1", "BBB 7200", "CCC 1", "DDD 1"])).contains("BBB late 2h")
+  expect Screen(equator_app(["AAA 1", "BBB 7200", "CCC 1", "DDD 1"])).text().contains("BBB late 2h")
 }
 
 test "a skipped line can't send commands to the terminal" {
-  expect not screen_after(equator_app(["\x1b[2J 1"])).contains("\x1b")
+  expect not Screen(equator_app(["\x1b[2J 1"])).text().contains("\x1b")
 }
 
 test "the titles say what is mapped, and whom the repairs are for" {
@@ -132,49 +110,37 @@ test "the titles say what is mapped, and whom the repairs are for" {
     ("cm", "Seconds lost by Near", "Repairs for Near"),
     ("amm", "Seconds of warning for Far", "Repairs for all cities"),
   )
-  screen = screen_after(two_late(), keys)
-  expect screen.contains(map) and screen.contains(repairs)
+  shown = Screen(two_late(), keys).text()
+  expect shown.contains(map) and shown.contains(repairs)
 }
 
 test "s hides the pins, and Page Up goes back" {
-  expect screen_after(two_late()).contains("!BBB")
-  expect not screen_after(two_late(), "s").contains("!BBB")
-  expect screen_after(two_late(), "jjj\x1b[5~") == screen_after(two_late())
+  expect Screen(two_late()).text().contains("!BBB")
+  expect not Screen(two_late(), "s").text().contains("!BBB")
+  expect Screen(two_late(), "jjj{page_up}").text() == Screen(two_late()).text()
 }
 
 // The sample has several rows, and more than two cities.
 fn coast() -> App { App.new(sample(), at("09:00:00")) }
 
 test "Up goes north, and C goes back a city" {
-  expect screen_after(coast()).contains("At 44.60°N 122.50°W")
-  expect screen_after(coast(), up).contains("At 44.83°N 122.50°W")
-  expect screen_after(coast(), down).contains("At 44.37°N 122.50°W")
-  expect screen_after(coast(), "C").contains("Repairs for Kiln Ridge")
+  expect Screen(coast()).text().contains("At 44.60°N 122.50°W")
+  expect Screen(coast(), up).text().contains("At 44.83°N 122.50°W")
+  expect Screen(coast(), down).text().contains("At 44.37°N 122.50°W")
+  expect Screen(coast(), "C").text().contains("Repairs for Kiln Ridge")
 }
 
 // Returns a click on the last row that has this text, in the tables.
-fn click_on(take app: App, text: Str) -> Text {
-  var session = ui.Session.new((80, 24))
-  lines = render(edit session, edit app).text().lines().map(line => Text(line))
-  row = lines.find_last_where(line => line.contains(text)) else panic("it isn't on the screen")
+fn Screen.click_on(self, text: Str) -> Text {
+  row = @lines().find_last_where(line => line.contains(text)) else panic("it isn't on the screen")
   "\x1b[<0;50;{row + 1}M\x1b[<0;50;{row + 1}m"
 }
 
 test "a click chooses a city or a station" {
-  expect screen_after(coast(), "c" + click_on(coast(), "Marrow Bay")) == screen_after(coast(), "cc")
-  expect screen_after(two_late(), click_on(two_late(), "DDD")) == screen_after(two_late(), "j")
-}
-
-fn lines_after(take app: App, keys: Str = "", size: (Int, Int) = (80, 24)) -> List<Text> {
-  var session = ui.Session.new(size)
-  session.send_keys(keys)
-  render(edit session, edit app).text().lines().map(line => Text(line))
-}
-
-// The rows of the map's panel at 80 by 24, without its border, title or legend.
-fn map_after(take app: App, keys: Str = "") -> Text {
-  legend_row = if app.network.zones is none { 17 } else { 16 }
-  lines_after(app, keys)[2..legend_row].map(line => line.split_text("│").list()[1]).join("\n")
+  expect Screen(coast(), "c" + Screen(coast()).click_on("Marrow Bay")).text()
+    == Screen(coast(), "cc").text()
+  expect Screen(two_late(), Screen(two_late()).click_on("DDD")).text()
+    == Screen(two_late(), "j").text()
 }
 
 fn numbers_in(text: Str) -> List<Text> {
@@ -189,30 +155,30 @@ fn numbers_in(text: Str) -> List<Text> {
 test "a station's code doesn't put a number on an uncovered place" {
   app = App.new(sample([("NOOK", "31")]), at("09:00:00"))
   keys = each("", "m")
-  expect screen_after(app, keys).contains("│ 1 31 silent")
-  expect screen_after(app, keys).contains("31 never heard")
-  map = map_after(app, keys)
+  expect Screen(app, keys).text().contains("│ 1 31 silent")
+  expect Screen(app, keys).text().contains("31 never heard")
+  map = Screen(app, keys).map()
   expect numbers_in(map).is_empty()
   expect map.contains("×station")
 }
 
 test "a code with a digit in it doesn't run into the tiles' numbers" {
   app = hearing_all_but(sample([("NOOK", "K04")]), ["K04"])
-  map = map_after(app)
-  expect not map.contains("K04") and screen_after(app).contains("K04 never heard")
+  map = Screen(app).map()
+  expect not map.contains("K04") and Screen(app).text().contains("K04 never heard")
 
   row = map.lines().find_where(line => line.contains("×station")) else panic("it has no label")
-  expect numbers_in(map_after(app, "s").lines()[row]).join(" ")
+  expect numbers_in(Screen(app, "s").map().lines()[row]).join(" ")
     == "0 0 0 0 <1 7 15 20 27 31 40 48 51"
   expect numbers_in(map.lines()[row]).join(" ") == "0 0 0 0 <1 7 31 40 48 51"
 }
 
 test "a city's name doesn't run into the tiles' numbers" {
   app = hearing_all_but(sample([("Port Alder", "District 9")]), [])
-  expect not map_after(app).contains("District")
-  expect map_after(app).contains("■city") and map_after(app).contains("▲ALDR")
-  expect screen_after(app).contains("Seconds of warning for District 9")
-  expect map_after(app, "c").contains("■Cedar Falls")
+  expect not Screen(app).map().contains("District")
+  expect Screen(app).map().contains("■city") and Screen(app).map().contains("▲ALDR")
+  expect Screen(app).text().contains("Seconds of warning for District 9")
+  expect Screen(app, "c").map().contains("■Cedar Falls")
 }
 
 test "a digit of another script doesn't put a number on an uncovered place" {
@@ -222,55 +188,45 @@ test "a digit of another script doesn't put a number on an uncovered place" {
   network.cities[0].name = name
   app = App.new(network, at("09:00:00"))
   keys = each("", "m")
-  map = map_after(app, keys)
+  map = Screen(app, keys).map()
   expect map.contains(pin) and not map.chars.any(char => unicode.is_digit(char))
-  expect lines_after(app, keys)[1].contains(name)
+  expect Screen(app, keys).titles().contains(name)
 }
 
 test "a name that ends in < doesn't turn a second into less than one" {
   app = hearing_all_but(sample([("ALDR", "ALDER<")]), [])
-  expect map_after(app, "s").contains(" 0  0  0  0  1  9 ")
-  expect map_after(app).contains("▲ALDER<") and not map_after(app).contains("ALDER<1")
-}
-
-fn repair_rows(take app: App, keys: Str = "", size: (Int, Int) = (80, 24)) -> List<Text> {
-  repair_rows_in(lines_after(app, keys, size))
-}
-
-// The words of each row of the repair table that's on the screen, without the scroll bar.
-fn repair_rows_in(lines: [Text]) -> List<Text> {
-  cells = lines.filter_map(line => line.split_text("│").get(3))
-  heading = cells.find_where(cell => cell.contains("Regains")) else panic("there's no table")
-  cells[heading + 1..].map(cell => cell.replace("┃", "").words().list().join(" "))
+  expect Screen(app, "s").map().contains(" 0  0  0  0  1  9 ")
+  expect Screen(app).map().contains("▲ALDER<") and not Screen(app).map().contains("ALDER<1")
 }
 
 test "long codes can be told apart in the repair list" {
   network = sample([("ALDR", "AC.COAST.00.ALDR"), ("BLUF", "AC.COAST.00.BLUF")])
   app = hearing_all_but(network, ["AC.COAST.00.ALDR", "AC.COAST.00.BLUF"])
-  expect repair_rows(app, size: (200, 50))[..2]
+  expect Screen(app, size: (200, 50)).repair_rows()[..2]
     == ["1 AC.COAST.00.BLUF silent 0.82s 23.3s", "2 AC.COAST.00.ALDR silent 0.70s 22.3s"]
-  expect repair_rows(app)[..2]
+  expect Screen(app).repair_rows()[..2]
     == ["1 AC.CO….BLUF silent 0.82s 23.3s", "2 AC.CO….ALDR silent 0.70s 22.3s"]
 }
 
 test "a code of 12 characters is whole, and doesn't cut into the delay beside it" {
   var app = hearing_all_but(sample([("ALDR", "AC.COAST.ALD")]), [])
   hear(edit app, "09:00:01", ["AC.COAST.ALD 14"])
-  expect repair_rows(app, size: (200, 50))[0].starts_with("1 AC.COAST.ALD late 14.0s ")
-  expect repair_rows(app)[0].starts_with("1 AC.COAST.ALD !14.0s ")
+  expect Screen(app, size: (200, 50)).repair_rows()[0].starts_with("1 AC.COAST.ALD late 14.0s ")
+  expect Screen(app).repair_rows()[0].starts_with("1 AC.COAST.ALD !14.0s ")
 }
 
 test "nor does it when the ranks have two digits" {
   network = sample([("ALDR", "AC.COAST.ALD")])
   var app = hearing_all_but(network, [])
   for station in network.stations[..10] { hear(edit app, "09:00:01", ["{station.code} 14"]) }
-  expect repair_rows(app, size: (80, 40))[..10].all(row => row.contains(" !14.0s "))
+  expect Screen(app, size: (80, 40)).repair_rows()[..10].all(row => row.contains(" !14.0s "))
 }
 
 test "a repair's seconds are whole, however many they are" {
   var network = equator()
   network.s_wave_km_per_second = 0.1
-  expect repair_rows(hearing_all_but(network, ["DDD"]))[0] == "1 DDD silent 737.29s 2211.8s"
+  expect Screen(hearing_all_but(network, ["DDD"])).repair_rows()[0]
+    == "1 DDD silent 737.29s 2211.8s"
 }
 
 type CodeSize = Int where 1 <= it <= 45
@@ -343,7 +299,7 @@ test "a row of the repair list says which station it is, and cuts no seconds" (
   }
 
   has_room = needed <= max(size.0 / 3, 39)
-  shown_rows = repair_rows(app, size: size)
+  shown_rows = Screen(app, size: size).repair_rows()
   for row, cells in rows {
     [rank, code, state, regains, up_to] = cells
     if has_room { expect shown_rows[row] == cells.join(" ").trim() }
@@ -371,14 +327,15 @@ test "a row of the repair list says which station it is, and cuts no seconds" (
 test "codes are fitted again when the terminal is resized" {
   var app = hearing_all_but(sample([("ALDR", "AC.COAST.00.ALDR")]), [])
   hear(edit app, "09:00:01", ["AC.COAST.00.ALDR 14"])
-  var session = ui.Session.new((80, 24))
+  var screen = Screen(app)
   for (columns, row) in [
     (80, "1 AC.C….ALDR !14.0s "),
     (200, "1 AC.COAST.00.ALDR late 14.0s "),
     (120, "1 AC.C….ALDR late 14.0s "),
   ] {
-    session.resize((columns, 24))
-    expect render(edit session, edit app).text().words().list().join(" ").contains(row)
+    screen.session.resize((columns, 24))
+    screen.redraw()
+    expect screen.text().contains(row)
   }
 }
 
@@ -394,15 +351,15 @@ test "a line with a negative delay is skipped, and the notice says whose it is" 
     ("-0.02", "Skipped 1 line. Last, ALDR's delay is negative: 2027-01-07T09:00:00"),
     ("soon", "Skipped 1 line. Last, the delay isn't a number of seconds: 2027-01-07"),
   )
-  lines = lines_after(after_delay_of(delay))
+  lines = Screen(after_delay_of(delay)).lines()
   expect lines[0].contains("24 on time  0 late  1 silent")
   expect lines[22].starts_with(notice)
 }
 
 test "a station that's a day late still counts, at its measured delay" {
   app = after_delay_of("86400")
-  expect screen_after(app).contains("24 on time 1 late 0 silent")
-  expect repair_rows(app)[0] == "1 ALDR late 24h 0.12s 3.7s"
+  expect Screen(app).text().contains("24 on time 1 late 0 silent")
+  expect Screen(app).repair_rows()[0] == "1 ALDR late 24h 0.12s 3.7s"
 }
 
 type Stamp = now | future | unreadable
@@ -442,17 +399,10 @@ test "a skipped line's notice gives what's really wrong with it" (
   line = "{stamp_text} {code} {delay_text}"
   app.heartbeats.read_line(line, app.network, app.now)
   app.refresh(app.now)
-  notice = lines_after(app, size: (120, 24))[22]
+  notice = Screen(app, size: (120, 24)).footer().notice
   expect notice
     == if reason is some(why) { "Skipped 1 line. Last, {why}: {line.trim()}" } else { "" }
   expect app.statuses.all(status => status is :silent) == (reason is not none)
-}
-
-// Returns what the cities' table says after a city's name.
-fn figures_for(city: Str, take app: App, keys: Str = "") -> Text {
-  cells = lines_after(app, keys).filter_map(line => line.split_text("│").get(3))
-  row = cells.first_where(cell => cell.starts_with(city)) else panic("it isn't in the table")
-  row.trim_prefix(city).words().list().join(" ")
 }
 
 fn three_silent(network: Network = zoned()) -> App {
@@ -466,33 +416,29 @@ fn coast_silent() -> App {
 
 test "a city's figures go by the places that count for it" {
   healthy = hearing_all_but(zoned(), [])
-  expect healthy.network.cities.map(city => figures_for(city.name, healthy))
+  expect healthy.network.cities.map(city => Screen(healthy).figures_for(city.name))
     == ["5.8s 0.00s 0.0s", "13.6s 0.00s 0.0s", "14.6s 0.00s 0.0s", "40.3s 0.00s 0.0s"]
-  expect figures_for("Port Alder", three_silent()) == "5.2s 0.59s 4.7s"
+  expect Screen(three_silent()).figures_for("Port Alder") == "5.2s 0.59s 4.7s"
 }
 
 test "a city is uncovered when all of the places that count for it are" {
   app = coast_silent()
-  expect figures_for("Port Alder", app) == "0.4s 5.41s 26.0s"
-  expect figures_for("Marrow Bay", app) == "uncovered 14.62s 41.2s"
-  expect not numbers_in(map_after(app, "cc")).is_empty()
-}
-
-// The first three rows of the repair list, without their ranks and states.
-fn top_repairs(take app: App, keys: Str = "") -> Text {
-  repair_rows(app, keys)[..3].map(row => row[2..].replace(" silent", "")).join(", ")
+  expect Screen(app).figures_for("Port Alder") == "0.4s 5.41s 26.0s"
+  expect Screen(app).figures_for("Marrow Bay") == "uncovered 14.62s 41.2s"
+  expect not numbers_in(Screen(app, "cc").map()).is_empty()
 }
 
 test "repairs go by the places that count for the city" {
-  expect top_repairs(three_silent()) == "DUNE 0.29s 4.7s, MILL 0.29s 3.9s, YEW 0.00s 0.0s"
+  expect Screen(three_silent()).top_repairs() == "DUNE 0.29s 4.7s, MILL 0.29s 3.9s, YEW 0.00s 0.0s"
 }
 
 test "repairs for all cities go by their populations" {
-  expect top_repairs(three_silent(), "a") == "MILL 0.59s 3.9s, DUNE 0.17s 4.7s, YEW 0.00s 0.0s"
+  expect Screen(three_silent(), "a").top_repairs()
+    == "MILL 0.59s 3.9s, DUNE 0.17s 4.7s, YEW 0.00s 0.0s"
 
   var network = zoned()
   for edit city in network.cities { city.population = none }
-  expect top_repairs(three_silent(network), "a")
+  expect Screen(three_silent(network), "a").top_repairs()
     == "DUNE 0.38s 4.7s, MILL 0.35s 3.9s, YEW 0.00s 0.0s"
 }
 
@@ -506,70 +452,73 @@ test "z steps through the zones and the whole grid, and Z steps back" {
     ("Z", "over the whole grid"),
     ("ZZ", "zone 2: Valley Fault"),
   )
-  expect lines_after(three_silent(), keys)[1].contains("╭ Cities, {title} ─")
+  expect Screen(three_silent(), keys).titles().contains("╭ Cities, {title} ─")
 }
 
 test "a long zone name gets the whole title" {
   var network = zoned()
   if edit network.zones is some(zones) { zones[0].name = "Cascadia Subduction Zone (North)" }
-  expect lines_after(three_silent(network), "z")[1]
+  expect Screen(three_silent(network), "z")
+    .titles()
     .ends_with("╭ 1: Cascadia Subduction Zone (North) ╮")
 }
 
 test "each zone has its own figures and repairs" {
   app = three_silent()
-  expect figures_for("Port Alder", app, "z") == "9.6s 0.66s 4.7s"
-  expect top_repairs(app, "z") == "DUNE 0.66s 4.7s, YEW 0.00s 0.0s, MILL 0.00s 0.0s"
-  expect figures_for("Port Alder", app, "zz") == "2.0s 0.53s 3.9s"
-  expect top_repairs(app, "zz") == "MILL 0.50s 3.9s, DUNE 0.035s 0.4s, YEW 0.00s 0.0s"
+  expect Screen(app, "z").figures_for("Port Alder") == "9.6s 0.66s 4.7s"
+  expect Screen(app, "z").top_repairs() == "DUNE 0.66s 4.7s, YEW 0.00s 0.0s, MILL 0.00s 0.0s"
+  expect Screen(app, "zz").figures_for("Port Alder") == "2.0s 0.53s 3.9s"
+  expect Screen(app, "zz").top_repairs() == "MILL 0.50s 3.9s, DUNE 0.035s 0.4s, YEW 0.00s 0.0s"
   expect app.network.cities.all(city => {
-    figures_for(city.name, coast_silent(), "z").starts_with("uncovered")
+    Screen(coast_silent(), "z").figures_for(city.name).starts_with("uncovered")
   })
 }
 
 test "a city that no place counts for is too far, and no repair regains anything for it" {
-  expect figures_for("Kiln Ridge", three_silent(), "zz") == "too far"
-  expect top_repairs(three_silent(), "zzC") == "YEW 0.00s 0.0s, DUNE 0.00s 0.0s, MILL 0.00s 0.0s"
+  expect Screen(three_silent(), "zz").figures_for("Kiln Ridge") == "too far"
+  expect Screen(three_silent(), "zzC").top_repairs()
+    == "YEW 0.00s 0.0s, DUNE 0.00s 0.0s, MILL 0.00s 0.0s"
 }
 
 test "on the whole grid every place counts equally, as in a network without zones" {
   (app, keys) =
     each((three_silent(), "Z"), (three_silent(sample()), ""), (three_silent(sample()), "z"))
-  expect screen_after(app, keys).contains("whole grid")
-  expect figures_for("Port Alder", app, keys) == "24.9s 1.82s 57.5s"
-  expect top_repairs(app, keys) == "YEW 1.34s 57.5s, MILL 0.33s 3.9s, DUNE 0.16s 4.7s"
+  expect Screen(app, keys).text().contains("whole grid")
+  expect Screen(app, keys).figures_for("Port Alder") == "24.9s 1.82s 57.5s"
+  expect Screen(app, keys).top_repairs() == "YEW 1.34s 57.5s, MILL 0.33s 3.9s, DUNE 0.16s 4.7s"
 }
 
 test "populations still apply on the whole grid" {
-  expect top_repairs(three_silent(), "Za") == "YEW 0.90s 74.4s, DUNE 0.21s 4.7s, MILL 0.16s 3.9s"
-  expect top_repairs(three_silent(sample()), "a")
+  expect Screen(three_silent(), "Za").top_repairs()
+    == "YEW 0.90s 74.4s, DUNE 0.21s 4.7s, MILL 0.16s 3.9s"
+  expect Screen(three_silent(sample()), "a").top_repairs()
     == "YEW 1.08s 74.4s, MILL 0.28s 3.9s, DUNE 0.19s 4.7s"
 }
 
 test "choosing a zone keeps the city, the cursor and the pretending" {
-  screen = screen_after(three_silent(), "xc{up}z")
-  expect screen.contains("DUNE what if off") and screen.contains("WHAT IF: 1 off")
-  expect screen.contains("Repairs for Cedar Falls") and screen.contains("At 44.83°N 122.50°W")
+  shown = Screen(three_silent(), "xc{up}z").text()
+  expect shown.contains("DUNE what if off") and shown.contains("WHAT IF: 1 off")
+  expect shown.contains("Repairs for Cedar Falls") and shown.contains("At 44.83°N 122.50°W")
 }
 
 test "without zones, z and Z do nothing and aren't offered" {
-  expect screen_after(two_late(), each("z", "Z")) == screen_after(two_late())
-  expect not screen_after(two_late()).contains("z zone")
+  expect Screen(two_late(), each("z", "Z")).text() == Screen(two_late()).text()
+  expect not Screen(two_late()).text().contains("z zone")
 }
 
 test "the keys and every line of the help fit a small terminal" {
-  expect lines_after(three_silent())[23].contains("z zone")
-  expect lines_after(three_silent())[23].ends_with("q quit")
-  shown = lines_after(three_silent(), "?")
+  expect Screen(three_silent()).footer().keys.contains("z zone")
+  expect Screen(three_silent()).footer().keys.ends_with("q quit")
+  shown = Screen(three_silent(), "?").lines()
   for line in help.lines() { expect shown.any(row => row.contains(line)) }
   expect shown.any(row => row.contains("│ escape close  q quit"))
 }
 
 test "the line under the map says when the cursor's place doesn't count" {
   app = hearing_all_but(zoned(), [])
-  expect lines_after(app)[20]
+  expect Screen(app).footer().place
     == "At 44.60°N 122.50°W: 15.8s of warning, 0.0s lost. Doesn't count. 12/12 work."
-  expect lines_after(app, each(left + left, "Z"))[20].ends_with(" in range work.")
+  expect Screen(app, each(left + left, "Z")).footer().place.ends_with(" in range work.")
 }
 
 test "that line fits a small terminal at every place" {
@@ -587,10 +536,12 @@ test "that line fits a small terminal at every place" {
 
 test "the legend explains fading, and still leaves a row for each of the sample's" {
   keys = each("s", "sm", "sZ")
-  expect lines_after(three_silent(), keys)[18].contains("faded  doesn't count for this city")
-  expect map_after(three_silent(), keys).lines()[..13]
-    == map_after(three_silent(sample()), keys).lines()[1..14]
-  expect not screen_after(three_silent(sample())).contains("faded")
+  expect Screen(three_silent(), keys)
+    .last_legend_row()
+    .contains("faded  doesn't count for this city")
+  expect Screen(three_silent(), keys).map().lines()[..13]
+    == Screen(three_silent(sample()), keys).map().lines()[1..14]
+  expect not Screen(three_silent(sample())).text().contains("faded")
 }
 
 const dune = 3
@@ -602,86 +553,87 @@ fn at_dune(take app: App) -> App {
 
 test "a spare isn't counted or listed, and changes no figure while its station is on time" {
   app = hearing_all_but(spared(), [each("DUNE-B 0.5", "DUNE-B 9.0", "DUNE-B")])
-  expect lines_after(app)[0].contains("25 on time  0 late  0 silent") and lines_after(app)[22] == ""
-  expect figures_for("Port Alder", app) == "5.8s 0.00s 0.0s"
+  expect Screen(app).header().contains("25 on time  0 late  0 silent")
+    and Screen(app).footer().notice == ""
+  expect Screen(app).figures_for("Port Alder") == "5.8s 0.00s 0.0s"
   expect app.board == hearing_all_but(zoned(), []).board
 }
 
 test "a spare that works, even late, then changes nothing on the screen" {
   app = hearing_all_but(spared(), [each("DUNE-B 0.5", "DUNE-B 9.0")])
-  expect lines_after(app, size: (80, 50))
-    == lines_after(hearing_all_but(zoned(), []), size: (80, 50))
+  expect Screen(app, size: (80, 50)).lines()
+    == Screen(hearing_all_but(zoned(), []), size: (80, 50)).lines()
 }
 
 test "a late spare stands in at its own delay, and a repair regains only the rest" {
   app = hearing_all_but(spared(), ["DUNE", "MILL", "DUNE-B 3.0"])
-  expect screen_after(app).contains("23 on time 0 late 2 silent")
-  expect figures_for("Port Alder", app) == "5.4s 0.35s 3.9s"
-  expect repair_rows(app)[..3]
+  expect Screen(app).text().contains("23 on time 0 late 2 silent")
+  expect Screen(app).figures_for("Port Alder") == "5.4s 0.35s 3.9s"
+  expect Screen(app).repair_rows()[..3]
     == ["1 MILL silent 0.29s 3.9s", "2 DUNE on spare 0.060s 2.0s", "ALDR on time"]
 }
 
 test "a silent spare doesn't stand in" {
   app = hearing_all_but(spared(), ["DUNE", "MILL", "DUNE-B"])
-  expect figures_for("Port Alder", app) == "5.2s 0.59s 4.7s"
-  expect repair_rows(app)[0] == "1 DUNE silent 0.29s 4.7s"
+  expect Screen(app).figures_for("Port Alder") == "5.2s 0.59s 4.7s"
+  expect Screen(app).repair_rows()[0] == "1 DUNE silent 0.29s 4.7s"
 }
 
 test "a station on its spare is still silent and in the list, though it regains nothing" {
   app = hearing_all_but(spared(), ["DUNE"])
-  expect screen_after(app).contains("24 on time 0 late 1 silent")
-  expect map_after(app).contains("×DUNE") and map_after(app, "j").contains("×")
-  expect figures_for("Port Alder", app) == "5.8s 0.00s 0.0s"
-  expect repair_rows(app)[..2] == ["1 DUNE on spare 0.00s 0.0s", "ALDR on time"]
+  expect Screen(app).text().contains("24 on time 0 late 1 silent")
+  expect Screen(app).map().contains("×DUNE") and Screen(app, "j").map().contains("×")
+  expect Screen(app).figures_for("Port Alder") == "5.8s 0.00s 0.0s"
+  expect Screen(app).repair_rows()[..2] == ["1 DUNE on spare 0.00s 0.0s", "ALDR on time"]
 }
 
 test "a station joins and leaves the list even when its spare keeps the figures the same" {
   var app = hearing_all_but(spared(), [])
   hear_all_but(edit app, "09:00:11", ["DUNE"])
-  expect repair_rows(app)[0] == "1 DUNE on spare 0.00s 0.0s"
+  expect Screen(app).repair_rows()[0] == "1 DUNE on spare 0.00s 0.0s"
   hear_all_but(edit app, "09:00:12", [])
-  expect repair_rows(app)[0] == "ALDR on time"
+  expect Screen(app).repair_rows()[0] == "ALDR on time"
 }
 
 test "a spare takes over when its station stops, until it goes silent itself" {
   var app = hearing_all_but(spared(), ["DUNE-B 3.0"])
   hear_all_but(edit app, "09:00:10", ["DUNE", "DUNE-B 3.0"])
-  expect repair_rows(app)[dune] == "DUNE on time"
+  expect Screen(app).repair_rows()[dune] == "DUNE on time"
   app.refresh(at("09:00:10.001"))
-  expect repair_rows(app)[0].starts_with("1 DUNE on spare")
-  expect figures_for("Port Alder", app) == "5.7s 0.060s 2.0s"
+  expect Screen(app).repair_rows()[0].starts_with("1 DUNE on spare")
+  expect Screen(app).figures_for("Port Alder") == "5.7s 0.060s 2.0s"
 
   hear_all_but(edit app, "09:00:20", ["DUNE", "DUNE-B -1"])
-  expect lines_after(app)[22].starts_with("Skipped 1 line. Last, DUNE-B's delay is negative")
-  expect repair_rows(app)[0].starts_with("1 DUNE on spare")
+  expect Screen(app).footer().notice.starts_with("Skipped 1 line. Last, DUNE-B's delay is negative")
+  expect Screen(app).repair_rows()[0].starts_with("1 DUNE on spare")
   app.refresh(at("09:00:20.001"))
-  expect repair_rows(app)[0].starts_with("1 DUNE silent 20s")
-  expect figures_for("Port Alder", app) == "5.5s 0.29s 4.7s"
+  expect Screen(app).repair_rows()[0].starts_with("1 DUNE silent 20s")
+  expect Screen(app).figures_for("Port Alder") == "5.5s 0.29s 4.7s"
 
   hear_all_but(edit app, "09:00:21", ["DUNE-B -1"])
-  expect repair_rows(app)[0] == "DUNE spare down"
-  expect figures_for("Port Alder", app) == "5.8s 0.00s 0.0s"
+  expect Screen(app).repair_rows()[0] == "DUNE spare down"
+  expect Screen(app).figures_for("Port Alder") == "5.8s 0.00s 0.0s"
 }
 
 test "a spare that has stopped doesn't come back when the clock is set back" {
   var app = hearing_all_but(spared(), ["DUNE"])
   app.refresh(at(each("08:00:00", "09:00:15")))
   hear_all_but(edit app, "09:00:05", ["DUNE", "DUNE-B"])
-  expect repair_rows(app)[0] == "1 DUNE silent 0.29s 4.7s"
+  expect Screen(app).repair_rows()[0] == "1 DUNE silent 0.29s 4.7s"
 }
 
 test "x switches off the station, and not its spare" {
   app = at_dune(hearing_all_but(spared(), ["DUNE-B 3.0"]))
-  expect repair_rows(app, "x")[0] == "1 DUNE what if off 0.060s 2.0s"
-  expect figures_for("Port Alder", app, "x") == "5.7s 0.060s 2.0s"
-  expect figures_for("Port Alder", app, "xu") == "5.8s 0.00s 0.0s"
+  expect Screen(app, "x").repair_rows()[0] == "1 DUNE what if off 0.060s 2.0s"
+  expect Screen(app, "x").figures_for("Port Alder") == "5.7s 0.060s 2.0s"
+  expect Screen(app, "xu").figures_for("Port Alder") == "5.8s 0.00s 0.0s"
 }
 
 test "the quicker of a late station and its spare counts, so losing the station gains nothing" {
   app = hearing_all_but(spared(), ["DUNE 9.0", "DUNE-B 3.0"])
-  expect repair_rows(app)[0] == "1 DUNE late 9.0s 0.060s 2.0s"
-  expect figures_for("Port Alder", app, each("", "x")) == "5.7s 0.060s 2.0s"
-  expect figures_for("Port Alder", hearing_all_but(spared(), ["DUNE 3.0", "DUNE-B 9.0"]))
+  expect Screen(app).repair_rows()[0] == "1 DUNE late 9.0s 0.060s 2.0s"
+  expect Screen(app, each("", "x")).figures_for("Port Alder") == "5.7s 0.060s 2.0s"
+  expect Screen(hearing_all_but(spared(), ["DUNE 3.0", "DUNE-B 9.0"])).figures_for("Port Alder")
     == "5.7s 0.060s 2.0s"
 }
 
@@ -690,14 +642,16 @@ const to_far_corner = "Z" + shift_right + up.repeat(5)
 
 test "a spare that stands in counts as working" {
   app = hearing_all_but(spared(), ["YEW", "YEW-B 5.0"])
-  expect figures_for("Port Alder", app, "Z") == "26.5s 0.15s 3.0s"
-  expect repair_rows(app, "Z")[..2] == ["1 YEW on spare 0.15s 3.0s", "ALDR on time"]
-  expect lines_after(app, to_far_corner)[20]
+  expect Screen(app, "Z").figures_for("Port Alder") == "26.5s 0.15s 3.0s"
+  expect Screen(app, "Z").repair_rows()[..2] == ["1 YEW on spare 0.15s 3.0s", "ALDR on time"]
+  expect Screen(app, to_far_corner)
+    .footer().place
     .ends_with("53.5s of warning, 3.0s lost. 4 of 4 in range work.")
 }
 
 test "a station and its spare are one detection" {
-  expect lines_after(hearing_all_but(spared(), ["REED"]), to_far_corner)[20]
+  expect Screen(hearing_all_but(spared(), ["REED"]), to_far_corner)
+    .footer().place
     .ends_with("uncovered, needs 4 stations. 3 of 4 in range work.")
 }
 
@@ -705,8 +659,8 @@ test "a long code doesn't cut the word spare" {
   var network = spared()
   network.stations[dune].code = "AC.COAST.DUN"
   app = hearing_all_but(network, ["AC.COAST.DUN"])
-  expect repair_rows(app)[0] == "1 AC.COAST.DUN spare 0.00s 0.0s"
-  expect repair_rows(app, size: (200, 50))[0] == "1 AC.COAST.DUN on spare 0.00s 0.0s"
+  expect Screen(app).repair_rows()[0] == "1 AC.COAST.DUN spare 0.00s 0.0s"
+  expect Screen(app, size: (200, 50)).repair_rows()[0] == "1 AC.COAST.DUN on spare 0.00s 0.0s"
 }
 
 test "the selected station's line gives its spare's delay, or says that it's silent" {
@@ -716,16 +670,16 @@ test "the selected station's line gives its spare's delay, or says that it's sil
     ("DUNE-B", " is silent."),
   )
   var app = hearing_all_but(spared(), [spare])
-  expect lines_after(at_dune(app))[21]
+  expect Screen(at_dune(app)).footer().station
     == "DUNE heard 0s ago, delay 0.50s of 1.00s. Its spare{ending}"
   select_station(edit app, 0)
-  expect lines_after(app)[21] == "ALDR heard 0s ago, delay 0.50s of 1.00s."
+  expect Screen(app).footer().station == "ALDR heard 0s ago, delay 0.50s of 1.00s."
 }
 
 test "that line is shortened to keep what a repair covers" {
   var app = hearing_all_but(spared(), [])
   hear_all_but(edit app, "09:00:30", ["YEW", "YEW-B"])
-  expect lines_after(app)[21]
+  expect Screen(app).footer().station
     == "YEW heard 30s ago, delay 0.50s of 2.00s. Its spare is silent. Repair covers 3."
 }
 
@@ -754,75 +708,56 @@ test "that line fits 80 columns, whatever the code, the age and the delays" {
   app.refresh(app.now)
   select_station(edit app, 3)
 
-  line = lines_after(app, size: (200, 24))[21]
+  line = Screen(app, size: (200, 24)).footer().station
   expect app.heartbeats.skipped_count == 0 and tui.display_width(line) <= 80
   expect line.starts_with(if code.size <= 12 { code } else { code[..4] })
   expect line.lower_ascii().contains("spare") and line.contains("silent") != is_spare_heard
 }
 
-// A screen that stays open, so that its list keeps its scroll position from one step to the next.
-type Watch { app: App, session: ui.Session }
-
-fn Watch.new(take app: App) -> Watch { Watch { app, session: ui.Session.new((80, 24)) } }
-
-fn Watch.frame(edit self) -> Frame { render(edit @session, edit @app) }
-
-fn Watch.press(edit self, keys: Str) {
-  @session.send_keys(keys)
-  _ = @frame()
-}
-
-fn Watch.rows(edit self) -> List<Text> {
-  repair_rows_in(@frame().text().lines().map(line => Text(line)))
-}
-
-// The code that the selected station's line begins with.
-fn Watch.selected(edit self) -> Text { @frame().text().lines()[21].cut(' ').0 }
-
 test "when the selected station is repaired, the list goes back to its first row" {
-  var watch = Watch.new(hearing_all_but(zoned(), ["DUNE", "ZINC"]))
-  watch.press("j")
-  expect watch.selected() == "ZINC"
+  var screen = Screen(hearing_all_but(zoned(), ["DUNE", "ZINC"]))
+  screen.press("j")
+  expect screen.selected() == "ZINC"
 
-  hear(edit watch.app, "09:00:01", ["ZINC 0.5"])
-  expect watch.rows()[0] == "1 DUNE silent 0.29s 4.7s" and watch.selected() == "DUNE"
+  screen.hear("09:00:01", ["ZINC 0.5"])
+  expect screen.repair_rows()[0] == "1 DUNE silent 0.29s 4.7s" and screen.selected() == "DUNE"
 
-  hear(edit watch.app, "09:00:02", ["MILL 9.0", "IRON 9.0"])
-  expect watch.rows()[..3]
+  screen.hear("09:00:02", ["MILL 9.0", "IRON 9.0"])
+  expect screen.repair_rows()[..3]
     == ["1 DUNE silent 0.27s 4.7s", "2 IRON late 9.0s 0.25s 2.9s", "3 MILL late 9.0s 0.17s 1.9s"]
 
-  hear(edit watch.app, "09:00:03", ["DUNE 0.5"])
-  expect watch.rows()[0] == "1 IRON late 9.0s 0.27s 2.9s" and watch.selected() == "IRON"
+  screen.hear("09:00:03", ["DUNE 0.5"])
+  expect screen.repair_rows()[0] == "1 IRON late 9.0s 0.27s 2.9s" and screen.selected() == "IRON"
 }
 
 test "a station that was on time already stays selected until Escape" {
-  var watch = Watch.new(hearing_all_but(zoned(), []))
-  watch.press(page_down.repeat(3))
+  var screen = Screen(hearing_all_but(zoned(), []))
+  screen.press(page_down.repeat(3))
   for second, keys in ["", "x", "u"] {
-    watch.press(keys)
-    hear_all_but(edit watch.app, "09:00:0{second + 1}", [])
-    expect watch.selected() == "ZINC"
+    screen.press(keys)
+    screen.hear_all_but("09:00:0{second + 1}", [])
+    expect screen.selected() == "ZINC"
   }
 
-  hear_all_but(edit watch.app, "09:00:20", ["MILL"])
-  watch.press("?" + escape)
-  expect watch.selected() == "ZINC" and not watch.app.shows_help
+  screen.hear_all_but("09:00:20", ["MILL"])
+  screen.press("?" + escape)
+  expect screen.selected() == "ZINC" and not screen.app.shows_help
 
-  watch.press(escape)
-  expect watch.rows()[0] == "1 MILL silent 17s 0.29s 3.9s" and watch.selected() == "MILL"
+  screen.press(escape)
+  expect screen.repair_rows()[0] == "1 MILL silent 17s 0.29s 3.9s" and screen.selected() == "MILL"
 }
 
 test "a silent station that comes back late stays selected" {
-  var watch = Watch.new(hearing_all_but(zoned(), ["DUNE", "ZINC"]))
-  watch.press("j")
-  hear(edit watch.app, "09:00:01", ["ZINC 9.0"])
-  expect watch.rows()[1].starts_with("2 ZINC late 9.0s") and watch.selected() == "ZINC"
+  var screen = Screen(hearing_all_but(zoned(), ["DUNE", "ZINC"]))
+  screen.press("j")
+  screen.hear("09:00:01", ["ZINC 9.0"])
+  expect screen.repair_rows()[1].starts_with("2 ZINC late 9.0s") and screen.selected() == "ZINC"
 }
 
 test "the help explains Escape, and leaves the counts in sight" {
-  shown = lines_after(three_silent(), "?")
-  expect shown.any(row => row.contains("Escape") and row.contains("first row"))
-  expect shown[0].contains("22 on time  0 late  3 silent")
+  screen = Screen(three_silent(), "?")
+  expect screen.lines().any(row => row.contains("Escape") and row.contains("first row"))
+  expect screen.header().contains("22 on time  0 late  3 silent")
 }
 
 table Beat | delay: Str {
@@ -861,20 +796,21 @@ test "no dead sensor is behind a row that reads on time, or below one" (beats: [
   hear_round(edit app, 0, beats)
   codes = app.network.stations.map(site => Text(site.code))
   on_time = codes.filter(code => beat_of(code, beats) is :on_time)
-  expect repair_rows(app, size: (80, 50))[codes.size - on_time.size..codes.size]
+  expect Screen(app, size: (80, 50)).repair_rows()[codes.size - on_time.size..codes.size]
     == on_time.filter(code => has_dead_spare(code, beats)).map(code => "{code} spare down")
       + on_time.filter(code => not has_dead_spare(code, beats)).map(code => "{code} on time")
 }
 
 test "the list shows its first row, unless the user is holding on to a station" (steps: Steps) {
-  var watch = Watch.new(hearing_all_but(spared(), unsteady)), beats = [Beat.missed; 5]
+  var screen = Screen(hearing_all_but(spared(), unsteady)), beats = [Beat.missed; 5]
   var held: Text? = none, switched_off = Set<Text>()
-  var codes = whole_rows(watch.app).map(cells => cells[1])
+  var codes = whole_rows(screen.app).map(cells => cells[1])
   for minute, step in steps {
     selected = Text(held else codes[0])
     match step {
       :round(next) => {
-        hear_round(edit watch.app, minute, next)
+        hear_round(edit screen.app, minute, next)
+        screen.redraw()
         is_spare_back = has_dead_spare(selected, beats) and not has_dead_spare(selected, next)
         is_repaired = beat_of(selected, next) is :on_time
           and (beat_of(selected, beats) is not :on_time or is_spare_back)
@@ -882,7 +818,7 @@ test "the list shows its first row, unless the user is holding on to a station" 
         beats = next
       }
       :press(press) => {
-        watch.press(press.keys)
+        screen.press(press.keys)
         row = codes.find(selected) else panic("every station is listed")
         match press {
           :next | :previous | :to_end => held = codes[(row + press.rows).clamp(0, 24)]
@@ -896,14 +832,11 @@ test "the list shows its first row, unless the user is holding on to a station" 
       }
     }
 
-    codes = whole_rows(watch.app).map(cells => cells[1])
-    expect watch.selected() == (held else codes[0])
-    if held is none { expect watch.rows()[0].contains(codes[0]) }
+    codes = whole_rows(screen.app).map(cells => cells[1])
+    expect screen.selected() == (held else codes[0])
+    if held is none { expect screen.repair_rows()[0].contains(codes[0]) }
   }
 }
-
-const home = "\x1b[H"
-const end_key = "\x1b[F"
 
 const every_key =
   "c C a z Z x u j k m ? {escape} {page_down} {home} {end_key} {left}".words().map(key => Text(key))
@@ -912,38 +845,39 @@ type KeyNumber = Int where 0 <= it < 16
 type KeyNumbers = List<KeyNumber> where it.size <= 16
 
 test "keys that arrive together do just what they'd do one at a time" (numbers: KeyNumbers) {
-  var slow = Watch.new(three_silent()), quick = Watch.new(three_silent())
+  var slow = Screen(three_silent()), quick = Screen(three_silent())
   for number in numbers {
     slow.press(every_key[number])
     quick.session.send_keys(every_key[number])
   }
 
-  _ = quick.frame()
-  expect lines_after(quick.app, size: (80, 50)) == lines_after(slow.app, size: (80, 50))
+  quick.redraw()
+  expect Screen(quick.app, size: (80, 50)).lines() == Screen(slow.app, size: (80, 50)).lines()
 }
 
 test "stations whose spares are down come after the repairs, until those spares are heard" {
-  var watch = Watch.new(hearing_all_but(spared(), ["MILL", "DUNE-B", "YEW-B"]))
-  expect screen_after(watch.app).contains("24 on time 0 late 1 silent")
-  expect figures_for("Port Alder", watch.app) == "5.5s 0.29s 3.9s"
-  expect map_after(watch.app) == map_after(hearing_all_but(spared(), ["MILL"]))
-  expect watch.rows()[..4]
+  var screen = Screen(hearing_all_but(spared(), ["MILL", "DUNE-B", "YEW-B"]))
+  expect screen.text().contains("24 on time 0 late 1 silent")
+  expect screen.figures_for("Port Alder") == "5.5s 0.29s 3.9s"
+  expect screen.map() == Screen(hearing_all_but(spared(), ["MILL"])).map()
+  expect screen.repair_rows()[..4]
     == ["1 MILL silent 0.29s 3.9s", "DUNE spare down", "YEW spare down", "ALDR on time"]
 
-  watch.press("jj")
-  hear(edit watch.app, "09:00:01", ["YEW 0.5"])
-  expect watch.selected() == "YEW"
-  hear(edit watch.app, "09:00:02", ["YEW-B 9.0"])
-  expect watch.rows()[..3] == ["1 MILL silent 0.29s 3.9s", "DUNE spare down", "ALDR on time"]
-  expect watch.selected() == "MILL"
+  screen.press("jj")
+  screen.hear("09:00:01", ["YEW 0.5"])
+  expect screen.selected() == "YEW"
+  screen.hear("09:00:02", ["YEW-B 9.0"])
+  expect screen.repair_rows()[..3]
+    == ["1 MILL silent 0.29s 3.9s", "DUNE spare down", "ALDR on time"]
+  expect screen.selected() == "MILL"
 }
 
 test "spare down has the color for late, and is shortened beside a long code" {
   (code, state) = each(("DUNE", "spare down"), ("AC.COAST.DUN", "×spare"))
   var network = spared()
   network.stations[dune].code = code
-  var watch = Watch.new(hearing_all_but(network, ["MILL", "DUNE-B"]))
-  expect watch.rows()[1] == "{code} {state}"
-  runs = watch.frame().runs().flat_map(row => row)
+  var screen = Screen(hearing_all_but(network, ["MILL", "DUNE-B"]))
+  expect screen.repair_rows()[1] == "{code} {state}"
+  runs = screen.frame.runs().flat_map(row => row)
   expect runs.first_where(run => run.text.contains(state))?.style == status_style(:late(0))
 }
