@@ -68,6 +68,10 @@ pub fn select_station(edit app: App, station: Size) {
 
 const sample_json: Str = embed "../sample/network.json"
 
+// Two of the samples' stations, by their numbers.
+pub const dune = 3
+pub const yew = 23
+
 // The sample network, with some of its stations and cities renamed.
 pub fn sample(renamed: [(Str, Str)] = []) -> Network {
   var network = Network.from_json(sample_json) catch e { panic("the sample is invalid: {e}") }

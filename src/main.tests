@@ -134,6 +134,27 @@ test "the screen follows a log that another program writes, removes and starts a
   expect exit_code == 0
 }
 
+test "the notice of skipped lines comes back once the log can be read again" {
+  run_as_written()
+  Fs.write_file("network.json", zoned_json)
+  send(["NOPE 0.5"])
+  io.append_lines("beats.log", "hello\n")
+  notice = "Skipped 2 lines. Last, expected a time, a station and a delay: hello"
+  Stdin.after(5s, "q")
+  (exit_code, _) = tasks.all(
+    () => main(),
+    () => {
+      expect screen_in(100ms).contains(notice)
+      io.remove("beats.log")
+      screen = screen_in(1s)
+      expect screen.contains("\nCan't read the heartbeats:") and not screen.contains("Skipped")
+      send(["ALDR 0.5", "DUNE 0.5"])
+      expect screen_in(1s).contains(notice)
+    },
+  )
+  expect exit_code == 0
+}
+
 test "a heartbeat that's logged just before the log is rotated isn't lost" {
   run_as_written()
   send(["AAA 1", "BBB 1", "CCC 1", "DDD 1"])

@@ -10,7 +10,10 @@ pub const up = "\x1b[A"
 pub const down = "\x1b[B"
 pub const right = "\x1b[C"
 pub const left = "\x1b[D"
+pub const shift_up = "\x1b[1;2A"
+pub const shift_down = "\x1b[1;2B"
 pub const shift_right = "\x1b[1;2C"
+pub const shift_left = "\x1b[1;2D"
 pub const page_up = "\x1b[5~"
 pub const page_down = "\x1b[6~"
 pub const home = "\x1b[H"

@@ -1,11 +1,12 @@
 import unicode
 import ./fixtures {
-  at, equator, equator_app, hear, hear_all_but, hearing_all_but, sample, select_station, settle,
-  spared, zoned,
+  at, dune, equator, equator_app, hear, hear_all_but, hearing_all_but, sample, select_station,
+  settle, spared, yew, zoned,
 }
-import ./network { Network, Seconds, Station }
+import ./network { City, Network, Seconds, Station }
 import ./screen {
-  Screen, down, end_key, escape, home, left, page_down, page_up, right, shift_right, up,
+  Screen, down, end_key, escape, home, left, page_down, page_up, right, shift_down, shift_left,
+  shift_right, shift_up, up,
 }
 
 fn two_late() -> App { equator_app(["AAA 1", "BBB 9", "CCC 1", "DDD 14"]) }
@@ -544,8 +545,6 @@ test "the legend explains fading, and still leaves a row for each of the sample'
   expect not Screen(three_silent(sample())).text().contains("faded")
 }
 
-const dune = 3
-
 fn at_dune(take app: App) -> App {
   select_station(edit app, dune)
   app
@@ -880,4 +879,100 @@ test "spare down has the color for late, and is shortened beside a long code" {
   expect screen.repair_rows()[1] == "{code} {state}"
   runs = screen.frame.runs().flat_map(row => row)
   expect runs.first_where(run => run.text.contains(state))?.style == status_style(:late(0))
+}
+
+// MILL and DUNE's spare have never been heard, and DUNE is selected.
+fn holding_a_dead_spare() -> Screen {
+  screen = Screen(hearing_all_but(spared(), ["MILL", "DUNE-B"]), "j")
+  expect screen.repair_rows()[1] == "DUNE spare down" and screen.selected() == "DUNE"
+  screen
+}
+
+test "a station whose spare is down stays selected when it turns late, until it's back on time" {
+  var screen = holding_a_dead_spare()
+  screen.hear("09:00:01", ["DUNE 3.0"])
+  expect screen.repair_rows()[1] == "2 DUNE late 3.0s 0.060s 2.0s" and screen.selected() == "DUNE"
+  screen.hear("09:00:02", ["DUNE 0.5"])
+  expect screen.repair_rows()[1] == "DUNE spare down" and screen.selected() == "MILL"
+}
+
+test "a station that's switched off stays selected when its spare is heard, and after u" {
+  var screen = holding_a_dead_spare()
+  screen.press("x")
+  expect screen.repair_rows()[0] == "1 DUNE what if off 0.29s 4.7s"
+  screen.hear("09:00:01", ["DUNE-B 0.5"])
+  expect screen.repair_rows()[1] == "2 DUNE what if off 0.00s 0.0s" and screen.selected() == "DUNE"
+  screen.press("u")
+  expect screen.repair_rows()[3..5] == ["CAPE on time", "DUNE on time"]
+  expect screen.selected() == "DUNE"
+}
+
+test "a numeral that isn't a decimal digit doesn't keep a name off the map" {
+  name = each("三沢", "Area Ⅻ")
+  var network = zoned()
+  network.cities[0].name = name
+  expect Screen(hearing_all_but(network, [])).map().contains("■{name}")
+}
+
+test "beside a code of 12 characters, a silence is written with the map's mark" {
+  var network = zoned()
+  network.stations[dune].code = "AC.COAST.DUN"
+  var app = hearing_all_but(network, [])
+  hear_all_but(edit app, "09:05:00", ["AC.COAST.DUN"])
+  expect Screen(app).repair_rows()[0] == "1 AC.COAST.DUN ×5m 0.29s 4.7s"
+  expect Screen(app, size: (200, 24)).repair_rows()[0] == "1 AC.COAST.DUN silent 5m 0.29s 4.7s"
+}
+
+test "the station's line leaves out the middle of a code once every phrase is brief" {
+  code = "AC.COAST.VAULT.NORTH.00.HHZ.YEW"
+  var network = spared()
+  network.stations[yew].code = code
+  var app = hearing_all_but(network, ["YEW-B"])
+  hear_all_but(edit app, "09:05:00", [code, "YEW-B"])
+  expect Screen(app).footer().station
+    == "AC.COAST.V….00.HHZ.YEW heard 5m ago, 0.50s/2.00s. Spare silent. Repair covers 3."
+}
+
+test "the page keys move the selection, Shift and an arrow the cursor, and Home and End the city" {
+  var screen = Screen(hearing_all_but(zoned(), []))
+  for (key, code) in [
+    (page_down, "KELP"),
+    (page_down, "UTE"),
+    (page_down, "ZINC"),
+    (page_up, "OPAL"),
+  ] {
+    screen.press(key)
+    expect screen.selected() == code
+  }
+
+  screen.press(shift_left + shift_up)
+  expect screen.footer().place.starts_with("At 45.98°N 124.44°W: 22.5s of warning")
+  screen.press(shift_right + shift_down)
+  expect screen.footer().place.starts_with("At 43.68°N 121.21°W: 44.9s of warning")
+
+  for (key, city) in [(end_key, "Kiln Ridge"), (home, "Port Alder")] {
+    screen.press(key)
+    expect screen.titles().contains("warning for {city}") and screen.selected() == "OPAL"
+  }
+}
+
+test "the cities' table shows six rows, and scrolls to the chosen city" {
+  var network = sample()
+  for city, name in ["East", "West", "North", "South"] {
+    network.cities.push(City { ..network.cities[city], name })
+  }
+
+  var screen = Screen(hearing_all_but(network, []))
+  expect screen.shows_six_cities("Port Alder", "West")
+  screen.press("C")
+  expect screen.shows_six_cities("Marrow Bay", "South")
+  expect screen.titles().contains("warning for South")
+  expect screen.figures_for("South") == "27.6s 0.00s 0.0s"
+  screen.press("c")
+  expect screen.shows_six_cities("Port Alder", "West")
+}
+
+fn Screen.shows_six_cities(self, first: Str, last: Str) -> Bool {
+  rows = @city_rows()
+  rows.size == 6 and rows[0].starts_with(first) and rows[5].starts_with(last)
 }
