@@ -48,6 +48,8 @@ pub fn equator_app(heard: [Str]) -> App {
   app
 }
 
+pub fn two_late() -> App { equator_app(["AAA 1", "BBB 9", "CCC 1", "DDD 14"]) }
+
 pub fn hear(edit app: App, time_of_day: Str, heard: [Str]) {
   now = at(time_of_day)
   for station in heard {
@@ -127,4 +129,13 @@ pub fn hearing_all_but(network: Network, unusual: [Str]) -> App {
   var app = App.new(network, at("09:00:00"))
   hear_all_but(edit app, "09:00:00", unusual)
   app
+}
+
+pub fn three_silent(network: Network = zoned()) -> App {
+  hearing_all_but(network, ["DUNE", "MILL", "YEW"])
+}
+
+pub fn coast_silent() -> App {
+  network = zoned()
+  hearing_all_but(network, network.stations[..11].map(station => station.code[..]))
 }

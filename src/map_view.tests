@@ -1,9 +1,11 @@
 import unicode
 import ./demo
 import ./fixtures {
-  at, equator, equator_app, hear, hearing_all_but, sample, select_station, settle, zoned,
+  at, equator, equator_app, hear, hearing_all_but, sample, select_station, settle, three_silent,
+  zoned,
 }
 import ./network { Network }
+import ./screen { Screen, numbers_along, numbers_in }
 
 const healthy: List<Str> = ["AAA 1", "BBB 1", "CCC 1", "DDD 1"]
 
@@ -234,6 +236,59 @@ test "whatever shows of a tile is its whole number or its mark" (delays: Delays,
   }
 }
 
+test "a station's code doesn't put a number on an uncovered place" {
+  app = App.new(sample([("NOOK", "31")]), at("09:00:00"))
+  keys = each("", "m")
+  expect Screen(app, keys).text().contains("│ 1 31 silent")
+  expect Screen(app, keys).text().contains("31 never heard")
+  map = Screen(app, keys).map()
+  expect numbers_in(map).is_empty() and not map.contains("<")
+  expect map.contains("×station")
+}
+
+test "a code with a digit in it doesn't run into the tiles' numbers" {
+  app = hearing_all_but(sample([("NOOK", "K04")]), ["K04"])
+  map = Screen(app).map()
+  expect not map.contains("K04") and Screen(app).text().contains("K04 never heard")
+
+  row = map.lines().find_where(line => line.contains("×station")) else panic("it has no label")
+  expect numbers_in(Screen(app, "s").map().lines()[row]) == "0 0 0 0 <1 7 15 20 27 31 40 48 51"
+  expect numbers_in(map.lines()[row]) == "0 0 0 0 <1 7 31 40 48 51"
+}
+
+test "a city's name doesn't run into the tiles' numbers" {
+  app = hearing_all_but(sample([("Port Alder", "District 9")]), [])
+  expect not Screen(app).map().contains("District")
+  expect Screen(app).map().contains("■city") and Screen(app).map().contains("▲ALDR")
+  expect Screen(app).text().contains("Seconds of warning for District 9")
+  expect Screen(app, "c").map().contains("■Cedar Falls")
+}
+
+test "a digit of another script doesn't put a number on an uncovered place" {
+  (name, pin) =
+    each(("２３", "■city"), ("東京２３区", "■city"), ("Area ٣", "■city"), ("東京", "■東京"))
+  var network = zoned()
+  network.cities[0].name = name
+  app = App.new(network, at("09:00:00"))
+  keys = each("", "m")
+  map = Screen(app, keys).map()
+  expect map.contains(pin) and not map.chars.any(char => unicode.is_digit(char))
+  expect Screen(app, keys).titles().contains(name)
+}
+
+test "a numeral that isn't a decimal digit doesn't keep a name off the map" {
+  name = each("三沢", "Area Ⅻ")
+  var network = zoned()
+  network.cities[0].name = name
+  expect Screen(hearing_all_but(network, [])).map().contains("■{name}")
+}
+
+test "a name that ends in < doesn't turn a second into less than one" {
+  app = hearing_all_but(sample([("ALDR", "ALDER<")]), [])
+  expect Screen(app, "s").map().contains(" 0  0  0  0  1  9 ")
+  expect Screen(app).map().contains("▲ALDER<") and not Screen(app).map().contains("ALDER<1")
+}
+
 // What names are made of: letters, all that a figure has, and characters that aren't one cell wide.
 table Piece | in_code: Str | in_city: Str {
   letter    | "A"          | "A"
@@ -252,27 +307,6 @@ table Piece | in_code: Str | in_city: Str {
 type Name = List<Piece> where 1 <= it.size <= 12
 type Columns = Int where 1 <= it <= 60
 type Rows = Int where 1 <= it <= 9
-
-// The numbers that a reader would see in a line, each with the column where it starts.
-fn numbers_along(line: Str) -> List<(Int, Text)> {
-  var numbers = List<(Int, Text)>(), before = ""
-  for char in line.chars {
-    if unicode.is_digit(char) {
-      column = tui.display_width(before)
-      if before.bytes.last() is some('0'..='9') {
-        numbers[numbers.size - 1].1.push_char(char)
-      } else {
-        numbers.push(
-          if before.ends_with("<") { (column - 1, "<{char}") } else { (column, "{char}") }
-        )
-      }
-    }
-
-    before.push_char(char)
-  }
-
-  numbers
-}
 
 // Returns the first place of the tile that has this cell, and how many places it has.
 fn block_at(axis: Axis, cell: Int) -> (Int, Int) {
@@ -349,4 +383,14 @@ test "fading keeps every figure and uncovered mark" (
 ) {
   expect drawn(coast(delays, shows_loss, zoned()), columns, rows).text()
     == drawn(coast(delays, shows_loss), columns, rows).text()
+}
+
+test "the legend explains fading, and still leaves a row for each of the sample's" {
+  keys = each("s", "sm", "sZ")
+  expect Screen(three_silent(), keys)
+    .last_legend_row()
+    .contains("faded  doesn't count for this city")
+  expect Screen(three_silent(), keys).map().lines()[..13]
+    == Screen(three_silent(sample()), keys).map().lines()[1..14]
+  expect not Screen(three_silent(sample())).text().contains("faded")
 }

@@ -1,4 +1,5 @@
 // Runs the view with no terminal, and reads back what it shows.
+import unicode
 import extra/term_ui as ui
 import extra/tui { Frame }
 import ./app { App }
@@ -93,6 +94,32 @@ pub fn Screen.map(self) -> Text {
 }
 
 pub fn Screen.last_legend_row(self) -> Text { @map_panel().last() else panic("there's no map") }
+
+// The numbers that a reader would see in a line, each with the column where it starts.
+pub fn numbers_along(line: Str) -> List<(Int, Text)> {
+  var numbers = List<(Int, Text)>(), before = ""
+  for char in line.chars {
+    if unicode.is_digit(char) {
+      column = tui.display_width(before)
+      if before.bytes.last() is some('0'..='9') {
+        numbers[numbers.size - 1].1.push_char(char)
+      } else {
+        numbers.push(
+          if before.ends_with("<") { (column - 1, "<{char}") } else { (column, "{char}") }
+        )
+      }
+    }
+
+    before.push_char(char)
+  }
+
+  numbers
+}
+
+// The numbers in these lines of the map, with a space between them.
+pub fn numbers_in(map: Str) -> Text {
+  map.lines().flat_map(line => numbers_along(line)).map(((_, number)) => number).join(" ")
+}
 
 // The words of each row of the table that has this heading, without its scroll bar.
 fn Screen.rows_under(self, heading: Str) -> List<Text> {

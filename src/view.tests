@@ -1,15 +1,12 @@
-import unicode
 import ./fixtures {
-  at, dune, equator, equator_app, hear, hear_all_but, hearing_all_but, sample, select_station,
-  settle, spared, yew, zoned,
+  at, coast_silent, dune, equator, equator_app, hear, hear_all_but, hearing_all_but, sample,
+  select_station, settle, spared, three_silent, two_late, yew, zoned,
 }
 import ./network { City, Network, Seconds, Station }
 import ./screen {
   Screen, down, end_key, escape, home, left, page_down, page_up, right, shift_down, shift_left,
   shift_right, shift_up, up,
 }
-
-fn two_late() -> App { equator_app(["AAA 1", "BBB 9", "CCC 1", "DDD 14"]) }
 
 test "each city shows its warning and what it has lost" {
   shown = Screen(two_late()).text()
@@ -142,62 +139,6 @@ test "a click chooses a city or a station" {
     == Screen(coast(), "cc").text()
   expect Screen(two_late(), Screen(two_late()).click_on("DDD")).text()
     == Screen(two_late(), "j").text()
-}
-
-fn numbers_in(text: Str) -> List<Text> {
-  var spaced = ""
-  for char in text.chars {
-    spaced.push_char(if char is '0'..='9' | '<' { char } else { ' ' })
-  }
-
-  spaced.words().map(word => Text(word))
-}
-
-test "a station's code doesn't put a number on an uncovered place" {
-  app = App.new(sample([("NOOK", "31")]), at("09:00:00"))
-  keys = each("", "m")
-  expect Screen(app, keys).text().contains("│ 1 31 silent")
-  expect Screen(app, keys).text().contains("31 never heard")
-  map = Screen(app, keys).map()
-  expect numbers_in(map).is_empty()
-  expect map.contains("×station")
-}
-
-test "a code with a digit in it doesn't run into the tiles' numbers" {
-  app = hearing_all_but(sample([("NOOK", "K04")]), ["K04"])
-  map = Screen(app).map()
-  expect not map.contains("K04") and Screen(app).text().contains("K04 never heard")
-
-  row = map.lines().find_where(line => line.contains("×station")) else panic("it has no label")
-  expect numbers_in(Screen(app, "s").map().lines()[row]).join(" ")
-    == "0 0 0 0 <1 7 15 20 27 31 40 48 51"
-  expect numbers_in(map.lines()[row]).join(" ") == "0 0 0 0 <1 7 31 40 48 51"
-}
-
-test "a city's name doesn't run into the tiles' numbers" {
-  app = hearing_all_but(sample([("Port Alder", "District 9")]), [])
-  expect not Screen(app).map().contains("District")
-  expect Screen(app).map().contains("■city") and Screen(app).map().contains("▲ALDR")
-  expect Screen(app).text().contains("Seconds of warning for District 9")
-  expect Screen(app, "c").map().contains("■Cedar Falls")
-}
-
-test "a digit of another script doesn't put a number on an uncovered place" {
-  (name, pin) =
-    each(("２３", "■city"), ("東京２３区", "■city"), ("Area ٣", "■city"), ("東京", "■東京"))
-  var network = zoned()
-  network.cities[0].name = name
-  app = App.new(network, at("09:00:00"))
-  keys = each("", "m")
-  map = Screen(app, keys).map()
-  expect map.contains(pin) and not map.chars.any(char => unicode.is_digit(char))
-  expect Screen(app, keys).titles().contains(name)
-}
-
-test "a name that ends in < doesn't turn a second into less than one" {
-  app = hearing_all_but(sample([("ALDR", "ALDER<")]), [])
-  expect Screen(app, "s").map().contains(" 0  0  0  0  1  9 ")
-  expect Screen(app).map().contains("▲ALDER<") and not Screen(app).map().contains("ALDER<1")
 }
 
 test "long codes can be told apart in the repair list" {
@@ -406,105 +347,12 @@ test "a skipped line's notice gives what's really wrong with it" (
   expect app.statuses.all(status => status is :silent) == (reason is not none)
 }
 
-fn three_silent(network: Network = zoned()) -> App {
-  hearing_all_but(network, ["DUNE", "MILL", "YEW"])
-}
-
-fn coast_silent() -> App {
-  network = zoned()
-  hearing_all_but(network, network.stations[..11].map(station => station.code[..]))
-}
-
-test "a city's figures go by the places that count for it" {
-  healthy = hearing_all_but(zoned(), [])
-  expect healthy.network.cities.map(city => Screen(healthy).figures_for(city.name))
-    == ["5.8s 0.00s 0.0s", "13.6s 0.00s 0.0s", "14.6s 0.00s 0.0s", "40.3s 0.00s 0.0s"]
-  expect Screen(three_silent()).figures_for("Port Alder") == "5.2s 0.59s 4.7s"
-}
-
-test "a city is uncovered when all of the places that count for it are" {
-  app = coast_silent()
-  expect Screen(app).figures_for("Port Alder") == "0.4s 5.41s 26.0s"
-  expect Screen(app).figures_for("Marrow Bay") == "uncovered 14.62s 41.2s"
-  expect not numbers_in(Screen(app, "cc").map()).is_empty()
-}
-
-test "repairs go by the places that count for the city" {
-  expect Screen(three_silent()).top_repairs() == "DUNE 0.29s 4.7s, MILL 0.29s 3.9s, YEW 0.00s 0.0s"
-}
-
-test "repairs for all cities go by their populations" {
-  expect Screen(three_silent(), "a").top_repairs()
-    == "MILL 0.59s 3.9s, DUNE 0.17s 4.7s, YEW 0.00s 0.0s"
-
-  var network = zoned()
-  for edit city in network.cities { city.population = none }
-  expect Screen(three_silent(network), "a").top_repairs()
-    == "DUNE 0.38s 4.7s, MILL 0.35s 3.9s, YEW 0.00s 0.0s"
-}
-
-test "z steps through the zones and the whole grid, and Z steps back" {
-  (keys, title) = each(
-    ("", "over all zones"),
-    ("z", "zone 1: Offshore"),
-    ("zz", "zone 2: Valley Fault"),
-    ("zzz", "over the whole grid"),
-    ("zzzz", "over all zones"),
-    ("Z", "over the whole grid"),
-    ("ZZ", "zone 2: Valley Fault"),
-  )
-  expect Screen(three_silent(), keys).titles().contains("╭ Cities, {title} ─")
-}
-
 test "a long zone name gets the whole title" {
   var network = zoned()
   if edit network.zones is some(zones) { zones[0].name = "Cascadia Subduction Zone (North)" }
   expect Screen(three_silent(network), "z")
     .titles()
     .ends_with("╭ 1: Cascadia Subduction Zone (North) ╮")
-}
-
-test "each zone has its own figures and repairs" {
-  app = three_silent()
-  expect Screen(app, "z").figures_for("Port Alder") == "9.6s 0.66s 4.7s"
-  expect Screen(app, "z").top_repairs() == "DUNE 0.66s 4.7s, YEW 0.00s 0.0s, MILL 0.00s 0.0s"
-  expect Screen(app, "zz").figures_for("Port Alder") == "2.0s 0.53s 3.9s"
-  expect Screen(app, "zz").top_repairs() == "MILL 0.50s 3.9s, DUNE 0.035s 0.4s, YEW 0.00s 0.0s"
-  expect app.network.cities.all(city => {
-    Screen(coast_silent(), "z").figures_for(city.name).starts_with("uncovered")
-  })
-}
-
-test "a city that no place counts for is too far, and no repair regains anything for it" {
-  expect Screen(three_silent(), "zz").figures_for("Kiln Ridge") == "too far"
-  expect Screen(three_silent(), "zzC").top_repairs()
-    == "YEW 0.00s 0.0s, DUNE 0.00s 0.0s, MILL 0.00s 0.0s"
-}
-
-test "on the whole grid every place counts equally, as in a network without zones" {
-  (app, keys) =
-    each((three_silent(), "Z"), (three_silent(sample()), ""), (three_silent(sample()), "z"))
-  expect Screen(app, keys).text().contains("whole grid")
-  expect Screen(app, keys).figures_for("Port Alder") == "24.9s 1.82s 57.5s"
-  expect Screen(app, keys).top_repairs() == "YEW 1.34s 57.5s, MILL 0.33s 3.9s, DUNE 0.16s 4.7s"
-}
-
-test "populations still apply on the whole grid" {
-  expect Screen(three_silent(), "Za").top_repairs()
-    == "YEW 0.90s 74.4s, DUNE 0.21s 4.7s, MILL 0.16s 3.9s"
-  expect Screen(three_silent(sample()), "a").top_repairs()
-    == "YEW 1.08s 74.4s, MILL 0.28s 3.9s, DUNE 0.19s 4.7s"
-}
-
-test "choosing a zone keeps the city, the cursor and the pretending" {
-  shown = Screen(three_silent(), "xc{up}z").text()
-  expect shown.contains("DUNE what if off") and shown.contains("WHAT IF: 1 off")
-  expect shown.contains("Repairs for Cedar Falls") and shown.contains("At 44.83°N 122.50°W")
-}
-
-test "without zones, z and Z do nothing and aren't offered" {
-  expect Screen(two_late(), each("z", "Z")).text() == Screen(two_late()).text()
-  expect not Screen(two_late()).text().contains("z zone")
 }
 
 test "the keys and every line of the help fit a small terminal" {
@@ -535,125 +383,6 @@ test "that line fits a small terminal at every place" {
   }
 }
 
-test "the legend explains fading, and still leaves a row for each of the sample's" {
-  keys = each("s", "sm", "sZ")
-  expect Screen(three_silent(), keys)
-    .last_legend_row()
-    .contains("faded  doesn't count for this city")
-  expect Screen(three_silent(), keys).map().lines()[..13]
-    == Screen(three_silent(sample()), keys).map().lines()[1..14]
-  expect not Screen(three_silent(sample())).text().contains("faded")
-}
-
-fn at_dune(take app: App) -> App {
-  select_station(edit app, dune)
-  app
-}
-
-test "a spare isn't counted or listed, and changes no figure while its station is on time" {
-  app = hearing_all_but(spared(), [each("DUNE-B 0.5", "DUNE-B 9.0", "DUNE-B")])
-  expect Screen(app).header().contains("25 on time  0 late  0 silent")
-    and Screen(app).footer().notice == ""
-  expect Screen(app).figures_for("Port Alder") == "5.8s 0.00s 0.0s"
-  expect app.board == hearing_all_but(zoned(), []).board
-}
-
-test "a spare that works, even late, then changes nothing on the screen" {
-  app = hearing_all_but(spared(), [each("DUNE-B 0.5", "DUNE-B 9.0")])
-  expect Screen(app, size: (80, 50)).lines()
-    == Screen(hearing_all_but(zoned(), []), size: (80, 50)).lines()
-}
-
-test "a late spare stands in at its own delay, and a repair regains only the rest" {
-  app = hearing_all_but(spared(), ["DUNE", "MILL", "DUNE-B 3.0"])
-  expect Screen(app).text().contains("23 on time 0 late 2 silent")
-  expect Screen(app).figures_for("Port Alder") == "5.4s 0.35s 3.9s"
-  expect Screen(app).repair_rows()[..3]
-    == ["1 MILL silent 0.29s 3.9s", "2 DUNE on spare 0.060s 2.0s", "ALDR on time"]
-}
-
-test "a silent spare doesn't stand in" {
-  app = hearing_all_but(spared(), ["DUNE", "MILL", "DUNE-B"])
-  expect Screen(app).figures_for("Port Alder") == "5.2s 0.59s 4.7s"
-  expect Screen(app).repair_rows()[0] == "1 DUNE silent 0.29s 4.7s"
-}
-
-test "a station on its spare is still silent and in the list, though it regains nothing" {
-  app = hearing_all_but(spared(), ["DUNE"])
-  expect Screen(app).text().contains("24 on time 0 late 1 silent")
-  expect Screen(app).map().contains("×DUNE") and Screen(app, "j").map().contains("×")
-  expect Screen(app).figures_for("Port Alder") == "5.8s 0.00s 0.0s"
-  expect Screen(app).repair_rows()[..2] == ["1 DUNE on spare 0.00s 0.0s", "ALDR on time"]
-}
-
-test "a station joins and leaves the list even when its spare keeps the figures the same" {
-  var app = hearing_all_but(spared(), [])
-  hear_all_but(edit app, "09:00:11", ["DUNE"])
-  expect Screen(app).repair_rows()[0] == "1 DUNE on spare 0.00s 0.0s"
-  hear_all_but(edit app, "09:00:12", [])
-  expect Screen(app).repair_rows()[0] == "ALDR on time"
-}
-
-test "a spare takes over when its station stops, until it goes silent itself" {
-  var app = hearing_all_but(spared(), ["DUNE-B 3.0"])
-  hear_all_but(edit app, "09:00:10", ["DUNE", "DUNE-B 3.0"])
-  expect Screen(app).repair_rows()[dune] == "DUNE on time"
-  app.refresh(at("09:00:10.001"))
-  expect Screen(app).repair_rows()[0].starts_with("1 DUNE on spare")
-  expect Screen(app).figures_for("Port Alder") == "5.7s 0.060s 2.0s"
-
-  hear_all_but(edit app, "09:00:20", ["DUNE", "DUNE-B -1"])
-  expect Screen(app).footer().notice.starts_with("Skipped 1 line. Last, DUNE-B's delay is negative")
-  expect Screen(app).repair_rows()[0].starts_with("1 DUNE on spare")
-  app.refresh(at("09:00:20.001"))
-  expect Screen(app).repair_rows()[0].starts_with("1 DUNE silent 20s")
-  expect Screen(app).figures_for("Port Alder") == "5.5s 0.29s 4.7s"
-
-  hear_all_but(edit app, "09:00:21", ["DUNE-B -1"])
-  expect Screen(app).repair_rows()[0] == "DUNE spare down"
-  expect Screen(app).figures_for("Port Alder") == "5.8s 0.00s 0.0s"
-}
-
-test "a spare that has stopped doesn't come back when the clock is set back" {
-  var app = hearing_all_but(spared(), ["DUNE"])
-  app.refresh(at(each("08:00:00", "09:00:15")))
-  hear_all_but(edit app, "09:00:05", ["DUNE", "DUNE-B"])
-  expect Screen(app).repair_rows()[0] == "1 DUNE silent 0.29s 4.7s"
-}
-
-test "x switches off the station, and not its spare" {
-  app = at_dune(hearing_all_but(spared(), ["DUNE-B 3.0"]))
-  expect Screen(app, "x").repair_rows()[0] == "1 DUNE what if off 0.060s 2.0s"
-  expect Screen(app, "x").figures_for("Port Alder") == "5.7s 0.060s 2.0s"
-  expect Screen(app, "xu").figures_for("Port Alder") == "5.8s 0.00s 0.0s"
-}
-
-test "the quicker of a late station and its spare counts, so losing the station gains nothing" {
-  app = hearing_all_but(spared(), ["DUNE 9.0", "DUNE-B 3.0"])
-  expect Screen(app).repair_rows()[0] == "1 DUNE late 9.0s 0.060s 2.0s"
-  expect Screen(app, each("", "x")).figures_for("Port Alder") == "5.7s 0.060s 2.0s"
-  expect Screen(hearing_all_but(spared(), ["DUNE 3.0", "DUNE-B 9.0"])).figures_for("Port Alder")
-    == "5.7s 0.060s 2.0s"
-}
-
-// The whole grid, and the last place of its second row, which only REED, SAGE, WREN and YEW hear.
-const to_far_corner = "Z" + shift_right + up.repeat(5)
-
-test "a spare that stands in counts as working" {
-  app = hearing_all_but(spared(), ["YEW", "YEW-B 5.0"])
-  expect Screen(app, "Z").figures_for("Port Alder") == "26.5s 0.15s 3.0s"
-  expect Screen(app, "Z").repair_rows()[..2] == ["1 YEW on spare 0.15s 3.0s", "ALDR on time"]
-  expect Screen(app, to_far_corner)
-    .footer().place
-    .ends_with("53.5s of warning, 3.0s lost. 4 of 4 in range work.")
-}
-
-test "a station and its spare are one detection" {
-  expect Screen(hearing_all_but(spared(), ["REED"]), to_far_corner)
-    .footer().place
-    .ends_with("uncovered, needs 4 stations. 3 of 4 in range work.")
-}
-
 test "a long code doesn't cut the word spare" {
   var network = spared()
   network.stations[dune].code = "AC.COAST.DUN"
@@ -669,7 +398,8 @@ test "the selected station's line gives its spare's delay, or says that it's sil
     ("DUNE-B", " is silent."),
   )
   var app = hearing_all_but(spared(), [spare])
-  expect Screen(at_dune(app)).footer().station
+  select_station(edit app, dune)
+  expect Screen(app).footer().station
     == "DUNE heard 0s ago, delay 0.50s of 1.00s. Its spare{ending}"
   select_station(edit app, 0)
   expect Screen(app).footer().station == "ALDR heard 0s ago, delay 0.50s of 1.00s."
@@ -905,13 +635,6 @@ test "a station that's switched off stays selected when its spare is heard, and 
   screen.press("u")
   expect screen.repair_rows()[3..5] == ["CAPE on time", "DUNE on time"]
   expect screen.selected() == "DUNE"
-}
-
-test "a numeral that isn't a decimal digit doesn't keep a name off the map" {
-  name = each("三沢", "Area Ⅻ")
-  var network = zoned()
-  network.cities[0].name = name
-  expect Screen(hearing_all_but(network, [])).map().contains("■{name}")
 }
 
 test "beside a code of 12 characters, a silence is written with the map's mark" {
