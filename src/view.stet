@@ -4,6 +4,7 @@ import extra/term_ui as ui
 import extra/tui { Key, Run, Style }
 import ./app { App }
 import ./board { Board }
+import ./city_table
 import ./health { Status }
 import ./map_view
 import ./wording { average_text, brief_delay, roughly, seconds, warning_text }
@@ -11,18 +12,8 @@ import ./wording { average_text, brief_delay, roughly, seconds, warning_text }
 // The tables need this many columns, and the map gets most of what's left.
 const table_width = 39
 
-const city_columns = [
-  ui.TableColumn { title: "City" },
-  ui.TableColumn { title: "Warning", width: :fixed(9), align: :right },
-  ui.TableColumn { title: "Lost", width: :fixed(7), align: :right },
-  ui.TableColumn { title: "Worst", width: :fixed(6), align: :right },
-]
-
 // The repair table's border, its scroll bar and the blanks between its five columns.
 const repair_table_margins = 7
-
-// A panel's corners, and the blanks around its title.
-const title_margins = 4
 
 // The line about a station that has a spare is kept within this many columns.
 const line_width = 80
@@ -73,7 +64,7 @@ pub fn show(edit app: App) {
     map_view.show(app)
     width = max(columns / 3, min(columns / 2, table_width))
     ui.column(width: :fixed(width), () => {
-      city_table(edit app, width)
+      city_table.show(edit app, width)
       repair_table(edit app, width)
     })
   }))
@@ -131,42 +122,6 @@ fn header(app: App) {
     ui.label("{silent} silent", style: status_style(:silent))
     ui.label("{clock.hour.zero_pad(2)}:{clock.minute.zero_pad(2)}:{clock.second.zero_pad(2)} UTC")
   })
-}
-
-fn city_table(edit app: App, width: Size) {
-  count = app.network.cities.size
-  city = app.wanted_focus().city
-  frame_rows = 3  // the border and the heading
-  ui.panel(cities_title(app, width), height: :fixed(min(count, 6) + frame_rows), () => {
-    clicked = ui.table_list("cities", city_columns, count, city, takes_focus: false, (row, at) => {
-      ui.label(city_cell(app, row, at), align: city_columns[at].align)
-    })
-
-    if clicked != city { app.change_city(clicked - city) }
-  })
-}
-
-// A zone's number tells it from the others even if its name is cut.
-fn cities_title(app: App, width: Size) -> Text {
-  match app.board.focus.scope {
-    :all_zones => "Cities, over all zones"
-    :whole_grid => "Cities, over the whole grid"
-    :zone(zone) => {
-      name = "{zone + 1}: {app.network.zone_list()[zone].name}"
-      title = "Cities, zone {name}"
-      if tui.display_width(title) + title_margins <= width { title } else { name }
-    }
-  }
-}
-
-fn city_cell(app: App, city: Size, column: Size) -> Text {
-  if column == 0 { return app.network.cities[city].name }
-  summary = app.board.summaries[city] else return if column == 1 { "too far" } else { "" }
-  match column {
-    1 => warning_text(summary.average)
-    2 => average_text(summary.average_lost)
-    else => seconds(summary.worst_lost)
-  }
 }
 
 // How wide the repair table's columns may be. The state gets what the others leave.

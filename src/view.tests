@@ -8,16 +8,6 @@ import ./screen {
   shift_right, shift_up, up,
 }
 
-test "each city shows its warning and what it has lost" {
-  shown = Screen(two_late()).text()
-  expect shown.contains("Equator 2 on time 2 late 0 silent 09:00:00 UTC")
-  expect shown.contains("Far 47.0s 4.33s 8.0s") and shown.contains("Near 11.0s 1.66s 3.0s")
-}
-
-test "a city with no covered place has no warning time" {
-  expect Screen(equator_app(["CCC 1"])).text().contains("Far uncovered")
-}
-
 test "the repair list follows the city" {
   expect Screen(two_late()).text().contains("1 BBB late 9.0s 3.33s 8.0s")
   expect Screen(two_late(), each("c", "C")).text().contains("1 DDD late 14.0s 1.00s 3.0s")
@@ -347,14 +337,6 @@ test "a skipped line's notice gives what's really wrong with it" (
   expect app.statuses.all(status => status is :silent) == (reason is not none)
 }
 
-test "a long zone name gets the whole title" {
-  var network = zoned()
-  if edit network.zones is some(zones) { zones[0].name = "Cascadia Subduction Zone (North)" }
-  expect Screen(three_silent(network), "z")
-    .titles()
-    .ends_with("╭ 1: Cascadia Subduction Zone (North) ╮")
-}
-
 test "the keys and every line of the help fit a small terminal" {
   expect Screen(three_silent()).footer().keys.contains("z zone")
   expect Screen(three_silent()).footer().keys.ends_with("q quit")
@@ -677,25 +659,4 @@ test "the page keys move the selection, Shift and an arrow the cursor, and Home 
     screen.press(key)
     expect screen.titles().contains("warning for {city}") and screen.selected() == "OPAL"
   }
-}
-
-test "the cities' table shows six rows, and scrolls to the chosen city" {
-  var network = sample()
-  for city, name in ["East", "West", "North", "South"] {
-    network.cities.push(City { ..network.cities[city], name })
-  }
-
-  var screen = Screen(hearing_all_but(network, []))
-  expect screen.shows_six_cities("Port Alder", "West")
-  screen.press("C")
-  expect screen.shows_six_cities("Marrow Bay", "South")
-  expect screen.titles().contains("warning for South")
-  expect screen.figures_for("South") == "27.6s 0.00s 0.0s"
-  screen.press("c")
-  expect screen.shows_six_cities("Port Alder", "West")
-}
-
-fn Screen.shows_six_cities(self, first: Str, last: Str) -> Bool {
-  rows = @city_rows()
-  rows.size == 6 and rows[0].starts_with(first) and rows[5].starts_with(last)
 }
