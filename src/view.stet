@@ -5,6 +5,7 @@ import ./app { App }
 import ./board { Board }
 import ./city_table
 import ./health { Status }
+import ./keys
 import ./map_view
 import ./status_lines { status_style }
 import ./wording { average_text, brief_delay, roughly, seconds, warning_text }
@@ -18,38 +19,14 @@ const repair_table_margins = 7
 const on_spare = "on spare"
 const spare_down = "spare down"
 
-const arrows: [(Key, Int, Int); 4] = [(:left, -1, 0), (:right, 1, 0), (:up, 0, -1), (:down, 0, 1)]
-
-// With any more lines, the dialog would hide the stations' counts on a screen of 24 rows.
-const help = """
-  Each tile is a place where an earthquake might start. A hatched one is
-  uncovered: too few working stations are in range to raise an alert.
-  A faded one doesn't count: no chosen zone's quake there harms the city.
-  Warning   the city's average by likelihood, with uncovered as nothing
-  Lost      how much less that is than with every station on time
-  Worst     the most that the city has lost at any place that counts
-  Regains   what that one repair would add to the average
-  Up to     the most that it would add at any place that counts
-
-  arrows    move over the map, ten places at a time with Shift
-  c C       next or previous city
-  j k       next or previous station, or ten with Page Down and Page Up
-  Escape    close this, or else go back to following the first row
-  m         map the warning, or the seconds lost
-  s         hide or show the stations and cities on the map
-  a         rank repairs for all cities by population, or the chosen one
-  z Z       next or previous of all zones, each zone and the whole grid
-  x         pretend that the selected station is silent, or stop
-  u         stop pretending for every station
-  """
-
 // This runs again after every key or timer, so the state may only change inside a handler.
 pub fn show(edit app: App) {
   // The figures can take seconds, and any number of keys can come between two frames. So no key or
   // click works them out.
   claim Board.of never called
 
-  handle_keys(edit app)
+  // The keys come before the tables, which would otherwise take the arrows.
+  keys.handle(edit app)
   status_lines.show_header(app)
   ui.with_size((columns, _) => ui.row(() => {
     map_view.show(app)
@@ -61,35 +38,7 @@ pub fn show(edit app: App) {
   }))
 
   status_lines.show_footer(app)
-  if app.shows_help { help_dialog(edit app) }
-}
-
-// These come before the tables, which would otherwise take the arrows.
-fn handle_keys(edit app: App) {
-  for (key, east, south) in arrows {
-    if ui.is_pressed(key) { app.move_cursor(east, south) }
-    if ui.is_pressed(key, mods: :shift) { app.move_cursor(east * 10, south * 10) }
-  }
-
-  if ui.is_pressed(:char('c'), help: "city") { app.change_city(1) }
-  if ui.is_pressed(:char('C')) { app.change_city(-1) }
-  if ui.is_pressed(:char('j'), help: "station") { app.select(:rows_down(1)) }
-  if ui.is_pressed(:char('k')) { app.select(:rows_down(-1)) }
-  if ui.is_pressed(:page_down) { app.select(:rows_down(10)) }
-  if ui.is_pressed(:page_up) { app.select(:rows_down(-10)) }
-  if ui.is_pressed(:escape) { app.select(:follow_first_row) }
-  if ui.is_pressed(:char('m'), help: "map") { app.toggle_layer() }
-  if ui.is_pressed(:char('s')) { app.shows_pins = not app.shows_pins }
-  if ui.is_pressed(:char('a'), help: "all cities") { app.toggle_ranking() }
-  if app.network.zones is not none {
-    if ui.is_pressed(:char('z'), help: "zone") { app.change_scope(1) }
-    if ui.is_pressed(:char('Z')) { app.change_scope(-1) }
-  }
-
-  if ui.is_pressed(:char('x'), help: "what if off") { app.toggle_selected() }
-  if ui.is_pressed(:char('u')) { app.stop_pretending() }
-  if ui.is_pressed(:char('?'), help: "help") { app.shows_help = true }
-  if ui.is_pressed(:char('q'), help: "quit") { ui.quit() }
+  if app.shows_help { keys.show_help(edit app) }
 }
 
 // How wide the repair table's columns may be. The state gets what the others leave.
@@ -199,13 +148,4 @@ fn state_text(app: App, station: Size) -> Text {
     :silent if app.spares[station] is not :silent => on_spare
     :silent => if app.silence_of(station) is some(age) { "silent {roughly(age)}" } else { "silent" }
   }
-}
-
-fn help_dialog(edit app: App) {
-  ui.dialog("help", "Reading the screen", width: :fixed(76), () => {
-    ui.text(help)
-    if ui.is_pressed(:escape, help: "close") or ui.is_pressed(:char('?')) { app.shows_help = false }
-    if ui.is_pressed(:char('q'), help: "quit") { ui.quit() }
-    ui.key_help()
-  })
 }
