@@ -3,17 +3,15 @@ import time
 import extra/term_ui as ui
 import extra/tui { Run, Style }
 import ./app { App }
-import ./health { Status }
+import ./health
 import ./wording { brief_delay, roughly, seconds }
 
 // The line about a station that has a spare is kept within this many columns.
 const line_width = 80
 
-pub table status_style(status: Status) -> Style {
-  :on_time => Style { color: :green }
-  :late(_) => Style { color: :yellow }
-  :silent  => Style { color: :red }
-}
+pub const on_time_style = Style { color: :green }
+pub const late_style = Style { color: :yellow }
+pub const silent_style = Style { color: :red }
 
 pub fn show_header(app: App) {
   on_time = app.statuses.count(status => status is :on_time)
@@ -28,9 +26,9 @@ pub fn show_header(app: App) {
       ui.label(banner, style: Style { color: :magenta, bold: true }, width: :fill)
     }
 
-    ui.label("{on_time} on time", style: status_style(:on_time))
-    ui.label("{late} late", style: status_style(:late(0)))
-    ui.label("{silent} silent", style: status_style(:silent))
+    ui.label("{on_time} on time", style: on_time_style)
+    ui.label("{late} late", style: late_style)
+    ui.label("{silent} silent", style: silent_style)
     ui.label("{clock.hour.zero_pad(2)}:{clock.minute.zero_pad(2)}:{clock.second.zero_pad(2)} UTC")
   })
 }
