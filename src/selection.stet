@@ -1,0 +1,86 @@
+// The order of the stations' list, and which of them is selected.
+part of app
+
+// A row past either end of the list selects that end.
+pub type Selection = row(Int) | rows_down(Int) | follow_first_row
+
+// The parts of the stations' list, from the top down.
+pub type Section = repairs | spare_down | sound
+
+pub fn App.section_of(self, station: Size) -> Section {
+  if @statuses[station] is not :on_time { return :repairs }
+  has_spare = @network.stations[station].spare is not none
+  if has_spare and @spares[station] is :silent { :spare_down } else { :sound }
+}
+
+// Returns every station: those that need repair, best first, then those whose spares are down, and
+// then the rest.
+pub fn App.station_order(self) -> List<Size> {
+  claim every station in 0..@statuses.size { result.has(station) }
+  claim result.size >= @board.repairs.size
+  claim every row, repair in @board.repairs { result[row] == repair.station }
+  claim every station in result[@board.repairs.size..] { @statuses.get(station) is some(:on_time) }
+
+  // A dead spare is never listed below a station that has nothing wrong with it.
+  claim every row in @board.repairs.size..result.size {
+    if @has_dead_spare(result[row]) {
+      every above in @board.repairs.size..row { @has_dead_spare(result[above]) }
+    }
+  }
+
+  ranked: List<Size> = @board.repairs.map(repair => repair.station)
+
+  // A late or silent station is faulty, so it has a repair.
+  prove every station, status in @statuses { status is :on_time or ranked.has(station) }
+
+  var spare_down = List<Size>(), sound = List<Size>()
+  for station in 0..@statuses.size {
+    invariant every done in spare_down {
+      @statuses.get(done) is some(:on_time) and @has_dead_spare(done)
+    }
+
+    invariant every done in sound {
+      @statuses.get(done) is some(:on_time) and not @has_dead_spare(done)
+    }
+
+    match @section_of(station) {
+      :repairs => {}
+      :spare_down => spare_down.push(station)
+      :sound => sound.push(station)
+    }
+  }
+
+  ranked + spare_down + sound
+}
+
+spec fn App.has_dead_spare(self, station: Size) -> Bool {
+  @network.stations.get(station) is some(site)
+    and site.spare is not none
+    and @spares.get(station) is some(:silent)
+}
+
+pub fn App.selected_station(self) -> Size { @chosen_station else @station_order()[0] }
+
+pub fn App.selected_row(self) -> Size {
+  @station_order().find(@selected_station()) else panic("every station is in the list")
+}
+
+// This changes no figure, so it waits only if there are requests ahead of it.
+pub fn App.select(edit self, selection: Selection) {
+  if @is_behind() {
+    @requests.push(:select(selection))
+  } else {
+    @chosen_station = @station_of(selection)
+  }
+}
+
+fn App.station_of(self, selection: Selection) -> Size? {
+  wanted = match selection {
+    :row(row) => row
+    :rows_down(rows) => @selected_row() + rows
+    :follow_first_row => return none
+  }
+
+  order = @station_order()
+  order[wanted.clamp(0, order.size - 1)]
+}
