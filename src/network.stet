@@ -65,18 +65,14 @@ pub data Network {
 
 Network is Json { null_is_none = false }
 
-// A station that was listed twice would count as two detections.
-pub data RepeatedCode { code: Text }
-
-RepeatedCode is Shown {
-  fn text(self) -> LogLine { "two stations have the code {@code}" }
-}
-
-// A mistake in one zone, city or spare, which is known by its name or its code.
+// A mistake in the file. A zone or a city is known by its name, and a station or a spare by its
+// code.
 pub type Mistake =
   | in_zone(name: Text, json.Error)
   | in_city(name: Text, json.Error)
   | in_spare(code: Text, json.Error)
+  | elsewhere(json.Error)
+  | repeated_station(code: Text)
   | repeated_spare(code: Text)
   | repeated_zone(name: Text)
   | crossed_outline(name: Text)
@@ -89,6 +85,8 @@ Mistake is Shown {
       :in_zone(name, error) => "in the zone {name}, {error}"
       :in_city(name, error) => "in the city {name}, {error}"
       :in_spare(code, error) => "in the spare {code}, {error}"
+      :elsewhere(error) => "{error}"
+      :repeated_station(code) => "two stations have the code {code}"
       :repeated_spare(code) => "the spare {code} has the code of a station or of another spare"
       :repeated_zone(name) => "two zones are called {name}"
       :crossed_outline(name) => "the outline of the zone {name} crosses or touches itself"
@@ -99,54 +97,35 @@ Mistake is Shown {
 }
 
 pub fn Network.from_json(bytes: [u8]) -> Network {
-  claim if succeeds {
-    every i, station in result.stations {
-      every j in 0..i { result.stations[j].code != station.code }
-    }
-  }
+  claim if succeeds { have_distinct_codes(result.stations) }
 
-  claim if succeeds { have_distinct_spares(result.stations) }
-
-  network = json.decode_strict<Network>(bytes) catch e {
-    if name_at(bytes, e.path, "zones") is some(name) { fail Mistake.in_zone(name, e) }
-    if name_at(bytes, e.path, "cities") is some(name) { fail Mistake.in_city(name, e) }
-    if e.path.ends_with(".spare") and name_at(bytes, e.path, "stations", "spare") is some(code) {
-      fail Mistake.in_spare(code, e)
-    }
-
-    fail e
-  }
-
-  var codes = Set<Text>()
-  for station in network.stations {
-    if not codes.add(station.code) { fail RepeatedCode { code: station.code } }
-  }
-
-  for at, station in network.stations {
-    invariant every site in network.stations { codes.has(site.code) }
-    invariant every i in 0..at {
-      if network.stations[i].spare is some(code) {
-        codes.has(code)
-          and every site in network.stations { site.code != code }
-          and every j in 0..i { network.stations[j].spare != code }
-      }
-    }
-
-    if station.spare is some(code) and not codes.add(code) { fail Mistake.repeated_spare(code) }
-  }
-
+  network = json.decode_strict<Network>(bytes) catch e { fail Mistake.of(e, bytes) }
+  check_codes(network.stations)
   check_populations(network.cities)
   check_zones(network)
   network
 }
 
-// A spare that was also a station, or another's spare, would count as two detections.
-spec fn have_distinct_spares(stations: [Station]) -> Bool {
+// A sensor that was listed twice, as a station or as a spare, would count as two detections.
+spec fn have_distinct_codes(stations: [Station]) -> Bool {
   every i, station in stations {
-    if station.spare is some(code) {
-      every j, other in stations { other.code != code and (j == i or other.spare != code) }
-    }
+    every j in 0..i { stations[j].code != station.code }
+      and if station.spare is some(code) {
+        every j, other in stations { other.code != code and (j == i or other.spare != code) }
+      }
   }
+}
+
+// Names the zone, city or spare that an error is in, if it's in one.
+fn Mistake.of(take error: json.Error, bytes: [u8]) -> Mistake {
+  if name_at(bytes, error.path, "zones") is some(name) { return :in_zone(name, error) }
+  if name_at(bytes, error.path, "cities") is some(name) { return :in_city(name, error) }
+  if error.path.ends_with(".spare")
+      and name_at(bytes, error.path, "stations", "spare") is some(code) {
+    return :in_spare(code, error)
+  }
+
+  :elsewhere(error)
 }
 
 // Returns the name of the item that a path such as "zones[1].weight" leads into, if it's in `list`.
@@ -154,6 +133,28 @@ fn name_at(bytes: [u8], path: Str, list: Str, field: Str = "name") -> Text? {
   (digits, _) = (try path.strip_prefix("{list}[")).cut(']')
   file = json.parse_with(bytes, json.Options { allow_duplicates: true }) catch _ { return none }
   try file.at(list).item(try digits.to_int()).at(field).as_text()
+}
+
+fn check_codes(stations: [Station]) {
+  claim if succeeds { have_distinct_codes(stations) }
+
+  var codes = Set<Text>()
+  for station in stations {
+    if not codes.add(station.code) { fail Mistake.repeated_station(station.code) }
+  }
+
+  for at, station in stations {
+    invariant every site in stations { codes.has(site.code) }
+    invariant every i in 0..at {
+      if stations[i].spare is some(code) {
+        codes.has(code)
+          and every site in stations { site.code != code }
+          and every j in 0..i { stations[j].spare != code }
+      }
+    }
+
+    if station.spare is some(code) and not codes.add(code) { fail Mistake.repeated_spare(code) }
+  }
 }
 
 fn check_populations(cities: [City]) {
