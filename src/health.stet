@@ -1,4 +1,4 @@
-// What the heartbeats say about each station and its spare.
+// What the heartbeats say about each sensor, which is a station or a spare.
 import time
 import ./network { Network, Station }
 import ./warning { Delay, Millis }
@@ -6,12 +6,12 @@ import ./warning { Delay, Millis }
 // How far the clock that stamps the heartbeats may be ahead of this computer's.
 const clock_tolerance = 2s
 
-// A heartbeat has lapsed once its station has been found silent in spite of it.
+// A heartbeat has lapsed once its sensor has been found silent in spite of it.
 pub data Heartbeat { received: Moment, delay: Millis, has_lapsed: Bool = false }
 
 pub type Status = on_time | late(Millis) | silent
 
-// A heartbeat from the future would keep a dead station alive until that time came.
+// A heartbeat from the future would keep a dead sensor alive until that time came.
 fn Heartbeat.is_ahead_of(self, now: Moment) -> Bool { @received - now > clock_tolerance }
 
 fn Heartbeat.counts_at(self, now: Moment, silent_after: Duration) -> Bool {
@@ -34,7 +34,7 @@ pub fn Status.of(
   if beat.delay > allowed { :late(beat.delay) } else { :on_time }
 }
 
-// The delay that a station counts at.
+// The delay that a sensor counts at.
 pub fn Status.delay(self, allowed: Millis) -> Delay {
   claim (result is none) == (self is :silent)
   claim if self is :on_time { result == allowed }
@@ -54,17 +54,18 @@ spec fn is_recent(beat: Heartbeat, network: Network, now: Moment) -> Bool {
     and -2s <= now - beat.received <= Duration.from_ms(network.silent_after_seconds.units)
 }
 
-// Says that this is the status that a station's latest heartbeat gives it.
+// Says that this is the status that a sensor's latest heartbeat gives it. `site` is the station
+// that it stands at.
 pub spec fn is_status_of(
   status: Status,
   latest: Heartbeat?,
-  station: Station,
+  site: Station,
   network: Network,
   now: Moment,
 ) -> Bool {
   beat = latest else return status is :silent
   works = is_recent(beat, network, now)
-  allowed = station.allowed_delay_seconds.units
+  allowed = site.allowed_delay_seconds.units
   match status {
     :silent => not works
     :on_time => works and beat.delay <= allowed
@@ -102,38 +103,39 @@ const max_shown_bytes = 500
 pub type SkippedLine { pub readonly text: Text, pub readonly problem: Problem }
   claim @text.size <= max_shown_bytes
 
-// The latest heartbeat of each sensor, which is a station or a spare, by the network's numbers.
+// The latest heartbeat of each sensor, by the network's numbers.
 pub type Heartbeats {
-  positions: Map<Text, Size>,
+  sensors_by_code: Map<Text, Size>,
   pub readonly latest: List<Heartbeat?>,
   pub readonly skipped_count: Size = 0,
   pub readonly last_skipped: SkippedLine? = none,
 }
-  claim every _, sensor in @positions { sensor < @latest.size }
+  claim every _, sensor in @sensors_by_code { sensor < @latest.size }
   claim every method {
-    identical(@positions, old @positions) and @latest.size == old @latest.size
+    identical(@sensors_by_code, old @sensors_by_code) and @latest.size == old @latest.size
   }
 
 pub fn Heartbeats.new(network: Network) -> Heartbeats {
   // Every sensor's code is known, and leads to that sensor. Nothing has been heard yet.
   claim every site in network.stations {
-    result.positions.has(site.code) and if site.spare is some(code) { result.positions.has(code) }
+    result.sensors_by_code.has(site.code)
+      and if site.spare is some(code) { result.sensors_by_code.has(code) }
   }
 
-  claim every code, sensor in result.positions {
+  claim every code, sensor in result.sensors_by_code {
     network.stations.get(sensor)?.code == code
       or (network.stations.get(sensor - network.stations.size) is some(site) and site.spare == code)
   }
 
   claim result.latest.size == network.sensor_count() and result.latest.all(beat => beat is none)
 
-  var positions = Map<Text, Size>()
+  var sensors_by_code = Map<Text, Size>()
   for station, site in network.stations {
-    positions[site.code] = station
-    if site.spare is some(code) { positions[code] = network.spare_sensor(station) }
+    sensors_by_code[site.code] = station
+    if site.spare is some(code) { sensors_by_code[code] = network.spare_sensor(station) }
   }
 
-  Heartbeats { positions, latest: List.filled(network.sensor_count(), none) }
+  Heartbeats { sensors_by_code, latest: List.filled(network.sensor_count(), none) }
 }
 
 // Takes in a line such as "2027-01-07T09:30:00Z ALDR 0.84". One that makes no sense is counted and
@@ -175,8 +177,7 @@ pub fn Heartbeats.read_line(edit self, line: [u8], network: Network, now: Moment
     return
   }
 
-  silent_after = Duration.from_ms(network.silent_after_seconds.units)
-  if replaces(beat, @latest[sensor], silent_after, now) { @latest[sensor] = beat }
+  if replaces(beat, @latest[sensor], network.silent_after(), now) { @latest[sensor] = beat }
 }
 
 pub fn Heartbeats.skip(edit self, line: [u8], problem: Problem) {
@@ -193,12 +194,12 @@ fn Heartbeats.parse(self, line: [u8], now: Moment) -> (Size, Heartbeat) {
       and time.parse(stamp) == result.1.received
       and result.1.received - now <= 2s
       and not result.1.has_lapsed
-      and @positions.get(code.utf8_lossy()) == result.0
+      and @sensors_by_code.get(code.utf8_lossy()) == result.0
   }
 
   [stamp, code, seconds] = line.words().list() else fail Problem.malformed
   received = time.parse(stamp) else fail Problem.bad_time
-  sensor = @positions.get(code.utf8_lossy()) else fail Problem.unknown_station
+  sensor = @sensors_by_code.get(code.utf8_lossy()) else fail Problem.unknown_station
   beat = Heartbeat { received, delay: parse_delay(seconds, sensor) }
   if beat.is_ahead_of(now) { fail Problem.in_the_future }
   (sensor, beat)
@@ -229,21 +230,19 @@ fn replaces(beat: Heartbeat, held: Heartbeat?, silent_after: Duration, now: Mome
   other.is_ahead_of(now) or (beat.received, beat.delay) > (other.received, other.delay)
 }
 
-// Without this, a station that had stopped would come back to life if the clock were set back, when
+// Without this, a sensor that had stopped would come back to life if the clock were set back, when
 // the time of its last heartbeat came round again.
 pub fn Heartbeats.mark_lapsed(edit self, network: Network, now: Moment) {
   // Only the marks change, and only those of the sensors that are silent now.
   claim every sensor, held in old @latest {
     if held is some(beat) {
-      has_lapsed = beat.has_lapsed
-        or not -2s <= now - beat.received <= Duration.from_ms(network.silent_after_seconds.units)
-      @latest[sensor] == Heartbeat { ..beat, has_lapsed }
+      @latest[sensor] == Heartbeat { ..beat, has_lapsed: not is_recent(beat, network, now) }
     } else {
       @latest[sensor] is none
     }
   }
 
-  silent_after = Duration.from_ms(network.silent_after_seconds.units)
+  silent_after = network.silent_after()
   for edit held in @latest {
     if edit held is some(beat) { beat.has_lapsed = not beat.counts_at(now, silent_after) }
   }
@@ -263,7 +262,7 @@ pub fn Heartbeats.statuses(self, network: Network, now: Moment) -> List<Status> 
     is_status_of(status, @latest[station], network.stations[station], network, now)
   }
 
-  silent_after = Duration.from_ms(network.silent_after_seconds.units)
+  silent_after = network.silent_after()
   List.filled_by(network.stations.size, station => {
     Status.of(@latest[station], allowed_delay(network.stations[station]), silent_after, now)
   })
@@ -280,7 +279,7 @@ pub fn Heartbeats.spare_statuses(self, network: Network, now: Moment) -> List<St
     }
   }
 
-  silent_after = Duration.from_ms(network.silent_after_seconds.units)
+  silent_after = network.silent_after()
   List.filled_by(network.stations.size, station => {
     site = network.stations[station]
     if site.spare is none { return Status.silent }

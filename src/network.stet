@@ -172,6 +172,8 @@ fn check_zones(network: Network) {
   }
 }
 
+pub fn Network.silent_after(self) -> Duration { Duration.from_ms(@silent_after_seconds.units) }
+
 pub fn Network.zone_list(self) -> [Zone] {
   if @zones is some(zones) { zones } else { [] }
 }
