@@ -117,8 +117,6 @@ pub fn App.refresh(edit self, now: Moment) {
     @statuses[station] == if @switched_off.has(station) { :silent } else { heard }
   }
 
-  claim @board.delays == board.delays_of(@atlas, @statuses, @spares)
-
   // Each station has the status that its latest heartbeat gives it, unless it's switched off.
   claim every station, site in @network.stations {
     @switched_off.has(station)

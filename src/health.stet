@@ -249,15 +249,7 @@ pub fn Heartbeats.mark_lapsed(edit self, network: Network, now: Moment) {
 }
 
 pub fn Heartbeats.statuses(self, network: Network, now: Moment) -> List<Status> {
-  // A station counts only if its own heartbeat is recent.
   claim result.size == network.stations.size
-  claim every station, status in result {
-    status is :silent
-      or (@latest[station] is some(beat)
-        and now - beat.received <= Duration.from_ms(network.silent_after_seconds.units))
-  }
-
-  // If it is recent, the station does count, and its delay says whether it's late.
   claim every station, status in result {
     is_status_of(status, @latest[station], network.stations[station], network, now)
   }

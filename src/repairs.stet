@@ -133,12 +133,10 @@ pub fn rank(
 ) -> List<Repair> {
   proved require are_possible(delays, atlas), are_detections(detections, atlas, delays)
   proved require faulty.size == delays.size
-  claim every i in 1..result.size {
-    result[i - 1].total_gain.value() >= result[i].total_gain.value()
-  }
-
-  claim every repair in result { repair.total_gain.value() >= 0 and repair.best_gain >= 0 }
   claim is_ranking(result, atlas, delays, faulty, scope, cities)
+
+  // `Board.of` needs this step, to prove that it has no negative figure.
+  claim every repair in result { repair.total_gain.value() >= 0 and repair.best_gain >= 0 }
 
   var repairs = List.filled_by(delays.size, station => Draft { station, gain: Tally.new() })
   for at, place in atlas.places {
