@@ -4,8 +4,8 @@ part selection
 import ./atlas { Atlas, Scope }
 import ./board { Board, Focus }
 import ./forecast
-import ./health { Heartbeats, Status, is_status_of }
-import ./network { City, Network }
+import ./health { Heartbeats, Status, Vault, are_vaults_of, is_status_of }
+import ./network { City, Network, Role }
 import ./repairs { is_ranking }
 import ./tiles { Layer }
 import ./warning { Millis }
@@ -19,8 +19,7 @@ pub type App {
   pub heartbeats: Heartbeats,
   pub feed_problem: Text? = none,
   pub readonly now: Moment,
-  pub readonly statuses: List<Status>,
-  pub readonly spares: List<Status>,  // silent for a station that has no spare
+  pub readonly vaults: List<Vault>,
   // Stations that the user is pretending are silent, to see what losing them would cost.
   pub readonly switched_off: Set<Size> = Set(),
   pub readonly board: Board,
@@ -43,28 +42,26 @@ pub type App {
   }
 
   // The figures are for the statuses that are shown beside them.
-  claim @statuses.size == @network.stations.size and @spares.size == @statuses.size
-  claim every station, status in @statuses {
-    if status is :late(delay) { delay > @atlas.allowed_delays[station] }
+  claim are_vaults_of(@vaults, @network)
+  claim every station, vault in @vaults {
+    every role: Role {
+      if vault.status_of(role) is some(:late(delay)) { delay > @atlas.allowed_delays[station] }
+    }
   }
 
-  claim every station, status in @spares {
-    if status is :late(delay) { delay > @atlas.allowed_delays[station] }
-  }
-
-  claim @board.delays == board.delays_of(@atlas, @statuses, @spares)
+  claim @board.delays == board.delays_of(@atlas, @vaults)
   claim are_possible(@board.delays, @atlas)
-  claim @board.faulty == board.faulty_of(@statuses)
+  claim @board.faulty == board.faulty_of(@vaults)
 
   // A spare changes no figure while its station is on time.
-  claim every station, status in @statuses {
-    if status is :on_time { @board.delays[station] == @atlas.allowed_delays[station] }
+  claim every station, vault in @vaults {
+    if vault.status is :on_time { @board.delays[station] == @atlas.allowed_delays[station] }
   }
 
   // A station that has no spare, or a silent one, counts just as it would by itself.
-  claim every station, site in @network.stations {
-    if site.spare is none or @spares[station] is :silent {
-      @board.delays[station] == @statuses[station].delay(@atlas.allowed_delays[station])
+  claim every station, vault in @vaults {
+    if vault.spare_status is none | some(:silent) {
+      @board.delays[station] == vault.status.delay(@atlas.allowed_delays[station])
     }
   }
 
@@ -102,48 +99,43 @@ fn scopes_of(network: Network) -> List<Scope> {
 pub fn App.new(take network: Network, now: Moment) -> App {
   atlas = Atlas.of(network)
   heartbeats = Heartbeats.new(network)
-  statuses = heartbeats.statuses(network, now)
-  spares = heartbeats.spare_statuses(network, now)
+  vaults = heartbeats.vaults(network, now)
   scope = scopes_of(network)[0]
-  delays = board.delays_of(atlas, statuses, spares)
-  first_board = Board.of(atlas, delays, board.faulty_of(statuses), Focus { scope })
+  delays = board.delays_of(atlas, vaults)
+  first_board = Board.of(atlas, delays, board.faulty_of(vaults), Focus { scope })
   cursor: (Size, Size) = (network.grid.columns / 2, network.grid.rows / 2)
-  App { network, atlas, heartbeats, now, statuses, spares, board: first_board, cursor }
+  App { network, atlas, heartbeats, now, vaults, board: first_board, cursor }
 }
 
 // Brings the statuses and the figures up to date with the heartbeats, the time and the requests.
 pub fn App.refresh(edit self, now: Moment) {
-  claim every station, heard in @heartbeats.statuses(@network, now) {
-    @statuses[station] == if @switched_off.has(station) { :silent } else { heard }
+  // Switching a station off makes it silent, and leaves its spare alone.
+  claim every station, heard in @heartbeats.vaults(@network, now) {
+    @vaults[station]
+      == if @switched_off.has(station) { Vault { ..heard, status: :silent } } else { heard }
   }
 
-  // Each station has the status that its latest heartbeat gives it, unless it's switched off.
+  // Every other sensor has the status that its latest heartbeat gives it.
   claim every station, site in @network.stations {
-    @switched_off.has(station)
-      or is_status_of(@statuses[station], (old @heartbeats).latest[station], site, @network, now)
-  }
-
-  // One that's found silent stays so until it's heard again, whatever the clock does.
-  claim every station, site in @network.stations {
-    if @statuses[station] is :silent and not @switched_off.has(station) {
-      every any_time: Moment {
-        is_status_of(:silent, @heartbeats.latest[station], site, @network, any_time)
+    every role: Role {
+      if @real_status(station, role) is some(status) {
+        is_status_of(
+          status,
+          (old @heartbeats).latest[@network.sensor(station, role)],
+          site,
+          @network,
+          now,
+        )
       }
     }
   }
 
-  // Both hold for a spare too, which is never switched off.
+  // One that's found silent stays so until it's heard again, whatever the clock does.
   claim every station, site in @network.stations {
-    sensor = @network.spare_sensor(station)
-    site.spare is none
-      or is_status_of(@spares[station], (old @heartbeats).latest[sensor], site, @network, now)
-  }
-
-  claim every station, site in @network.stations {
-    sensor = @network.spare_sensor(station)
-    if @spares[station] is :silent and site.spare is not none {
-      every any_time: Moment {
-        is_status_of(:silent, @heartbeats.latest[sensor], site, @network, any_time)
+    every role: Role {
+      if @real_status(station, role) is some(:silent) {
+        latest = @heartbeats.latest[@network.sensor(station, role)]
+        every any_time: Moment { is_status_of(:silent, latest, site, @network, any_time) }
       }
     }
   }
@@ -153,14 +145,17 @@ pub fn App.refresh(edit self, now: Moment) {
   old_section = @chosen_station.map(station => @section_of(station))
   @now = now
   @heartbeats.mark_lapsed(@network, now)
-  heard = @heartbeats.statuses(@network, now)
-  @statuses = List.filled_by(heard.size, station => {
-    if @switched_off.has(station) { Status.silent } else { heard[station] }
+  heard = @heartbeats.vaults(@network, now)
+  @vaults = List.filled_by(heard.size, station => {
+    if @switched_off.has(station) {
+      Vault { ..heard[station], status: :silent }
+    } else {
+      heard[station]
+    }
   })
 
-  @spares = @heartbeats.spare_statuses(@network, now)
-  delays = board.delays_of(@atlas, @statuses, @spares)
-  faulty = board.faulty_of(@statuses)
+  delays = board.delays_of(@atlas, @vaults)
+  faulty = board.faulty_of(@vaults)
   if delays != @board.delays or faulty != @board.faulty or focus != @board.focus {
     @board = Board.of(@atlas, delays, faulty, focus)
   }
@@ -170,6 +165,12 @@ pub fn App.refresh(edit self, now: Moment) {
     has_moved_down = Int(@section_of(station)) > Int(section)
     if has_moved_down and not was_off.has(station) { @chosen_station = none }
   }
+}
+
+// A sensor's status, unless there's no such sensor or it's switched off.
+spec fn App.real_status(self, station: Size, role: Role) -> Status? {
+  if role is :station and @switched_off.has(station) { return none }
+  (try @vaults.get(station)).status_of(role)
 }
 
 // Says that there are requests, so the next refresh should come at once.
@@ -259,8 +260,8 @@ pub fn App.silence_of(self, station: Size) -> Duration? {
 
 // Returns the measured delay of a station's spare, or none if that's silent.
 pub fn App.spare_delay(self, station: Size) -> Millis? {
-  if @spares[station] is :silent { return none }
-  @heartbeats.latest[@network.spare_sensor(station)]?.delay
+  if not @vaults[station].has_working_spare() { return none }
+  @heartbeats.latest[@network.sensor(station, :spare)]?.delay
 }
 
 // The cursor stops at the edges of the grid.
@@ -277,7 +278,7 @@ pub fn App.cursor_place(self) -> Size { @network.grid.place_at(@cursor.0, @curso
 // and how many there are.
 pub fn App.stations_near(self, place: Size) -> (Size, Size) {
   claim result.0 == @atlas.places[place].listeners.count(listener => {
-    @statuses[listener.station] is not :silent or @spares[listener.station] is not :silent
+    @vaults[listener.station].has_working_sensor()
   })
 
   listeners = @atlas.places[place].listeners

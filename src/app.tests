@@ -41,7 +41,7 @@ test "switching a silent station off and on doesn't revive it" {
   settle(edit app)
   app.toggle_selected()
   settle(edit app)
-  expect app.statuses[3] == :silent and app.board.map[2].warning == :uncovered
+  expect app.vaults[3].status == :silent and app.board.map[2].warning == :uncovered
 }
 
 type Tenths = Int where 0 <= it <= 200
@@ -104,10 +104,10 @@ test "no figure improves as stations and spares drop out" (
 test "a station that has stopped doesn't come back when the clock is set back" {
   var app = equator_app(["AAA 1", "BBB 1", "CCC 1", "DDD 1"])
   hear(edit app, each("08:00:00", "09:00:15"), [])
-  expect app.statuses[3] == :silent
+  expect app.vaults[3].status == :silent
 
   hear(edit app, "09:00:05", ["AAA 1", "BBB 1", "CCC 1"])
-  expect app.statuses == [:on_time, :on_time, :on_time, :silent]
+  expect app.vaults.map(vault => vault.status) == [:on_time, :on_time, :on_time, :silent]
 
   // Nor does a line that's too old bring it back, or make its silence look longer.
   app.heartbeats.read_line("2027-01-07T08:59:54.999Z DDD 1", app.network, app.now)
@@ -124,9 +124,9 @@ test "a station that has stopped doesn't come back when the clock is set back" {
 test "a working station still goes by the dates when the clock is set back" {
   var app = equator_app(["AAA 1"])
   hear(edit app, "08:59:59", ["AAA 9"])
-  expect app.statuses[0] == :on_time
+  expect app.vaults[0].status == :on_time
   hear(edit app, "09:00:01", ["AAA 9"])
-  expect app.statuses[0] == :late(9000)
+  expect app.vaults[0].status == :late(9000)
 }
 
 type Choice = Int where 0 <= it <= 3

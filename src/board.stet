@@ -4,11 +4,12 @@ part proofs/board
 import big { Integer }
 import ./atlas { Atlas, Scope }
 import ./forecast { Outlook, Summary, is_map_of }
-import ./health { Status }
+import ./health { Status, Vault }
 import ./repairs { Repair, is_ranking }
 import ./shares { average, average_of }
 import ./warning { Delay, Millis }
 import ./worth { are_possible, mended, people_in, share_at, weighted_gain }
+import ./network
 
 // What the user is looking at: a city's map, and the repairs for that city or for all of them,
 // going by the earthquakes in one scope.
@@ -43,24 +44,24 @@ pub spec fn Board.has_no_negative_figure(self) -> Bool {
 // Returns the delay that each station counts at. It shares this one delay with its spare, so they
 // make one detection. The spare doesn't wait for a late station to go silent, or else losing that
 // station would improve the warning.
-pub fn delays_of(atlas: Atlas, statuses: [Status], spares: [Status]) -> List<Delay> {
-  require spares.size == statuses.size
-  claim result.size == statuses.size
-  claim every station, status in statuses {
-    is_delay_of(result[station], status, spares[station], atlas.allowed_delays[station])
+pub fn delays_of(atlas: Atlas, vaults: [Vault]) -> List<Delay> {
+  claim result.size == vaults.size
+  claim every station, vault in vaults {
+    is_delay_of(result[station], vault, atlas.allowed_delays[station])
   }
 
-  List.filled_by(statuses.size, station => {
-    allowed = atlas.allowed_delays[station]
-    spare = spares[station].delay(allowed)
-    own = statuses[station].delay(allowed) else return spare
+  List.filled_by(vaults.size, station => {
+    (vault, allowed) = (vaults[station], atlas.allowed_delays[station])
+    spare = (vault.spare_status else Status.silent).delay(allowed)
+    own = vault.status.delay(allowed) else return spare
     min(own, spare else own)
   })
 }
 
-// Says that this is the delay that a station and its spare count at together.
-pub spec fn is_delay_of(delay: Delay, status: Status, spare: Status, allowed: Millis) -> Bool {
-  match (status, spare) {
+// Says that this is the delay that a station and its spare count at together. To have no spare is
+// the same as to have a silent one.
+pub spec fn is_delay_of(delay: Delay, vault: Vault, allowed: Millis) -> Bool {
+  match (vault.status, vault.spare_status else Status.silent) {
     (:silent, :silent) => delay is none
     (:silent | :on_time, :silent | :on_time) => delay == allowed
     (:silent, :late(measured)) | (:late(measured), :silent) => delay == measured
@@ -70,49 +71,44 @@ pub spec fn is_delay_of(delay: Delay, status: Status, spare: Status, allowed: Mi
 }
 
 // Says which stations need repair, whether or not that would regain anything.
-pub fn faulty_of(statuses: [Status]) -> List<Bool> {
-  claim result.size == statuses.size
-  claim every station, status in statuses { result[station] == (status is :late(_) | :silent) }
+pub fn faulty_of(vaults: [Vault]) -> List<Bool> {
+  claim result.size == vaults.size
+  claim every station, vault in vaults { result[station] == (vault.status is :late(_) | :silent) }
 
-  statuses.map(status => status is not :on_time)
+  vaults.map(vault => vault.status is not :on_time)
 }
 
 // Stations and spares that go silent are a change for the worse, so `forecast.no_place_improves`
 // covers them.
-pub proof fn silence_is_no_better(
-  atlas: Atlas,
-  before: [Status],
-  spares_before: [Status],
-  after: [Status],
-  spares_after: [Status],
-) {
-  require spares_before.size == before.size
-  require are_same_or_silent(after, before), are_same_or_silent(spares_after, spares_before)
+pub proof fn silence_is_no_better(atlas: Atlas, before: [Vault], after: [Vault]) {
+  require are_same_or_silent(after, before)
 
-  claim if delays_of(atlas, before, spares_before) returns faster {
-    if delays_of(atlas, after, spares_after) returns slower { warning.is_no_better(slower, faster) }
+  claim if delays_of(atlas, before) returns faster {
+    if delays_of(atlas, after) returns slower { warning.is_no_better(slower, faster) }
   }
 }
 
-pub spec fn are_same_or_silent(after: [Status], before: [Status]) -> Bool {
-  after.size == before.size
-    and every station, status in after { status is :silent or status == before[station] }
+pub spec fn are_same_or_silent(after: [Vault], before: [Vault]) -> Bool {
+  after.size == before.size and every station, vault in after {
+    every role: network.Role {
+      vault.status_of(role) is some(:silent)
+        or vault.status_of(role) == before[station].status_of(role)
+    }
+  }
 }
 
 // A station and its spare are never two detections: a place is covered only if enough different
 // stations in its range have either of them working.
-pub proof fn a_vault_counts_once(atlas: Atlas, statuses: [Status], spares: [Status]) {
-  require statuses.size == atlas.allowed_delays.size, spares.size == statuses.size
+pub proof fn a_vault_counts_once(atlas: Atlas, vaults: [Vault]) {
+  require vaults.size == atlas.allowed_delays.size
 
-  claim if delays_of(atlas, statuses, spares) returns delays {
+  claim if delays_of(atlas, vaults) returns delays {
     if forecast.detections(atlas, delays) returns times {
       every at, place in atlas.places {
-        vaults = place.listeners.count(listener => {
-          statuses[listener.station] is not :silent or spares[listener.station] is not :silent
-        })
+        count = place.listeners.count(listener => { vaults[listener.station].has_working_sensor() })
 
-        warning.working(place.listeners, delays) == vaults
-          and (times[at] is none) == (vaults < atlas.required)
+        warning.working(place.listeners, delays) == count
+          and (times[at] is none) == (count < atlas.required)
       }
     }
   }

@@ -1,6 +1,6 @@
 // What the heartbeats say about each sensor, which is a station or a spare.
 import time
-import ./network { Network, Station }
+import ./network { Network, Role, Station }
 import ./warning { Delay, Millis }
 
 // How far the clock that stamps the heartbeats may be ahead of this computer's.
@@ -10,6 +10,19 @@ const clock_tolerance = 2s
 pub data Heartbeat { received: Moment, delay: Millis, has_lapsed: Bool = false }
 
 pub type Status = on_time | late(Millis) | silent
+
+// The status of a station, and that of its spare if it has one.
+pub data Vault { status: Status, spare_status: Status? }
+
+pub spec fn Vault.status_of(self, role: Role) -> Status? {
+  if role is :station { @status } else { @spare_status }
+}
+
+pub spec fn Vault.has_working_sensor(self) -> Bool {
+  @status is not :silent or (@spare_status is some(spare) and spare is not :silent)
+}
+
+pub fn Vault.has_working_spare(self) -> Bool { @spare_status is some(:on_time | :late(_)) }
 
 // A heartbeat from the future would keep a dead sensor alive until that time came.
 fn Heartbeat.is_ahead_of(self, now: Moment) -> Bool { @received - now > clock_tolerance }
@@ -131,8 +144,8 @@ pub fn Heartbeats.new(network: Network) -> Heartbeats {
 
   var sensors_by_code = Map<Text, Size>()
   for station, site in network.stations {
-    sensors_by_code[site.code] = station
-    if site.spare is some(code) { sensors_by_code[code] = network.spare_sensor(station) }
+    sensors_by_code[site.code] = network.sensor(station, :station)
+    if site.spare is some(code) { sensors_by_code[code] = network.sensor(station, :spare) }
   }
 
   Heartbeats { sensors_by_code, latest: List.filled(network.sensor_count(), none) }
@@ -248,33 +261,33 @@ pub fn Heartbeats.mark_lapsed(edit self, network: Network, now: Moment) {
   }
 }
 
-pub fn Heartbeats.statuses(self, network: Network, now: Moment) -> List<Status> {
-  claim result.size == network.stations.size
-  claim every station, status in result {
-    is_status_of(status, @latest[station], network.stations[station], network, now)
-  }
-
-  silent_after = network.silent_after()
-  List.filled_by(network.stations.size, station => {
-    Status.of(@latest[station], allowed_delay(network.stations[station]), silent_after, now)
-  })
-}
-
-// Returns the status of each station's spare. To have none is the same as to have a silent one.
-pub fn Heartbeats.spare_statuses(self, network: Network, now: Moment) -> List<Status> {
-  claim result.size == network.stations.size
+pub fn Heartbeats.vaults(self, network: Network, now: Moment) -> List<Vault> {
+  claim are_vaults_of(result, network)
   claim every station, site in network.stations {
-    if site.spare is none {
-      result[station] is :silent
-    } else {
-      is_status_of(result[station], @latest[network.spare_sensor(station)], site, network, now)
+    every role: Role {
+      if result[station].status_of(role) is some(status) {
+        is_status_of(status, @latest[network.sensor(station, role)], site, network, now)
+      }
     }
   }
 
-  silent_after = network.silent_after()
   List.filled_by(network.stations.size, station => {
-    site = network.stations[station]
-    if site.spare is none { return Status.silent }
-    Status.of(@latest[network.spare_sensor(station)], allowed_delay(site), silent_after, now)
+    has_spare = network.stations[station].spare is not none
+    Vault {
+      status: @status(network, station, :station, now),
+      spare_status: if has_spare { @status(network, station, :spare, now) } else { none },
+    }
   })
+}
+
+fn Heartbeats.status(self, network: Network, station: Size, role: Role, now: Moment) -> Status {
+  allowed = allowed_delay(network.stations[station])
+  Status.of(@latest[network.sensor(station, role)], allowed, network.silent_after(), now)
+}
+
+// Says that there's a status for each of the network's stations and spares, and for nothing else.
+pub spec fn are_vaults_of(vaults: [Vault], network: Network) -> Bool {
+  vaults.size == network.stations.size and every station, site in network.stations {
+    (vaults[station].spare_status is none) == (site.spare is none)
+  }
 }

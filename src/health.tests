@@ -1,9 +1,23 @@
-import ./fixtures { at, equator, spared }
+import ./fixtures { at, dune, equator, spared, yew }
 
 fn after_reading(lines: [Str], network: Network = equator()) -> Heartbeats {
   var heartbeats = Heartbeats.new(network)
   for line in lines { heartbeats.read_line(line, network, at("09:00:05")) }
   heartbeats
+}
+
+fn Heartbeats.statuses(self, network: Network, now: Moment) -> List<Status> {
+  @vaults(network, now).map(vault => vault.status)
+}
+
+// Each station that has a spare, with that spare's status.
+fn Heartbeats.spare_statuses(self, network: Network, now: Moment) -> List<(Int, Status)> {
+  var found = List<(Int, Status)>()
+  for station, vault in @vaults(network, now) {
+    if vault.spare_status is some(status) { found.push((station, status)) }
+  }
+
+  found
 }
 
 fn first_status(lines: [Str], time_of_day: Str) -> Status {
@@ -135,10 +149,9 @@ test "a spare goes by its station's allowed delay, and its heartbeats aren't the
   expect heartbeats.skipped_count == 0
   expect heartbeats.statuses(network, at("09:00:10")).all(status => status is :silent)
 
-  spares = heartbeats.spare_statuses(network, at("09:00:10"))
-  expect spares[3] == :late(2000) and spares[23] == :on_time
-  expect spares.count(status => status is :silent) == 23
-  expect heartbeats.spare_statuses(network, at("09:00:10.001")).all(status => status is :silent)
+  expect heartbeats.spare_statuses(network, at("09:00:10"))
+    == [(dune, :late(2000)), (yew, :on_time)]
+  expect heartbeats.spare_statuses(network, at("09:00:10.001")) == [(dune, :silent), (yew, :silent)]
 }
 
 test "neither its station's heartbeat nor a bad line of its own keeps a spare working" {
@@ -150,5 +163,5 @@ test "neither its station's heartbeat nor a bad line of its own keeps a spare wo
   network = spared()
   heartbeats = after_reading(["2027-01-07T09:00:00Z DUNE 1", line], network)
   expect heartbeats.last_skipped is some(skipped) and skipped.problem.message(network) == reason
-  expect heartbeats.spare_statuses(network, at("09:00:09")).all(status => status is :silent)
+  expect heartbeats.spare_statuses(network, at("09:00:09")) == [(dune, :silent), (yew, :silent)]
 }

@@ -214,7 +214,10 @@ type Pin { point: Point, mark: Run, name: Text = "" }
   claim not @name.char_list().any(char => unicode.is_digit(char))
 
 fn station_pin(app: App, station: Size) -> Pin {
-  Pin { point: app.network.stations[station].point(), mark: station_mark(app.statuses[station]) }
+  Pin {
+    point: app.network.stations[station].point(),
+    mark: station_mark(app.vaults[station].status),
+  }
 }
 
 // A digit in a name would pass for a tile's figure, so the pin just says what kind of thing it is.
@@ -228,9 +231,9 @@ fn pins_of(app: App, layout: Layout) -> List<Pin> {
   if not app.shows_pins { return pins }
 
   // The working stations of a large network would bury the map.
-  is_crowded = app.statuses.size > max(layout.across.cells * layout.down.cells / 10, 10)
-  for station, status in app.statuses {
-    if status is :on_time and not is_crowded { pins.push(station_pin(app, station)) }
+  is_crowded = app.vaults.size > max(layout.across.cells * layout.down.cells / 10, 10)
+  for station, vault in app.vaults {
+    if vault.status is :on_time and not is_crowded { pins.push(station_pin(app, station)) }
   }
 
   city_mark = Run { text: "■", style: city_style }

@@ -24,6 +24,9 @@ pub data Station {
 
 Station is Json { null_is_none = false }
 
+// Which of a vault's two sensors one is.
+pub type Role = station | spare
+
 pub type Population = Int where 1 <= it <= 50_000_000
 
 pub data City {
@@ -182,7 +185,12 @@ pub fn Network.zone_list(self) -> [Zone] {
 // not.
 pub fn Network.sensor_count(self) -> Size { 2 * @stations.size }
 
-pub fn Network.spare_sensor(self, station: Size) -> Size { @stations.size + station }
+pub fn Network.sensor(self, station: Size, role: Role) -> Size {
+  match role {
+    :station => station
+    :spare => @stations.size + station
+  }
+}
 
 // Returns none for the spare of a station that has none.
 pub fn Network.sensor_code(self, sensor: Size) -> Str? {

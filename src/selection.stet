@@ -5,21 +5,22 @@ part of app
 pub type Selection = row(Int) | rows_down(Int) | follow_first_row
 
 // The parts of the stations' list, from the top down.
-pub type Section = repairs | spare_down | sound
+type Section = repairs | spare_down | sound
 
-pub fn App.section_of(self, station: Size) -> Section {
-  if @statuses[station] is not :on_time { return :repairs }
-  has_spare = @network.stations[station].spare is not none
-  if has_spare and @spares[station] is :silent { :spare_down } else { :sound }
+fn App.section_of(self, station: Size) -> Section {
+  if @vaults[station].status is not :on_time { return :repairs }
+  if @vaults[station].spare_status is some(:silent) { :spare_down } else { :sound }
 }
 
 // Returns every station: those that need repair, best first, then those whose spares are down, and
 // then the rest.
 pub fn App.station_order(self) -> List<Size> {
-  claim every station in 0..@statuses.size { result.has(station) }
+  claim every station in 0..@vaults.size { result.has(station) }
   claim result.size >= @board.repairs.size
   claim every row, repair in @board.repairs { result[row] == repair.station }
-  claim every station in result[@board.repairs.size..] { @statuses.get(station) is some(:on_time) }
+  claim every station in result[@board.repairs.size..] {
+    @vaults.get(station)?.status is some(:on_time)
+  }
 
   // A dead spare is never listed below a station that has nothing wrong with it.
   claim every row in @board.repairs.size..result.size {
@@ -31,16 +32,16 @@ pub fn App.station_order(self) -> List<Size> {
   ranked: List<Size> = @board.repairs.map(repair => repair.station)
 
   // A late or silent station is faulty, so it has a repair.
-  prove every station, status in @statuses { status is :on_time or ranked.has(station) }
+  prove every station, vault in @vaults { vault.status is :on_time or ranked.has(station) }
 
   var spare_down = List<Size>(), sound = List<Size>()
-  for station in 0..@statuses.size {
+  for station in 0..@vaults.size {
     invariant every done in spare_down {
-      @statuses.get(done) is some(:on_time) and @has_dead_spare(done)
+      @vaults.get(done)?.status is some(:on_time) and @has_dead_spare(done)
     }
 
     invariant every done in sound {
-      @statuses.get(done) is some(:on_time) and not @has_dead_spare(done)
+      @vaults.get(done)?.status is some(:on_time) and not @has_dead_spare(done)
     }
 
     match @section_of(station) {
@@ -54,9 +55,7 @@ pub fn App.station_order(self) -> List<Size> {
 }
 
 spec fn App.has_dead_spare(self, station: Size) -> Bool {
-  @network.stations.get(station) is some(site)
-    and site.spare is not none
-    and @spares.get(station) is some(:silent)
+  @vaults.get(station) is some(vault) and vault.spare_status is some(:silent)
 }
 
 pub fn App.selected_station(self) -> Size { @chosen_station else @station_order()[0] }

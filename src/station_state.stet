@@ -17,11 +17,12 @@ pub type State =
 
 pub fn State.of(app: App, station: Size) -> State {
   if app.switched_off.has(station) { return :switched_off }
-  match app.statuses[station] {
-    :on_time if app.section_of(station) is :spare_down => :spare_down
+  vault = app.vaults[station]
+  match vault.status {
+    :on_time if vault.spare_status is some(:silent) => :spare_down
     :on_time => :on_time
     :late(delay) => :late(delay)
-    :silent if app.spares[station] is not :silent => :on_spare
+    :silent if vault.has_working_spare() => :on_spare
     :silent => :silent(app.silence_of(station))
   }
 }

@@ -14,9 +14,9 @@ pub const late_style = Style { color: :yellow }
 pub const silent_style = Style { color: :red }
 
 pub fn show_header(app: App) {
-  on_time = app.statuses.count(status => status is :on_time)
-  silent = app.statuses.count(status => status is :silent)
-  late = app.statuses.size - on_time - silent
+  on_time = app.vaults.count(vault => vault.status is :on_time)
+  silent = app.vaults.count(vault => vault.status is :silent)
+  late = app.vaults.size - on_time - silent
   clock = time.time_of_day(app.now)
   ui.row(gap: 2, () => {
     if app.switched_off.is_empty() {

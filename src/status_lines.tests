@@ -170,5 +170,5 @@ test "a skipped line's notice gives what's really wrong with it" (
   notice = Screen(app, size: (120, 24)).footer().notice
   expect notice
     == if reason is some(why) { "Skipped 1 line. Last, {why}: {line.trim()}" } else { "" }
-  expect app.statuses.all(status => status is :silent) == (reason is not none)
+  expect app.vaults.all(vault => vault.status is :silent) == (reason is not none)
 }
