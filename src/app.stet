@@ -43,12 +43,6 @@ pub type App {
 
   // The figures are for the statuses that are shown beside them.
   claim are_vaults_of(@vaults, @network)
-  claim every station, vault in @vaults {
-    every role: Role {
-      if vault.status_of(role) is some(:late(delay)) { delay > @atlas.allowed_delays[station] }
-    }
-  }
-
   claim @board.delays == board.delays_of(@atlas, @vaults)
   claim are_possible(@board.delays, @atlas)
   claim @board.faulty == board.faulty_of(@vaults)
@@ -100,9 +94,7 @@ pub fn App.new(take network: Network, now: Moment) -> App {
   atlas = Atlas.of(network)
   heartbeats = Heartbeats.new(network)
   vaults = heartbeats.vaults(network, now)
-  scope = scopes_of(network)[0]
-  delays = board.delays_of(atlas, vaults)
-  first_board = Board.of(atlas, delays, board.faulty_of(vaults), Focus { scope })
+  first_board = Board.for_vaults(atlas, vaults, Focus { scope: scopes_of(network)[0] })
   cursor: (Size, Size) = (network.grid.columns / 2, network.grid.rows / 2)
   App { network, atlas, heartbeats, now, vaults, board: first_board, cursor }
 }
@@ -140,31 +132,12 @@ pub fn App.refresh(edit self, now: Moment) {
     }
   }
 
-  was_off = copy @switched_off
-  focus = @take_requests()
-  old_section = @chosen_station.map(station => @section_of(station))
-  @now = now
+  (focus, switched_off) = @take_requests()
   @heartbeats.mark_lapsed(@network, now)
-  heard = @heartbeats.vaults(@network, now)
-  @vaults = List.filled_by(heard.size, station => {
-    if @switched_off.has(station) {
-      Vault { ..heard[station], status: :silent }
-    } else {
-      heard[station]
-    }
-  })
-
-  delays = board.delays_of(@atlas, @vaults)
-  faulty = board.faulty_of(@vaults)
-  if delays != @board.delays or faulty != @board.faulty or focus != @board.focus {
-    @board = Board.of(@atlas, delays, faulty, focus)
-  }
-
-  // Following a repaired station down the list would scroll the other faults out of sight.
-  if @chosen_station is some(station) and old_section is some(section) {
-    has_moved_down = Int(@section_of(station)) > Int(section)
-    if has_moved_down and not was_off.has(station) { @chosen_station = none }
-  }
+  vaults = pretend_silent(@heartbeats.vaults(@network, now), switched_off)
+  @let_go_if_repaired(vaults)
+  (@now, @switched_off) = (now, switched_off)
+  @update_figures(vaults, focus)
 }
 
 // A sensor's status, unless there's no such sensor or it's switched off.
@@ -173,38 +146,52 @@ spec fn App.real_status(self, station: Size, role: Role) -> Status? {
   (try @vaults.get(station)).status_of(role)
 }
 
+fn pretend_silent(heard: [Vault], switched_off: Set<Size>) -> List<Vault> {
+  List.filled_by(heard.size, station => {
+    vault = heard[station]
+    if switched_off.has(station) { Vault { ..vault, status: :silent } } else { vault }
+  })
+}
+
+// The figures are worked out again only if something that they go by has changed.
+fn App.update_figures(edit self, take vaults: List<Vault>, focus: Focus) {
+  proved require are_vaults_of(vaults, @network), focus.city < @atlas.city_count
+
+  if not @board.is_for(@atlas, vaults, focus) { @board = Board.for_vaults(@atlas, vaults, focus) }
+  @vaults = vaults
+}
+
 // Says that there are requests, so the next refresh should come at once.
 pub fn App.is_behind(self) -> Bool { not @requests.is_empty() }
 
-// Carries out the requests in order, and returns the focus that they leave. It stops at one that
-// goes by the repair list, if those before it may have reordered that list.
-fn App.take_requests(edit self) -> Focus {
-  claim result.city < @atlas.city_count
+// Goes through the requests in order, and returns the focus and the switched-off stations that they
+// leave. It stops at one that goes by the repair list, if those before it may have reordered that
+// list.
+fn App.take_requests(edit self) -> (Focus, Set<Size>) {
+  claim result.0.city < @atlas.city_count
 
-  var focus = @board.focus
-  was_off = copy @switched_off
+  var focus = @board.focus, switched_off = copy @switched_off
   while @requests.first() is some(request) {
-    is_list_stale = focus != @board.focus or @switched_off != was_off
+    is_list_stale = focus != @board.focus or switched_off != @switched_off
     if is_list_stale and @goes_by_list(request) { break }
     match @requests.remove(0) {
       :focus(wanted) => focus = wanted
       :toggle_selected => {
-        station = @selected_station()
-        @chosen_station = station
-        if not @switched_off.add(station) { @switched_off.swap_remove(station) }
+        station = @hold_selected()
+        if not switched_off.add(station) { switched_off.swap_remove(station) }
       }
-      :stop_pretending => @switched_off = Set()
-      :select(selection) => @chosen_station = @station_of(selection)
+      :stop_pretending => switched_off = Set()
+      :select(selection) => @select_now(selection)
     }
   }
 
-  focus
+  (focus, switched_off)
 }
 
 fn App.goes_by_list(self, request: Request) -> Bool {
   match request {
     :focus(_) | :stop_pretending => false
-    :toggle_selected => @chosen_station is none
+    :toggle_selected => @follows_first_row()
     :select(selection) => selection is not :follow_first_row
   }
 }

@@ -114,6 +114,18 @@ pub proof fn a_vault_counts_once(atlas: Atlas, vaults: [Vault]) {
   }
 }
 
+pub fn Board.for_vaults(atlas: Atlas, vaults: [Vault], focus: Focus) -> Board {
+  proved require if delays_of(atlas, vaults) returns delays { are_possible(delays, atlas) }
+  proved require focus.city < atlas.city_count
+
+  Board.of(atlas, delays_of(atlas, vaults), faulty_of(vaults), focus)
+}
+
+// Says that `for_vaults` would only work out these same figures again.
+pub fn Board.is_for(self, atlas: Atlas, vaults: [Vault], focus: Focus) -> Bool {
+  @focus == focus and @faulty == faulty_of(vaults) and @delays == delays_of(atlas, vaults)
+}
+
 pub fn Board.of(
   atlas: Atlas,
   take delays: List<Delay>,

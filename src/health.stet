@@ -285,9 +285,14 @@ fn Heartbeats.status(self, network: Network, station: Size, role: Role, now: Mom
   Status.of(@latest[network.sensor(station, role)], allowed, network.silent_after(), now)
 }
 
-// Says that there's a status for each of the network's stations and spares, and for nothing else.
+// Says that there's a status for just the network's stations and spares, and that a late one is
+// over its allowed delay.
 pub spec fn are_vaults_of(vaults: [Vault], network: Network) -> Bool {
   vaults.size == network.stations.size and every station, site in network.stations {
-    (vaults[station].spare_status is none) == (site.spare is none)
+    (vaults[station].spare_status is none) == (site.spare is none) and every role: Role {
+      if vaults[station].status_of(role) is some(:late(delay)) {
+        delay > site.allowed_delay_seconds.units
+      }
+    }
   }
 }
