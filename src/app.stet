@@ -157,6 +157,9 @@ fn pretend_silent(heard: [Vault], switched_off: Set<Size>) -> List<Vault> {
 fn App.update_figures(edit self, take vaults: List<Vault>, focus: Focus) {
   proved require are_vaults_of(vaults, @network), focus.city < @atlas.city_count
 
+  // `refresh` needs this for its proof.
+  claim identical(self, App { ..old self, vaults, board: @board })
+
   if not @board.is_for(@atlas, vaults, focus) { @board = Board.for_vaults(@atlas, vaults, focus) }
   @vaults = vaults
 }
@@ -168,7 +171,9 @@ pub fn App.is_behind(self) -> Bool { not @requests.is_empty() }
 // leave. It stops at one that goes by the repair list, if those before it may have reordered that
 // list.
 fn App.take_requests(edit self) -> (Focus, Set<Size>) {
+  // `refresh` needs both of these for its proof.
   claim result.0.city < @atlas.city_count
+  claim identical(self, App { ..old self, requests: @requests, chosen_station: @chosen_station })
 
   var focus = @board.focus, switched_off = copy @switched_off
   while @requests.first() is some(request) {

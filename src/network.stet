@@ -142,7 +142,11 @@ fn check_codes(stations: [Station]) {
   claim if succeeds { have_distinct_codes(stations) }
 
   var codes = Set<Text>()
-  for station in stations {
+  for at, station in stations {
+    invariant every i in 0..at {
+      codes.has(stations[i].code) and every j in 0..i { stations[j].code != stations[i].code }
+    }
+
     if not codes.add(station.code) { fail Mistake.repeated_station(station.code) }
   }
 

@@ -101,6 +101,9 @@ fn App.hold_selected(edit self) -> Size {
 // down the list would scroll the other faults out of sight. It compares them with what the last
 // refresh left, so it has to come before that's replaced.
 fn App.let_go_if_repaired(edit self, next: [Vault]) {
+  // `refresh` needs this for its proof.
+  claim identical(self, App { ..old self, chosen_station: @chosen_station })
+
   station = @chosen_station else return
 
   // Its silence was only pretended, so switching it on again would pass for a repair.
