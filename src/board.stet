@@ -105,7 +105,7 @@ pub proof fn a_vault_counts_once(atlas: Atlas, vaults: [Vault]) {
   claim if delays_of(atlas, vaults) returns delays {
     if forecast.detections(atlas, delays) returns times {
       every at, place in atlas.places {
-        count = place.listeners.count(listener => { vaults[listener.station].has_working_sensor() })
+        count = place.listeners.count(listener => vaults[listener.station].has_working_sensor())
 
         warning.working(place.listeners, delays) == count
           and (times[at] is none) == (count < atlas.required)

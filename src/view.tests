@@ -7,8 +7,9 @@ test "a notice doesn't resize the map" {
   var troubled = equator_app(["ZZZ 1"])
   troubled.toggle_selected()
   troubled.feed_problem = each(none, "it's gone")
-  expect Screen(troubled).last_row_of_panels() == 19
-    and Screen(two_late()).last_row_of_panels() == 19
+  row_above_footer = 19
+  expect Screen(troubled).last_row_of_panels() == row_above_footer
+  expect Screen(two_late()).last_row_of_panels() == row_above_footer
 }
 
 test "the titles say what is mapped, and whom the repairs are for" {
